@@ -1,0 +1,48 @@
+// Units, and quantities as whole numbers of a unit's smallest part.
+
+// `places` is how many decimal places the unit has, so the smallest part of a metre is 0.001 m.
+pub table Unit | places: Size {
+  m            | 3
+  m2           | 3
+  m3           | 3
+  l            | 3
+  kg           | 3
+  t            | 3
+  hr           | 2
+  nr           | 0
+  item         | 0
+}
+
+// A count of a unit's smallest part.
+pub type Quantity = Int where it >= 0
+
+pub type QuantityError = not_a_number | too_precise | too_large
+
+pub fn read_unit(word: Str) -> Unit? {
+  Unit.from_name(word.lower_ascii().replace("²", "2").replace("³", "3"))
+}
+
+pub fn is_digits(text: Str) -> Bool { not text.is_empty() and text.bytes.all(b => b.is_digit()) }
+
+// Reads a number of whole units, such as "12.5". It never rounds. A comma is refused, because
+// "1,250" means different numbers to different people.
+pub fn read(text: Str, unit: Unit) -> Quantity {
+  (whole, after_point) = text.cut('.')
+  decimals = after_point else "0"
+  if not is_digits(whole) or not is_digits(decimals) { fail QuantityError.not_a_number }
+
+  kept = decimals.first_bytes(unit.places)
+  if decimals.bytes[kept.size..].any(digit => digit != '0') { fail QuantityError.too_precise }
+
+  "{whole}{kept.pad_end(unit.places, '0')}".parse_digits(10) else fail QuantityError.too_large
+}
+
+// Writes a count of smallest parts as a number of whole units, with all of the unit's places.
+pub fn format(parts: i128, unit: Unit) -> Text {
+  require parts >= 0
+
+  if unit.places == 0 { return "{parts}" }
+  digits = "{parts}".pad_start(unit.places + 1, '0')
+  point = digits.size - unit.places
+  "{digits[..point]}.{digits[point..]}"
+}
