@@ -39,6 +39,8 @@ pub type Bill {
     conflict.rejected.measurement.base != revision_of(conflict.standing)
   }
 
+pub fn Bill.new() -> Bill { Bill {} }
+
 spec fn revision_of(figure: Figure?) -> Int {
   if figure is some(known) { known.measurement.revision } else { 0 }
 }

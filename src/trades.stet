@@ -1,0 +1,73 @@
+// Groups a bill's items by trade, and adds them up.
+import ./bills { Bill, Item }
+import ./quantities { Unit }
+
+// A count of the unit's smallest part. It's wider than a Quantity, so that no sum is too large.
+pub data Total { unit: Unit, parts: i128 }
+
+pub data Trade { name: Text, items: List<Item>, totals: List<Total> }
+
+fn trade_of(item: Item) -> Text { item.current.measurement.code.trade }
+
+spec fn sum_in(unit: Unit, items: [Item]) -> Int {
+  items.sum(item => if item.current.measurement.unit == unit {
+    item.current.measurement.quantity
+  } else {
+    0
+  })
+}
+
+// Each unit that the items use has a total, which is the sum of their current figures in that unit.
+spec fn adds_up(totals: [Total], items: [Item]) -> Bool {
+  (every item in items {
+    totals.any(total => total.unit == item.current.measurement.unit)
+  }) and every total in totals { total.parts == sum_in(total.unit, items) }
+}
+
+fn total_in(unit: Unit, items: [Item]) -> i128 {
+  claim result == sum_in(unit, items)
+
+  var parts: i128 = 0
+  for at, item in items {
+    invariant parts == sum_in(unit, items[..at])
+
+    if item.current.measurement.unit == unit { parts += item.current.measurement.quantity }
+  }
+
+  parts
+}
+
+fn totals_of(items: [Item]) -> List<Total> {
+  claim adds_up(result, items)
+
+  Unit.all
+    .filter(unit => items.any(item => item.current.measurement.unit == unit))
+    .map(unit => Total { unit, parts: total_in(unit, items) })
+}
+
+// Returns the trades in order of name, each with its items in order of code.
+pub fn group(bill: Bill) -> List<Trade> {
+  spec all_items = bill.items.values()
+  claim every trade in result { adds_up(trade.totals, trade.items) }
+
+  // No item is left out, counted twice or put under another trade.
+  claim every item in all_items {
+    result.any(trade => trade.name == item.current.measurement.code.trade)
+  }
+
+  claim every trade in result {
+    is_permutation(
+      trade.items,
+      all_items.filter(item => item.current.measurement.code.trade == trade.name),
+    )
+  }
+
+  var trades = List<Trade>()
+  for name, members in bill.items.values().group_by(trade_of) {
+    items = members.sorted_by(item => item.current.measurement.code.sort_key())
+    trades.push(Trade { name, totals: totals_of(items), items })
+  }
+
+  trades.sort_by(trade => trade.name[..])
+  trades
+}
