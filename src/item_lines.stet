@@ -1,0 +1,106 @@
+// Finds the item lines in an email's text. They look like this:
+//
+//     CONC-010 12.5 m3 rev 2 base 1
+import unicode
+import ./bills { Measurement, Revision }
+import ./codes
+import ./quantities
+
+pub table Mistake    | message: Str {
+  wrong_form         | "expected CODE QUANTITY UNIT rev NUMBER base NUMBER"
+  bad_code           | "the code should be a trade, a hyphen and a number, as in CONC-010"
+  unknown_unit       | "the unit isn't known"
+  bad_quantity       | "the quantity should be digits with at most one point, as in 1250.5"
+  too_precise        | "the quantity is finer than the unit's smallest part"
+  quantity_too_large | "the quantity is too large"
+  bad_revision       | "rev and base should be whole numbers"
+  revision_too_large | "rev or base is too large"
+}
+
+pub type Reading = valid(Measurement) | mistyped(text: Text, Mistake)
+
+// A quoted line is one that the sender repeats from another email, in a reply or a forward.
+pub data ItemLine { reading: Reading, is_quoted: Bool }
+
+fn read_revision(word: Str) -> Revision {
+  if not quantities.is_digits(word) { fail Mistake.bad_revision }
+  word.parse_digits(10) else fail Mistake.revision_too_large
+}
+
+fn read_measurement(line: Str) -> Measurement {
+  lowered = line.lower_ascii()
+  [code_word, quantity_word, unit_word, "rev", revision, "base", base] =
+    unicode.words(lowered) else fail Mistake.wrong_form
+
+  code = codes.read(code_word) else fail Mistake.bad_code
+  unit = quantities.read_unit(unit_word) else fail Mistake.unknown_unit
+  quantity = quantities.read(quantity_word, unit) catch e {
+    fail match e {
+      :not_a_number => Mistake.bad_quantity
+      :too_precise => Mistake.too_precise
+      :too_large => Mistake.quantity_too_large
+    }
+  }
+
+  Measurement { code, quantity, unit, revision: read_revision(revision), base: read_revision(base) }
+}
+
+fn starts_with_digit(word: Str) -> Bool { word.get(0) is some(first) and first.is_digit() }
+
+fn has_number_after(label: Str, words: [Str]) -> Bool {
+  for at in 1..words.size {
+    if words[at - 1].equals_no_case_ascii(label) and starts_with_digit(words[at]) { return true }
+  }
+
+  false
+}
+
+// Tells an attempt at an item line from prose. It leans toward yes, since a false alarm costs less
+// than a lost figure.
+fn looks_like_item_line(line: Str) -> Bool {
+  words = unicode
+    .split_where(line, c => c.is_space() or c is ',' | ':' | ';' | '|' | '=')
+    .map(word => unicode.trim_where(word, unicode.is_punctuation_or_symbol))
+    .filter(word => not word.is_empty())
+
+  has_revision = has_number_after("rev", words)
+  has_base = has_number_after("base", words)
+  if words is [first, second, ..] and codes.read(first) is not none {
+    starts_with_digit(second) or has_revision or has_base
+  } else {
+    has_revision and has_base
+  }
+}
+
+// Returns none for prose.
+fn read_line(line: Str) -> Reading? {
+  measurement = read_measurement(line) catch mistake {
+    return if looks_like_item_line(line) { :mistyped(line, mistake) } else { none }
+  }
+
+  :valid(measurement)
+}
+
+// Some mail programs put an earlier email below a line like these, with no > before its lines.
+fn starts_earlier_email(line: Str, next_line: Str) -> Bool {
+  title = line.trim_chars(ascii_set("- :")).lower_ascii()
+  title is "original message" | "forwarded message" | "begin forwarded message"
+    or (line.starts_with("From:")
+      and (next_line.starts_with("Sent:") or next_line.starts_with("Date:")))
+}
+
+fn is_invisible(c: Char) -> Bool { c.is_space() or unicode.is_default_ignorable(c) }
+
+// Returns the item lines of `text` in order, including those that are mistyped.
+pub fn find(text: Str) -> List<ItemLine> {
+  lines = text.lines().map(line => unicode.trim_where(line, is_invisible))
+  var found = List<ItemLine>(), is_in_earlier_email = false
+  for at, line in lines {
+    if starts_earlier_email(line, lines.get(at + 1) else "") { is_in_earlier_email = true }
+    (quote_marks, rest) = unicode.split_prefix_where(line, c => c == '>' or c.is_space())
+    reading = read_line(rest) else continue
+    found.push(ItemLine { reading, is_quoted: is_in_earlier_email or not quote_marks.is_empty() })
+  }
+
+  found
+}

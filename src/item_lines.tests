@@ -1,0 +1,85 @@
+import ./helpers { code, figure }
+import ./quantities { Quantity, Unit }
+
+const sample = "CONC-010 12.5 m3 rev 2 base 1"
+const sample_reading = Reading.valid(figure("CONC-010", 12_500, revision: 2, base: 1).measurement)
+
+fn mistake_in(line: Str) -> Mistake? {
+  if read_line(line) is some(:mistyped(_, mistake)) { mistake } else { none }
+}
+
+test "an item line is read in any case, and with any spaces" {
+  text = each(sample, "\tconc-010\u{a0}12.500  M³ REV 2 Base 1 \r\n", "\u{feff}{sample}")
+  expect find(text) == [ItemLine { reading: sample_reading, is_quoted: false }]
+}
+
+test "any measurement reads back the same" (
+  quantity: Quantity,
+  unit: Unit,
+  revision: Revision,
+  base: Revision,
+) {
+  line = "A-1 {quantities.format(quantity, unit)} {unit.name} rev {revision} base {base}"
+  expect read_measurement(line) == Measurement { code: code("A-1"), quantity, unit, revision, base }
+}
+
+test "prose is passed over" {
+  expect find(
+    each(
+      "",
+      "Morning all,",
+      "CONC-010 was under water, so I'll do it on Friday.",
+      "CONC-010 base slab is next",
+      "Re-measured 3 walls against drawing rev 4",
+      "Thanks for CONC-010",
+    )
+  ).is_empty()
+}
+
+test "each mistake is named" {
+  expect mistake_in("CONC010 12.5 m3 rev 2 base 1") == :bad_code
+  expect mistake_in("A-1 12.5 yd rev 2 base 1") == :unknown_unit
+  expect mistake_in("A-1 {each("1,250", "-3", "ten")} m rev 2 base 1") == :bad_quantity
+  expect mistake_in("A-1 2.5 nr rev 2 base 1") == :too_precise
+  expect mistake_in("A-1 9223372036854775808 nr rev 2 base 1") == :quantity_too_large
+  expect mistake_in("A-1 1 m {each("rev B base 1", "rev 2 base -1")}") == :bad_revision
+  expect mistake_in("A-1 1 m rev 9223372036854775808 base 1") == :revision_too_large
+}
+
+test "a near miss isn't taken for prose" {
+  expect mistake_in(
+    each(
+      "CONC-010 12.5 m3",
+      "CONC-010 12.5m3 rev 2 base 1",
+      "CONC-010: 12.5 m3, rev 2",
+      "CONC-010,12.5,m3,2,1",
+      "CONC-010 is 12.5 m3 now, rev 2",
+      "CONC-010 12.5 m3 base 1 rev 2",
+      "CONC 010 12.5 m3 rev=2 base=1",
+      "- {sample}",
+      "{sample} (approx)",
+    )
+  ) == :wrong_form
+}
+
+test "a line after > is quoted, and the next one isn't" {
+  found = find("{each(">", "> ", " > > ")}{sample}\n{sample}")
+  expect found.map(line => line.is_quoted) == [true, false]
+  expect found.all(line => line.reading == sample_reading)
+}
+
+test "everything below the start of an earlier email is quoted" {
+  start = each(
+    "-----Original Message-----",
+    "---------- Forwarded message ---------",
+    "Begin forwarded message:",
+    "From: Ann\nSent: Monday",
+    "From: Ann\nDate: Monday",
+  )
+
+  expect find("{sample}\n{start}\n\n{sample}").map(line => line.is_quoted) == [false, true]
+}
+
+test "prose that begins with From: doesn't start an earlier email" {
+  expect find("From: gridline A\nTo: gridline C\n{sample}").map(line => line.is_quoted) == [false]
+}
