@@ -1,0 +1,102 @@
+// Reduces a message in the mailbox to what the bill needs from it.
+import time
+import zone
+import extra/mbox
+import extra/mime
+import ./item_lines { ItemLine }
+
+// Why some or all of an email wasn't read.
+pub type Flaw = damaged(detail: Text) | html_only | attachment(name: Text) | no_sender | deleted
+
+// Two copies of one email are equal, whatever mail programs have added to their headers. The
+// `message_id` and `sent` fields are here to tell a copy from a new email with the same lines.
+pub data Email {
+  message_id: List<u8>,
+  sent: Text,
+  surveyor: Text,
+  lines: List<ItemLine>,
+  flaws: List<Flaw>,
+}
+
+const unknown_sender = "unknown sender"
+
+// The day on the sender's own calendar.
+pub fn Email.date(self) -> time.Date? { zone.parse_email_date(@sent)?.local_time().date }
+
+// Returns none unless the email is from exactly one address, since a conflict has to name someone.
+fn read_surveyor(headers: mime.Headers) -> Text? {
+  [field] = headers.get_all("from") else return none
+  senders = mime.parse_mailboxes_strict(field) catch _ { return none }
+  [sender] = senders else return none
+  if sender.address.is_empty() { none } else { sender.address }
+}
+
+fn is_plain_text(part: mime.Part) -> Bool { part.headers.content_type() == "text/plain" }
+
+// The decoding is strict, because a digit that's lost would make another valid quantity.
+fn plain_text(parts: [mime.Part]) -> Text {
+  var text = ""
+  for part in parts {
+    if not is_plain_text(part) { continue }
+    text += part.text_strict() catch e { fail Flaw.damaged("{e}") }
+    text += "\n"
+  }
+
+  text
+}
+
+// Attachments aren't read. Photos and drawings beside item lines are usual, so they pass without
+// comment, but text or an email may hold more figures, and so may any file that comes alone.
+fn may_hold_figures(attachment: mime.Part, has_item_lines: Bool) -> Bool {
+  kind = attachment.headers.content_type()
+  not has_item_lines or kind.starts_with("text/") or kind.starts_with("message/")
+}
+
+// Returns the message's item lines, and the parts that were passed over but might have more.
+fn read_body(message: mime.Part) -> (List<ItemLine>, List<Flaw>) {
+  body = message.body_parts("text/plain")
+  lines = item_lines.find(plain_text(body))
+  var flaws = List<Flaw>()
+  if not body.all(is_plain_text) { flaws.push(:html_only) }
+
+  has_item_lines = lines.any(line => not line.is_quoted)
+  for attachment in message.attachments() {
+    was_read = body.any(part => part.start == attachment.start and is_plain_text(part))
+    if not was_read and may_hold_figures(attachment, has_item_lines) {
+      flaws.push(:attachment(attachment.headers.file_name() else attachment.headers.content_type()))
+    }
+  }
+
+  (lines, flaws)
+}
+
+// Leaves out all of the email's item lines. An email that has none loses nothing, so it isn't
+// listed.
+fn Email.withhold_lines(edit self, flaw: Flaw) {
+  if not @lines.is_empty() { @flaws.push(flaw) }
+  @lines.clear()
+}
+
+pub fn read(take stored: mbox.Message) -> Email {
+  flags = stored.take_flags()
+  (message, problems) = mime.parse(stored.bytes, mime.Limits {})
+  surveyor = read_surveyor(message.headers)
+  (lines, flaws) = if problems.first() is some(problem) {
+    ([], [Flaw.damaged("{problem}")])
+  } else {
+    read_body(message) catch flaw { ([], [flaw]) }
+  }
+
+  var email = Email {
+    message_id: message.headers.get("message-id") else [],
+    sent: message.headers.get_text("date") else "",
+    surveyor: surveyor else unknown_sender,
+    lines,
+    flaws,
+  }
+
+  // Some mail programs keep a deleted email in the file until they compact it.
+  if flags.standard.has(:deleted) { email.withhold_lines(:deleted) }
+  if surveyor is none { email.withhold_lines(:no_sender) }
+  email
+}
