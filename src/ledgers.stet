@@ -1,0 +1,97 @@
+// Applies emails to the bill in order, and lists whatever in them couldn't be used.
+import ./bills { Bill, Figure, Measurement, Source }
+import ./emails { Email, Flaw }
+import ./item_lines { ItemLine, Mistake, Reading }
+
+pub type Reason =
+  | flawed_email(Flaw)
+  | mistyped(text: Text, Mistake)
+  | only_quoted(Reading)
+  | not_newer(Measurement)
+
+pub data Unused { source: Source, reason: Reason }
+
+pub type Ledger {
+  pub readonly bill: Bill = Bill.new(),
+  pub readonly unused: List<Unused> = [],
+  seen_emails: Set<Email> = Set(),
+  seen_lines: Set<Reading> = Set(),
+}
+
+pub fn Ledger.new() -> Ledger { Ledger {} }
+
+// How many things the reader of the bill is told about.
+spec fn entry_count(ledger: Ledger) -> Int {
+  ledger.bill.figure_count() + ledger.bill.conflicts.size + ledger.unused.size
+}
+
+fn Ledger.add_line(edit self, line: ItemLine, source: Source) {
+  claim entry_count(self)
+    == entry_count(old self)
+      + if line.is_quoted and (old @seen_lines).has(line.reading) { 0 } else { 1 }
+
+  // A reply never revises an item, or causes a conflict, by quoting it.
+  claim if line.is_quoted { identical(@bill, old @bill) }
+
+  is_new = @seen_lines.add(line.reading)
+  if line.is_quoted {
+    if is_new {
+      @unused.push(Unused { source, reason: :only_quoted(line.reading) })
+    }
+
+    return
+  }
+
+  match line.reading {
+    :mistyped(text, mistake) => @unused.push(Unused { source, reason: :mistyped(text, mistake) })
+    :valid(measurement) => match @bill.revise(Figure { measurement, source }) {
+      :accepted | :conflict => {}
+      :not_newer => @unused.push(Unused { source, reason: :not_newer(measurement) })
+    }
+  }
+}
+
+// A second copy of an email is passed over. Otherwise it would conflict with its own figures, or
+// bring in a revision that was rejected the first time for arriving before its base.
+pub fn Ledger.add(edit self, email: Email, email_number: Int) {
+  claim @seen_emails.has(email) and @seen_emails.has_all(old @seen_emails)
+  claim if (old @seen_emails).has(email) {
+    identical(self, old self)
+  } else {
+    entry_count(self)
+      >= entry_count(old self) + email.flaws.size + email.lines.count(line => not line.is_quoted)
+  }
+
+  // Only a copy is passed over.
+  claim every other: Email {
+    other == email or @seen_emails.has(other) == (old @seen_emails).has(other)
+  }
+
+  if @seen_emails.has(email) { return }
+  _ = @seen_emails.add(email)
+
+  source = Source { surveyor: email.surveyor, email_number, date: email.date() }
+  for flaw in email.flaws { @unused.push(Unused { source, reason: :flawed_email(flaw) }) }
+  for line in email.lines { @add_line(line, source) }
+}
+
+// Nothing calls this. It states that going through a mailbox a second time changes nothing.
+pub fn second_reading_changes_nothing(mailbox: [Email]) -> ProofOnly<Bool> {
+  claim result
+
+  var ledger = Ledger.new()
+  for at, email in mailbox {
+    invariant every done in mailbox[..at] { ledger.seen_emails.has(done) }
+
+    ledger.add(email, at + 1)
+  }
+
+  spec after_first = ledger
+  for at, email in mailbox {
+    invariant identical(ledger, after_first)
+
+    ledger.add(email, mailbox.size + at + 1)
+  }
+
+  proof_only(identical(ledger, after_first))
+}
