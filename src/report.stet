@@ -98,7 +98,7 @@ pub fn write(ledger: Ledger) -> Text {
   item_count = bill.items.size.with_noun("item", "items")
   conflict_count = bill.conflicts.size.with_noun("conflict", "conflicts")
   var sections: List<Text> = [
-    "Bill of quantities: {item_count}, {conflict_count}, {ledger.unused.size} not used\n",
+    "Bill of quantities: {item_count}, {conflict_count}, {ledger.unused.size.with_commas()} not used\n",
   ]
 
   for trade in trades.group(bill) { sections.push(trade_section(trade)) }
