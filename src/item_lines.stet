@@ -6,6 +6,8 @@ import ./bills { Measurement, Revision }
 import ./codes
 import ./quantities
 
+const digits_and_point = ascii_set("0123456789.")
+
 pub table Mistake    | message: Str {
   wrong_form         | "expected CODE QUANTITY UNIT rev NUMBER base NUMBER"
   bad_code           | "the code should be a trade, a hyphen and a number, as in CONC-010"
@@ -47,29 +49,48 @@ fn read_measurement(line: Str) -> Measurement {
 
 fn starts_with_digit(word: Str) -> Bool { word.get(0) is some(first) and first.is_digit() }
 
+// Whether the words have something like "rev 2" or "rev2".
 fn has_number_after(label: Str, words: [Str]) -> Bool {
-  for at in 1..words.size {
-    if words[at - 1].equals_no_case_ascii(label) and starts_with_digit(words[at]) { return true }
+  for at, word in words {
+    rest = word.strip_prefix(label) else continue
+    number = if rest.is_empty() { words.get(at + 1) else "" } else { rest }
+    if starts_with_digit(number) { return true }
   }
 
   false
 }
 
+// Whether the words have something like "12.5 m3" or "12.5m3".
+fn has_amount(words: [Str]) -> Bool {
+  for at, word in words {
+    if not starts_with_digit(word) { continue }
+    rest = word[word.bytes.skip(0, digits_and_point)..]
+    unit = if rest.is_empty() { words.get(at + 1) else "" } else { rest }
+    if quantities.read_unit(unit) is not none { return true }
+  }
+
+  false
+}
+
+fn is_code(word: Str) -> Bool { codes.read(word) is not none }
+
 // Tells an attempt at an item line from prose. It leans toward yes, since a false alarm costs less
 // than a lost figure.
 fn looks_like_item_line(line: Str) -> Bool {
+  lowered = line.lower_ascii()
   words = unicode
-    .split_where(line, c => c.is_space() or c is ',' | ':' | ';' | '|' | '=')
+    .split_where(lowered, c => c.is_space() or c is ',' | ':' | ';' | '|' | '=')
     .map(word => unicode.trim_where(word, unicode.is_punctuation_or_symbol))
     .filter(word => not word.is_empty())
 
-  has_revision = has_number_after("rev", words)
-  has_base = has_number_after("base", words)
-  if words is [first, second, ..] and codes.read(first) is not none {
-    starts_with_digit(second) or has_revision or has_base
-  } else {
-    has_revision and has_base
-  }
+  if words is [first, second, ..] and is_code(first) and starts_with_digit(second) { return true }
+  signs = [
+    words.any(is_code),
+    has_amount(words),
+    has_number_after("rev", words),
+    has_number_after("base", words),
+  ]
+  signs.count(is_present => is_present) >= 2
 }
 
 // Returns none for prose.

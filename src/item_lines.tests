@@ -32,6 +32,7 @@ test "prose is passed over" {
       "CONC-010 base slab is next",
       "Re-measured 3 walls against drawing rev 4",
       "Thanks for CONC-010",
+      "The pour was about 40 m3.",
     )
   ).is_empty()
 }
@@ -56,6 +57,9 @@ test "a near miss isn't taken for prose" {
       "CONC-010 is 12.5 m3 now, rev 2",
       "CONC-010 12.5 m3 base 1 rev 2",
       "CONC 010 12.5 m3 rev=2 base=1",
+      "Please note CONC-010 is now 12.5 m3.",
+      "CONC010 12.5 m3 rev2 base1",
+      "1. CONC-010 12.5m3 r2 b1",
       "- {sample}",
       "{sample} (approx)",
     )
