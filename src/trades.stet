@@ -51,6 +51,7 @@ pub fn group(bill: Bill) -> List<Trade> {
   claim every trade in result { adds_up(trade.totals, trade.items) }
 
   // No item is left out, counted twice or put under another trade.
+  claim every trade in result { result.count(other => other.name == trade.name) == 1 }
   claim every item in all_items {
     result.any(trade => trade.name == item.current.measurement.code.trade)
   }
@@ -63,7 +64,11 @@ pub fn group(bill: Bill) -> List<Trade> {
   }
 
   var trades = List<Trade>()
-  for name, members in bill.items.values().group_by(trade_of) {
+  by_trade = bill.items.values().group_by(trade_of)
+  for name, members in by_trade {
+    invariant every trade in trades { not _rest.has(trade.name) }
+    invariant every key: Text { trades.count(trade => trade.name == key) <= 1 }
+
     items = members.sorted_by(item => item.current.measurement.code.sort_key())
     trades.push(Trade { name, totals: totals_of(items), items })
   }
