@@ -24,3 +24,27 @@
 5. Reading the same mailbox twice gives the same bill, and an email that's in it twice counts once.
 6. No measurement goes missing in silence: it's in an item's history, or listed as a conflict, or
    listed as not used, with the reason.
+
+## Other rules that a user would notice
+
+- Emails are applied in file order, whatever their dates, and each line stands or falls alone.
+- A revision that arrives before its base is a conflict, and stays one. It can be sent again.
+- A revision of an item that has no figure, on a base other than 0, is a conflict with one surveyor.
+- A revision on the right base whose own number isn't higher is listed as not used. Numbers may skip.
+- An email is a copy if its Message-ID, Date, sender and item lines match an earlier one's, and the
+  same parts of it are unreadable. The same line in a new email is a new revision, so it conflicts
+  with its own first sending if that was taken.
+- A quoted line is never applied. That's one after `>`, or below the start of a forwarded or original
+  message. It's listed as not used unless an earlier email has it.
+- A line in the wrong form is listed as not used if it begins with a code and a number, or has any
+  two of a code, an amount with a unit, a `rev` number and a `base` number. Anything else is prose.
+  Subjects aren't read.
+- HTML isn't read, and is listed if it has no plain text version. Attachments aren't read, and are
+  listed if they're text or an email, or if the email has no item lines of its own.
+- None of an email is used if it's damaged, is marked as deleted, or hasn't exactly one From address.
+  The address is taken on trust.
+- CONC-10 and CONC-010 are different items. Codes are sorted as people count, so 9 comes before 10.
+- A quantity may be 0, and its item stays in the bill.
+- A quantity's count of smallest parts, and a revision number, have to be below 2^63. Totals have no
+  limit.
+- An email is named by its place in the mailbox, and by the day in its Date field.
