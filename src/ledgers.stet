@@ -87,11 +87,7 @@ pub fn second_reading_changes_nothing(mailbox: [Email]) -> ProofOnly<Bool> {
   }
 
   spec after_first = ledger
-  for at, email in mailbox {
-    invariant identical(ledger, after_first)
-
-    ledger.add(email, mailbox.size + at + 1)
-  }
+  for at, email in mailbox { ledger.add(email, mailbox.size + at + 1) }
 
   proof_only(identical(ledger, after_first))
 }

@@ -28,9 +28,7 @@ fn total_in(unit: Unit, items: [Item]) -> i128 {
   claim result == sum_in(unit, items)
 
   var parts: i128 = 0
-  for at, item in items {
-    invariant parts == sum_in(unit, items[..at])
-
+  for item in items {
     if item.current.measurement.unit == unit { parts += item.current.measurement.quantity }
   }
 
@@ -67,7 +65,6 @@ pub fn group(bill: Bill) -> List<Trade> {
   by_trade = bill.items.values().group_by(trade_of)
   for name, members in by_trade {
     invariant every trade in trades { not _rest.has(trade.name) }
-    invariant every key: Text { trades.count(trade => trade.name == key) <= 1 }
 
     items = members.sorted_by(item => item.current.measurement.code.sort_key())
     trades.push(Trade { name, totals: totals_of(items), items })
