@@ -13,6 +13,9 @@
    thousandths, and `12 m` is twelve metres. The spec names no units, so README.md lists ours.
 5. **May a revision change an item's unit?** Yes, if its base matches. The history shows both.
 6. **When is a conflict settled?** The spec doesn't say, so it's always listed.
+7. **Can a picture hold a measurement?** One that's beside item lines is taken for a site photo or a
+   logo, and isn't listed, or most bills would end with a warning. So a photographed dimension sheet
+   that's sent with typed lines passes without a word.
 
 ## Rules that must always hold
 
@@ -39,8 +42,9 @@
 - A line in the wrong form is listed as not used if it begins with a code and a number, or has any
   two of a code, an amount with a unit, a `rev` number and a `base` number. Anything else is prose.
   Subjects aren't read.
-- HTML isn't read, and is listed if it has no plain text version. Attachments aren't read, and are
-  listed if they're text or an email, or if the email has no item lines of its own.
+- HTML isn't read, and is listed if it has no plain text version.
+- Attachments aren't read. Each is listed, except for a picture or a digital signature in an email
+  that has item lines of its own.
 - None of an email is used if it's damaged, is marked as deleted, or hasn't exactly one From address.
   The address is taken on trust.
 - CONC-10 and CONC-010 are different items. Codes are sorted as people count, so 9 comes before 10.

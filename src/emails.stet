@@ -45,11 +45,16 @@ fn plain_text(parts: [mime.Part]) -> Text {
   text
 }
 
-// Attachments aren't read. Photos and drawings beside item lines are usual, so they pass without
-// comment, but text or an email may hold more figures, and so may any file that comes alone.
+fn is_picture_or_signature(kind: Str) -> Bool {
+  kind.starts_with("image/")
+    or kind is "application/pgp-signature" | "application/pkcs7-signature"
+      | "application/x-pkcs7-signature"
+}
+
+// Attachments aren't read. Photos, logos and signatures beside item lines are usual, so they pass
+// without comment. Any other kind of file may hold more figures, and so may any that comes alone.
 fn may_hold_figures(attachment: mime.Part, has_item_lines: Bool) -> Bool {
-  kind = attachment.headers.content_type()
-  not has_item_lines or kind.starts_with("text/") or kind.starts_with("message/")
+  not has_item_lines or not is_picture_or_signature(attachment.headers.content_type())
 }
 
 // Returns the message's item lines, and the parts that were passed over but might have more.

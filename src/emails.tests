@@ -12,8 +12,10 @@ fn multipart(kind: Str, parts: [Str]) -> Text {
   "{from_ann}Content-Type: multipart/{kind}; boundary=b\n\n{body}--b--\n"
 }
 
+// The contents are a whole email, so that they suit any kind.
 fn attached(kind: Str, name: Str) -> Text {
-  "Content-Type: {kind}\nContent-Disposition: attachment; filename={name}\n\nB-1 1 m rev 1 base 0"
+  contents = "From: bob\n\nB-1 1 m rev 1 base 0"
+  "Content-Type: {kind}\nContent-Disposition: attachment; filename={name}\n\n{contents}"
 }
 
 fn expect_only_the_item_line(email: Email) {
@@ -54,20 +56,48 @@ test "HTML alone is a flaw" {
   expect email.lines.is_empty() and email.flaws == [:html_only]
 }
 
-test "a photo beside item lines is no flaw" {
-  expect_only_the_item_line(email_of(multipart("mixed", [
-    plain_part,
-    attached("image/png", "a.png"),
-  ])))
+test "a photo or a signature beside item lines is no flaw" {
+  kind = each("image/png", "IMAGE/JPEG", "application/pgp-signature", "application/pkcs7-signature")
+  expect_only_the_item_line(email_of(multipart("mixed", [plain_part, attached(kind, "a")])))
 }
 
-test "an attachment that may hold figures is a flaw" {
-  beside =
-    email_of(multipart("mixed", [plain_part, attached(each("text/csv", "text/plain"), "more")]))
-  expect beside.lines == item_lines.find(item_line) and beside.flaws == [:attachment("more")]
+test "any other attachment beside item lines is a flaw" {
+  kind = each(
+    "text/csv",
+    "text/plain",
+    "message/rfc822",
+    "application/vnd.ms-excel",
+    "application/vnd.openxmlformats-officedocument.spreadsheetml.sheet",
+    "application/pdf",
+    "application/zip",
+    "application/ms-tnef",
+    "application/octet-stream",
+    "unheard/of",
+  )
 
-  alone = email_of(multipart("mixed", ["\nSee the file.", attached("application/pdf", "a.pdf")]))
-  expect alone.lines.is_empty() and alone.flaws == [:attachment("a.pdf")]
+  email = email_of(multipart("mixed", [plain_part, attached(kind, "more")]))
+  expect email.lines == item_lines.find(item_line) and email.flaws == [:attachment("more")]
+}
+
+test "even a photo is a flaw in an email with no item lines of its own" {
+  text = each("\nSee the file.", "\n> {item_line}")
+  email = email_of(multipart("mixed", [text, attached(each("application/pdf", "image/png"), "a")]))
+  expect email.lines.all(line => line.is_quoted) and email.flaws == [:attachment("a")]
+}
+
+test "a file is a flaw if it's uuencoded in the text, or is inside the HTML version" {
+  sheet =
+    "Content-Type: application/vnd.ms-excel\nContent-Disposition: inline; filename=rest.xls\n\nx"
+  rich_version =
+    "Content-Type: multipart/mixed; boundary=c\n\n--c\n{html_part}\n--c\n{sheet}\n--c--"
+  email = email_of(
+    each(
+      "{from_ann}\n{item_line}\n\nbegin 644 rest.xls\n#86)C\n`\nend\n",
+      multipart("alternative", [plain_part, rich_version]),
+    )
+  )
+
+  expect email.lines == item_lines.find(item_line) and email.flaws == [:attachment("rest.xls")]
 }
 
 test "none of a damaged email is used" {

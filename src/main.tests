@@ -64,6 +64,43 @@ test "a line that isn't used gives 1, and the rest of the bill" with scenarios {
   })
 }
 
+test "a spreadsheet beside an item line is listed, and gives 1" with scenarios {
+  message = """
+    From: ann
+    Content-Type: multipart/mixed; boundary=b
+
+    --b
+
+    A-1 3 nr rev 1 base 0
+    --b
+    Content-Type: application/vnd.ms-excel
+    Content-Disposition: attachment; filename=rest.xls
+
+    The other figures
+    --b--
+
+    """
+
+  with_tool(() => {
+    expect run_command("", input: separator + message) == CommandResult {
+      exit_code: 1,
+      stdout: """
+        Bill of quantities: 1 item, 0 conflicts, 1 not used
+
+        Trade A
+          A-1    3  nr  rev 1, from ann (email 1)
+          Total  3  nr
+
+        Not used
+          The attachment rest.xls, from ann (email 1)
+            Reason: attachments aren't read.
+
+        """,
+      stderr: "boq: some figures may be missing: see \"Not used\" at the end of the bill\n",
+    }
+  })
+}
+
 test "a mailbox that can't be read gives 2, and no bill" with scenarios {
   with_tool(() => {
     expect run_command("x")
