@@ -51,4 +51,6 @@
 - A quantity may be 0, and its item stays in the bill.
 - A quantity's count of smallest parts, and a revision number, have to be below 2^63. Totals have no
   limit.
-- An email is named by its place in the mailbox, and by the day in its Date field.
+- An email is named by its place in the mailbox, and by the day in its Date field. The message
+  in which a mail program keeps its own data (X-IMAP) isn't counted, unless it has something to use
+  or to list.

@@ -23,6 +23,9 @@ const unknown_sender = "unknown sender"
 // The day on the sender's own calendar.
 pub fn Email.date(self) -> time.Date? { zone.parse_email_date(@sent)?.local_time().date }
 
+// Whether it has nothing to apply, and nothing to list.
+pub fn Email.is_empty(self) -> Bool { @lines.is_empty() and @flaws.is_empty() }
+
 // Returns none unless the email is from exactly one address, since a conflict has to name someone.
 fn read_surveyor(headers: mime.Headers) -> Text? {
   [field] = headers.get_all("from") else return none

@@ -23,9 +23,13 @@ fn read_mailbox(path: Path?) -> Ledger {
 
   var ledger = Ledger.new(), email_number = 0
   while reader.next(() => input.next()) is some(message) {
-    if message.is_folder_data() { continue }
+    // Any sender can write the field that marks a mail program's own data, so it's read too.
+    is_folder_data = message.is_folder_data()
+    email = emails.read(message)
+    if is_folder_data and email.is_empty() { continue }
+
     email_number += 1
-    ledger.add(emails.read(message), email_number)
+    ledger.add(email, email_number)
   }
 
   ledger

@@ -32,6 +32,14 @@ test "a mail program's own data isn't counted as an email" with scenarios {
   })
 }
 
+test "an email that's marked as such data is still used" with scenarios {
+  field = each("Subject: First measure", "Subject: Slab and doors")
+  input = site_mailbox.replace(field, "X-IMAP: 1799000000 0000000003\n{field}")
+  with_tool(() => {
+    expect run_command("", input: input) == CommandResult { stdout: site_bill }
+  })
+}
+
 test "an empty mailbox gives an empty bill" with scenarios {
   with_tool(() => {
     expect run_command("")
