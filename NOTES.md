@@ -41,8 +41,10 @@
   message. It's listed as not used unless an earlier email has it.
 - A line in the wrong form is listed as not used if it begins with a code and a number, or has any
   two of a code, an amount with a unit, a `rev` number and a `base` number. Anything else is prose.
-  Subjects aren't read.
-- HTML isn't read, and is listed if it has no plain text version.
+- Only an email's plain text is applied. HTML is listed if it has no plain text version.
+- A correctly written measurement that the plain text lacks is listed as not used, if it's in the
+  subject, in another version of the text, or before or after a multipart's parts. A mistyped one
+  there isn't noticed.
 - Attachments aren't read. Each is listed, except for a picture or a digital signature in an email
   that has item lines of its own.
 - None of an email is used if it's damaged, is marked as deleted, or hasn't exactly one From address.

@@ -1,12 +1,20 @@
 // Reduces a message in the mailbox to what the bill needs from it.
+import html
 import time
 import zone
 import extra/mbox
 import extra/mime
+import ./bills { Measurement }
 import ./item_lines { ItemLine }
 
 // Why some or all of an email wasn't read.
-pub type Flaw = damaged(detail: Text) | html_only | attachment(name: Text) | no_sender | deleted
+pub type Flaw =
+  | damaged(detail: Text)
+  | html_only
+  | attachment(name: Text)
+  | outside_text(Measurement)
+  | no_sender
+  | deleted
 
 // Two copies of one email are equal, whatever mail programs have added to their headers. The
 // `message_id` and `sent` fields are here to tell a copy from a new email with the same lines.
@@ -60,19 +68,71 @@ fn may_hold_figures(attachment: mime.Part, has_item_lines: Bool) -> Bool {
   not has_item_lines or not is_picture_or_signature(attachment.headers.content_type())
 }
 
+// Any tag but those that only style a run of text is taken to part two words.
+fn without_tags(page: Str) -> Text {
+  var text = ""
+  for token in html.tokenizer(page) {
+    match token {
+      :text(run) => text += run
+      :start(html.Tag { name, .. }) | :end(name) => if name is not "a" | "b" | "i" | "u" | "em"
+          | "strong" | "span" | "font" | "sup" {
+        text += " "
+      }
+      :comment(_) => {}
+    }
+  }
+
+  text
+}
+
+// Returns the text in `part` that's neither in `covered` nor inside one of them: other versions of
+// the email's text, and whatever comes before a multipart's first part or after its last.
+fn text_besides(covered: [mime.Part], part: mime.Part) -> Text {
+  if not part.is_multipart {
+    if covered.any(other => part.start <= other.start < part.end) { return "" }
+    text = part.text_lossy()
+    return if part.headers.content_type() == "text/html" { without_tags(text) } else { text }
+  }
+
+  var text = "", done = 0
+  for inner in part.parts {
+    text += part.body[done..inner.start - part.body_start].utf8_lossy()
+    text += "\n{text_besides(covered, inner)}\n"
+    done = inner.end - part.body_start
+  }
+
+  text + part.body[done..].utf8_lossy()
+}
+
+// Returns the measurements in the subject, or in any other text that isn't used, that `text` lacks.
+fn measurements_outside(text: Str, message: mime.Part, covered: [mime.Part]) -> List<Measurement> {
+  subject = message.headers.get_text("subject") else ""
+  var outside = item_lines.find_anywhere("{subject}\n{text_besides(covered, message)}")
+  if outside.is_empty() { return [] }
+
+  var known = Set.of(item_lines.find_anywhere(text))
+  outside.filter(measurement => known.add(measurement))
+}
+
 // Returns the message's item lines, and the parts that were passed over but might have more.
 fn read_body(message: mime.Part) -> (List<ItemLine>, List<Flaw>) {
   body = message.body_parts("text/plain")
-  lines = item_lines.find(plain_text(body))
+  attachments = message.attachments()
+  text = plain_text(body)
+  lines = item_lines.find(text)
   var flaws = List<Flaw>()
   if not body.all(is_plain_text) { flaws.push(:html_only) }
 
   has_item_lines = lines.any(line => not line.is_quoted)
-  for attachment in message.attachments() {
+  for attachment in attachments {
     was_read = body.any(part => part.start == attachment.start and is_plain_text(part))
     if not was_read and may_hold_figures(attachment, has_item_lines) {
       flaws.push(:attachment(attachment.headers.file_name() else attachment.headers.content_type()))
     }
+  }
+
+  for measurement in measurements_outside(text, message, body + attachments) {
+    flaws.push(:outside_text(measurement))
   }
 
   (lines, flaws)

@@ -1,4 +1,5 @@
 import codec
+import ./helpers { figure }
 
 const item_line = "A-1 2.5 m rev 1 base 0"
 const from_ann = "From: Ann Lee <ann@site.example>\n"
@@ -54,6 +55,43 @@ test "text that's sent as both plain and HTML is read once" {
 test "HTML alone is a flaw" {
   email = email_of("{from_ann}{html_part}")
   expect email.lines.is_empty() and email.flaws == [:html_only]
+}
+
+const other_line = "B-1 2 m3 rev 1 base 0"
+const other_line_is_outside = Flaw.outside_text(figure("B-1", 2000).measurement)
+
+test "a measurement that's only in the HTML version is a flaw" {
+  text = each("", "Please read this in HTML.", item_line)
+  page = each(
+    "<p>{other_line}</p><p>{other_line}</p>",
+    "<div>Hello<br><b>B-</b><span>1</span>&nbsp;2 m&sup3; rev 1 base 0</div>",
+    "<tr><td>B-1<td>2<td>m<sup>3</sup><td>rev 1<td>base 0<!-- end --></tr>",
+  )
+
+  email = email_of(multipart("alternative", [
+    "Content-Type: text/plain\n\n{text}",
+    "Content-Type: text/html\n\n{page}",
+  ]))
+
+  expect email.lines == item_lines.find(text) and email.flaws == [other_line_is_outside]
+}
+
+test "so is one in the subject, in another plain version, or around the parts" {
+  email = email_of(
+    each(
+      "{from_ann}Subject: Re: {other_line}\n\n{item_line}",
+      multipart("alternative", ["\n{other_line}", plain_part]),
+      multipart("mixed", [plain_part]).replace("\n\n--b", "\n\n{other_line}\n--b"),
+      multipart("mixed", [plain_part]) + other_line,
+    )
+  )
+
+  expect email.lines == item_lines.find(item_line) and email.flaws == [other_line_is_outside]
+}
+
+test "a subject that repeats an item line, or only names an item, is no flaw" {
+  subject = each(item_line, "Re: a-1 2.50 M rev 1 base 0", "A-1 rev 1")
+  expect_only_the_item_line(email_of("{from_ann}Subject: {subject}\n\n{item_line}"))
 }
 
 test "a photo or a signature beside item lines is no flaw" {
@@ -131,4 +169,70 @@ test "a copy of an email equals it, and a new email with the same lines doesn't"
     == email_of(original)
   expect email_of(original.replace("<1@x>", "<2@x>")) != email_of(original)
   expect email_of(original.replace("09:00", "09:01")) != email_of(original)
+}
+
+table Content | kind: Str {
+  plain       | "text/plain"
+  page        | "text/html"
+  rich        | "text/enriched"
+  sheet       | "application/vnd.ms-excel"
+}
+
+type Grouping = mixed | alternative | related | signed | digest
+type Piece = open(Grouping) | close | leaf(Content, is_named: Bool)
+type Pieces = List<Piece> where it.size <= 12
+
+// Writes nested parts. The leaf at each position measures the item A-position, and may have that
+// position as its file name.
+fn nested_message(outermost: Grouping, pieces: Pieces) -> Text {
+  var message = "{from_ann}Content-Type: multipart/{outermost.name}; boundary=top\n\n"
+  var boundaries: List<Text> = ["top"]
+  for at, piece in pieces {
+    boundary = copy boundaries[boundaries.size - 1]
+    match piece {
+      :open(grouping) => {
+        message += "--{boundary}\nContent-Type: multipart/{grouping.name}; boundary=b{at}b\n\n"
+        message += "--b{at}b\nContent-Type: text/plain\n\n\n"
+        boundaries.push("b{at}b")
+      }
+      :close => if boundaries.size > 1 {
+        message += "--{boundary}--\n"
+        _ = boundaries.pop()
+      }
+      :leaf(content, is_named) => {
+        name = if is_named { "; name={at}" } else { "" }
+        message += "--{boundary}\nContent-Type: {content.kind}{name}\n\nA-{at} 1 m rev 1 base 0\n"
+      }
+    }
+  }
+
+  for _, boundary in reverse boundaries { message += "--{boundary}--\n" }
+  message
+}
+
+test "however the parts are nested, each one's measurement is read or flagged" (
+  outermost: Grouping,
+  pieces: Pieces,
+) {
+  email = email_of(nested_message(outermost, pieces))
+  for at, piece in pieces {
+    :leaf(content, is_named) = piece else continue
+    measurement = figure("A-{at}", 1000, unit: :m).measurement
+    expect email.lines.has(ItemLine { reading: :valid(measurement), is_quoted: false })
+      or email.flaws.has(:outside_text(measurement))
+      or email.flaws.has(:attachment(if is_named { "{at}" } else { content.kind }))
+      or (content == :page and email.flaws.has(:html_only))
+  }
+}
+
+test "nested parts with a line left out don't crash the reader" (
+  outermost: Grouping,
+  pieces: Pieces,
+  has_cr: Bool,
+) {
+  lines = nested_message(outermost, pieces).lines().map(line => Text(line))
+  for at in 1..lines.size {
+    email = email_of((lines[..at] + lines[at + 1..]).join(if has_cr { "\r\n" } else { "\n" }))
+    expect email.surveyor == "ann@site.example"
+  }
 }

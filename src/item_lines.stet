@@ -125,3 +125,21 @@ pub fn find(text: Str) -> List<ItemLine> {
 
   found
 }
+
+// Returns each measurement that's written out in full, even in the middle of a line or over
+// several.
+pub fn find_anywhere(text: Str) -> List<Measurement> {
+  lowered = text.lower_ascii()
+  if not lowered.contains("base") { return [] }  // Most text has none, and needn't be split.
+
+  words = unicode.words(lowered)
+  var found = List<Measurement>()
+  for at in 0..words.size {
+    candidate = words[at..].first_items(7)
+    if candidate is not [_, _, _, "rev", _, "base", _] { continue }
+    measurement = read_measurement(candidate.join(" ")) catch _ { continue }
+    found.push(measurement)
+  }
+
+  found
+}

@@ -87,3 +87,10 @@ test "everything below the start of an earlier email is quoted" {
 test "prose that begins with From: doesn't start an earlier email" {
   expect find("From: gridline A\nTo: gridline C\n{sample}").map(line => line.is_quoted) == [false]
 }
+
+test "a whole measurement is found anywhere in a text, and a part of one isn't" {
+  text =
+    each(sample, "Re: {sample} again", sample.replace(" ", "\n"), "A-1 1 yd rev 1 base 0 {sample}")
+  expect find_anywhere(text).map(found => Reading.valid(found)) == [sample_reading]
+  expect find_anywhere(each("", "base", "CONC-010 12.5 m3 rev 2 base", "rev 2 base 1")).is_empty()
+}

@@ -69,6 +69,8 @@ fn describe_unused(unused: Unused) -> (Text, Text) {
     :flawed_email(:damaged(detail)) => ("The whole email", "it can't be read: {detail}")
     :flawed_email(:html_only) => ("Text in HTML", "only plain text is read")
     :flawed_email(:attachment(name)) => ("The attachment {name}", "attachments aren't read")
+    :flawed_email(:outside_text(measurement)) =>
+      (as_item_line(measurement), "it isn't in the email's plain text")
     :flawed_email(:no_sender) => ("The whole email", "its From field should have one address")
     :flawed_email(:deleted) => ("The whole email", "it's marked as deleted")
     :mistyped(text, mistake) => (text, mistake.message)

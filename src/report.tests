@@ -1,4 +1,5 @@
 import ./emails { Email }
+import ./helpers { figure }
 import ./item_lines
 
 fn email(surveyor: Str, text: Str) -> Email {
@@ -64,10 +65,17 @@ test "whatever isn't used is listed with its reason" {
     email("ann", "A-1\t1 yd rev 1 base 0\nA-1 1 nr rev 0 base 0\n> A-2 1 nr rev 1 base 0\n> A-3 1"),
     Email {
       ..email("bob", ""),
-      flaws: [:damaged("why"), :html_only, :attachment("a.csv"), :no_sender, :deleted],
+      flaws: [
+        :damaged("why"),
+        :html_only,
+        :attachment("a.csv"),
+        :outside_text(figure("A-4", 1).measurement),
+        :no_sender,
+        :deleted,
+      ],
     },
   ]) == """
-    Bill of quantities: 0 items, 0 conflicts, 9 not used
+    Bill of quantities: 0 items, 0 conflicts, 10 not used
 
     Not used
       A-1 1 yd rev 1 base 0, from ann (email 1)
@@ -84,6 +92,8 @@ test "whatever isn't used is listed with its reason" {
         Reason: only plain text is read.
       The attachment a.csv, from bob (email 2)
         Reason: attachments aren't read.
+      A-4 0.001 m3 rev 1 base 0, from bob (email 2)
+        Reason: it isn't in the email's plain text.
       The whole email, from bob (email 2)
         Reason: its From field should have one address.
       The whole email, from bob (email 2)
