@@ -35,8 +35,9 @@
 - A revision of an item that has no figure, on a base other than 0, is a conflict with one surveyor.
 - A revision on the right base whose own number isn't higher is listed as not used. Numbers may skip.
 - An email is a copy if its Message-ID, Date, sender and item lines match an earlier one's, and the
-  same parts of it are unreadable. The same line in a new email is a new revision, so it conflicts
-  with its own first sending if that was taken.
+  same parts of it are unreadable. If some are, and it has no Message-ID, its body has to match too.
+- The same line in a new email is a new revision, so it conflicts with its own first sending if that
+  was taken.
 - A quoted line is never applied. That's one after `>`, or below the start of a forwarded or original
   message. It's listed as not used unless an earlier email has it.
 - A line in the wrong form is listed as not used if it begins with a code and a number, or has any

@@ -1,5 +1,6 @@
 // Reduces a message in the mailbox to what the bill needs from it.
 import html
+import sha256
 import time
 import zone
 import extra/mbox
@@ -145,6 +146,12 @@ fn Email.withhold_lines(edit self, flaw: Flaw) {
   @lines.clear()
 }
 
+// Stands in for a missing Message-ID. Two emails that couldn't be read in full may differ in just
+// the parts that weren't, and then both have to be listed. Line endings and spacing don't count.
+fn fingerprint(message: mime.Part) -> List<u8> {
+  copy sha256.sha256(message.body.filter(byte => not byte.is_space()))[..]
+}
+
 pub fn read(take stored: mbox.Message) -> Email {
   flags = stored.take_flags()
   (message, problems) = mime.parse(stored.bytes, mime.Limits {})
@@ -166,5 +173,9 @@ pub fn read(take stored: mbox.Message) -> Email {
   // Some mail programs keep a deleted email in the file until they compact it.
   if flags.standard.has(:deleted) { email.withhold_lines(:deleted) }
   if surveyor is none { email.withhold_lines(:no_sender) }
+  if email.message_id.is_empty() and not email.flaws.is_empty() {
+    email.message_id = fingerprint(message)
+  }
+
   email
 }

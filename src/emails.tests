@@ -171,6 +171,23 @@ test "a copy of an email equals it, and a new email with the same lines doesn't"
   expect email_of(original.replace("09:00", "09:01")) != email_of(original)
 }
 
+test "with no Message-ID, emails that differ only in what wasn't read aren't copies" {
+  original = each(
+    "{from_ann}{html_part}\n",
+    multipart("mixed", [plain_part, attached("text/csv", "more")]),
+    "Subject: From nobody\n\n{item_line}\n",
+  )
+
+  expect email_of("Status: RO\n{original}\n".replace("\n", "\r\n")) == email_of(original)
+  changed = if original.contains("B-1") {
+    original.replace("B-1", "B-2")
+  } else {
+    original.replace("A-1", "A-2")
+  }
+
+  expect email_of(changed) != email_of(original)
+}
+
 table Content | kind: Str {
   plain       | "text/plain"
   page        | "text/html"
