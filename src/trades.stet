@@ -17,11 +17,19 @@ spec fn sum_in(unit: Unit, items: [Item]) -> Int {
   })
 }
 
-// Each unit that the items use has a total, which is the sum of their current figures in that unit.
+// Each unit that the items use has one total, which is the sum of their current figures in that
+// unit. No other unit has any.
 spec fn adds_up(totals: [Total], items: [Item]) -> Bool {
   (every item in items {
     totals.any(total => total.unit == item.current.measurement.unit)
-  }) and every total in totals { total.parts == sum_in(total.unit, items) }
+  })
+    and (every total in totals {
+      items.any(item => item.current.measurement.unit == total.unit)
+        and total.parts == sum_in(total.unit, items)
+    })
+    and every later in 0..totals.size {
+      every earlier in 0..later { totals[earlier].unit != totals[later].unit }
+    }
 }
 
 fn total_in(unit: Unit, items: [Item]) -> i128 {
@@ -47,6 +55,7 @@ fn totals_of(items: [Item]) -> List<Total> {
 pub fn group(bill: Bill) -> List<Trade> {
   spec all_items = bill.items.values()
   claim every trade in result { adds_up(trade.totals, trade.items) }
+  claim every trade in result { not trade.items.is_empty() }
 
   // No item is left out, counted twice or put under another trade.
   claim every trade in result { result.count(other => other.name == trade.name) == 1 }
