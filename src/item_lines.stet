@@ -30,6 +30,17 @@ fn read_revision(word: Str) -> Revision {
 }
 
 fn read_measurement(line: Str) -> Measurement {
+  // Each part comes from its own word, and no number is changed on the way.
+  claim if succeeds {
+    unicode.words(line.lower_ascii())
+        is [code_word, quantity_word, unit_word, "rev", revision, "base", base]
+      and codes.read(code_word) == result.code
+      and quantities.read_unit(unit_word) == result.unit
+      and quantities.is_exactly(quantity_word, result.quantity, result.unit)
+      and revision.parse_digits(10) == result.revision
+      and base.parse_digits(10) == result.base
+  }
+
   lowered = line.lower_ascii()
   [code_word, quantity_word, unit_word, "rev", revision, "base", base] =
     unicode.words(lowered) else fail Mistake.wrong_form

@@ -12,6 +12,12 @@ test "a quantity is a whole number of the unit's smallest part" {
   expect read("0", :kg) == 0
 }
 
+// The claims take each unit's places from the same table as the code does.
+test "each unit has the places that README.md gives" {
+  expect Unit.all.map(unit => "{format(1, unit)} {unit.name}").join(", ")
+    == "0.001 m, 0.001 m2, 0.001 m3, 0.001 l, 0.001 kg, 0.001 t, 0.01 hr, 1 nr, 1 item"
+}
+
 test "a quantity is never rounded" {
   expect read("1.0005", :m) fails :too_precise
   expect read("1.125", :hr) fails :too_precise
