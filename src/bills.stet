@@ -41,11 +41,11 @@ pub type Bill {
 
 pub fn Bill.new() -> Bill { Bill {} }
 
-spec fn revision_of(figure: Figure?) -> Int {
+pub spec fn revision_of(figure: Figure?) -> Int {
   if figure is some(known) { known.measurement.revision } else { 0 }
 }
 
-spec fn follows(later: Figure, earlier: Figure?) -> Bool {
+pub spec fn follows(later: Figure, earlier: Figure?) -> Bool {
   later.measurement.base == revision_of(earlier)
     and later.measurement.revision > revision_of(earlier)
 }
@@ -61,7 +61,7 @@ spec fn Bill.figure_of(self, code: Code) -> Figure? {
   if @items.get(code) is some(item) { item.current } else { none }
 }
 
-spec fn Bill.history_of(self, code: Code) -> [Figure] {
+pub spec fn Bill.history_of(self, code: Code) -> [Figure] {
   if @items.get(code) is some(item) { item.superseded + [item.current] } else { [] }
 }
 

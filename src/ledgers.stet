@@ -1,7 +1,9 @@
 // Applies emails to the bill in order, and lists whatever in them couldn't be used.
 import ./bills { Bill, Figure, Measurement, Source }
+import ./codes { Code }
 import ./emails { Email, Flaw }
 import ./item_lines { ItemLine, Mistake, Reading }
+import ./rules { Entry }
 
 pub type Reason =
   | flawed_email(Flaw)
@@ -16,7 +18,14 @@ pub type Ledger {
   pub readonly unused: List<Unused> = [],
   seen_emails: Set<Email> = Set(),
   seen_lines: Set<Reading> = Set(),
+  pub readonly entries: ProofOnly<List<Entry>> = proof_only([]),  // all that it has been given
 }
+  claim every code: Code { @bill.history_of(code) == rules.history(@entries, code) }
+  claim @bill.conflicts == rules.conflicts(@entries)
+  claim @unused == rules.unused(@entries)
+  claim every reading: Reading {
+    @seen_lines.has(reading) == rules.mentions(@entries, reading)
+  }
 
 pub fn Ledger.new() -> Ledger { Ledger {} }
 
@@ -25,7 +34,15 @@ spec fn entry_count(ledger: Ledger) -> Int {
   ledger.bill.figure_count() + ledger.bill.conflicts.size + ledger.unused.size
 }
 
+fn Ledger.add_flaw(edit self, flaw: Flaw, source: Source) {
+  claim @entries == old @entries + [Entry { content: :flaw(flaw), source }]
+
+  @entries = proof_only(@entries + [Entry { content: :flaw(flaw), source }])
+  @unused.push(Unused { source, reason: :flawed_email(flaw) })
+}
+
 fn Ledger.add_line(edit self, line: ItemLine, source: Source) {
+  claim @entries == old @entries + [Entry { content: :line(line), source }]
   claim entry_count(self)
     == entry_count(old self)
       + if line.is_quoted and (old @seen_lines).has(line.reading) { 0 } else { 1 }
@@ -33,6 +50,7 @@ fn Ledger.add_line(edit self, line: ItemLine, source: Source) {
   // A reply never revises an item, or causes a conflict, by quoting it.
   claim if line.is_quoted { identical(@bill, old @bill) }
 
+  @entries = proof_only(@entries + [Entry { content: :line(line), source }])
   is_new = @seen_lines.add(line.reading)
   if line.is_quoted {
     if is_new {
@@ -62,6 +80,16 @@ pub fn Ledger.add(edit self, email: Email, email_number: Int) {
       >= entry_count(old self) + email.flaws.size + email.lines.count(line => not line.is_quoted)
   }
 
+  // A new email's lines are all given to the rules, in order, in its own sender's name.
+  claim if not (old @seen_emails).has(email) {
+    @entries
+      == old @entries + rules.entries_from(
+        Source { surveyor: email.surveyor, email_number, date: email.date() },
+        email.flaws,
+        email.lines,
+      )
+  }
+
   // Only a copy is passed over.
   claim every other: Email {
     other == email or @seen_emails.has(other) == (old @seen_emails).has(other)
@@ -71,8 +99,21 @@ pub fn Ledger.add(edit self, email: Email, email_number: Int) {
   _ = @seen_emails.add(email)
 
   source = Source { surveyor: email.surveyor, email_number, date: email.date() }
-  for flaw in email.flaws { @unused.push(Unused { source, reason: :flawed_email(flaw) }) }
-  for line in email.lines { @add_line(line, source) }
+  spec count_before = entry_count(self)
+  for at, flaw in email.flaws {
+    invariant @entries == old @entries + rules.entries_from(source, email.flaws[..at], [])
+    invariant entry_count(self) == count_before + at
+
+    @add_flaw(flaw, source)
+  }
+
+  for at, line in email.lines {
+    invariant @entries == old @entries + rules.entries_from(source, email.flaws, email.lines[..at])
+    invariant entry_count(self)
+      >= count_before + email.flaws.size + email.lines[..at].count(done => not done.is_quoted)
+
+    @add_line(line, source)
+  }
 }
 
 // Nothing calls this. It states that going through a mailbox a second time changes nothing.

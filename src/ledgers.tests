@@ -50,7 +50,9 @@ fn early_revision() -> List<Email> {
 
 test "a revision that came before its base stays a conflict when the mailbox is read twice" {
   twice = ledger_of(early_revision() + early_revision())
-  expect twice == ledger_of(early_revision())
+  once = ledger_of(early_revision())
+  expect twice.bill == once.bill and twice.unused == once.unused
+  expect twice.seen_emails == once.seen_emails and twice.seen_lines == once.seen_lines
   expect twice.current("A-1").revision == 1 and twice.bill.conflicts.size == 1
 }
 
