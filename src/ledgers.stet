@@ -29,6 +29,12 @@ pub type Ledger {
 
 pub fn Ledger.new() -> Ledger { Ledger {} }
 
+// Whether it has been given just these emails, in this order, each with its place as its number.
+pub spec fn Ledger.has_read(self, mailbox: [Email]) -> Bool {
+  @entries == rules.entries_in(mailbox)
+    and every email: Email { @seen_emails.has(email) == mailbox.has(email) }
+}
+
 // How many things the reader of the bill is told about.
 spec fn entry_count(ledger: Ledger) -> Int {
   ledger.bill.figure_count() + ledger.bill.conflicts.size + ledger.unused.size
@@ -82,12 +88,7 @@ pub fn Ledger.add(edit self, email: Email, email_number: Int) {
 
   // A new email's lines are all given to the rules, in order, in its own sender's name.
   claim if not (old @seen_emails).has(email) {
-    @entries
-      == old @entries + rules.entries_from(
-        Source { surveyor: email.surveyor, email_number, date: email.date() },
-        email.flaws,
-        email.lines,
-      )
+    @entries == old @entries + rules.entries_of(email, email_number)
   }
 
   // Only a copy is passed over.

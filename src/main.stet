@@ -5,7 +5,7 @@ import cli
 import io
 import system
 import extra/mbox
-import ./emails
+import ./emails { Email }
 import ./ledgers { Ledger }
 import ./report
 
@@ -17,17 +17,47 @@ data Options {
 
 Options is cli.Cli { mailbox as "MAILBOX" }
 
+// Returns none for the message in which a mail program keeps its own data. Any sender can write the
+// field that marks that one, so it's read too.
+fn read_email(take message: mbox.Message) -> Email? {
+  claim if result is some(email) {
+    email == emails.read(message)
+  } else {
+    emails.read(message).is_empty()
+  }
+
+  is_folder_data = message.is_folder_data()
+  email = emails.read(message)
+  if is_folder_data and email.is_empty() { none } else { email }
+}
+
+spec fn emails_so_far() -> [Email] {
+  read_email.calls.flat_map(call => if call.result is some(some(email)) { [email] } else { [] })
+}
+
 fn read_mailbox(path: Path?) -> Ledger {
+  claim if succeeds { result.has_read(emails_so_far()) }
+
+  // Each message is read once, as it comes, until there are no more.
+  claim before read_email(message) {
+    last mbox.Reader.next returned some(next)
+      and next == message
+      and read_email.calls.size == mbox.Reader.next.calls.size - 1
+  }
+
+  claim if succeeds {
+    last mbox.Reader.next returned none and read_email.calls.size == mbox.Reader.next.calls.size - 1
+  }
+
   var input = io.reader_or_stdin(path), reader = mbox.Reader.new()
   reader.max_message_bytes = system.no_limit
 
   var ledger = Ledger.new(), email_number = 0
   while reader.next(() => input.next()) is some(message) {
-    // Any sender can write the field that marks a mail program's own data, so it's read too.
-    is_folder_data = message.is_folder_data()
-    email = emails.read(message)
-    if is_folder_data and email.is_empty() { continue }
+    invariant ledger.has_read(emails_so_far()) and email_number == emails_so_far().size
+    invariant read_email.calls.size == mbox.Reader.next.calls.size
 
+    email = read_email(message) else continue
     email_number += 1
     ledger.add(email, email_number)
   }
@@ -41,6 +71,15 @@ fn report_error(exit_code: u8, message: Str) -> u8 {
 }
 
 fn main() -> u8 {
+  // What's printed is the report on that ledger, and 0 means that all of it was used.
+  claim before io.write_stdout(bytes) {
+    last read_mailbox returned ledger and bytes == report.write(ledger).bytes
+  }
+
+  claim every read_mailbox returned ledger { result != 0 or ledger.unused.is_empty() }
+  claim if result == 0 { io.write_stdout never failed }
+  claim after read_mailbox returned _ { io.write_stdout called }
+
   options = cli.read<Options>("boq") catch e { return cli.report(e) }
   path = if options.mailbox is some(mailbox) { mailbox.path() } else { none }
   ledger = read_mailbox(path) catch e { return report_error(2, "{e}") }

@@ -16,6 +16,23 @@ pub spec fn entries_from(source: Source, flaws: [Flaw], lines: [ItemLine]) -> [E
     + lines.map(line => Entry { content: :line(line), source })
 }
 
+// `number` is the email's place in the mailbox.
+pub spec fn entries_of(email: Email, number: Int) -> [Entry] {
+  email_number = Int.of(number) else return []
+  entries_from(
+    Source { surveyor: email.surveyor, email_number, date: email.date() },
+    email.flaws,
+    email.lines,
+  )
+}
+
+// Everything in the mailbox, in order, apart from second copies of an email.
+pub spec fn entries_in(mailbox: [Email]) -> [Entry] {
+  email = mailbox.last() else return []
+  earlier = mailbox[..mailbox.size - 1]
+  entries_in(earlier) + if earlier.has(email) { [] } else { entries_of(email, mailbox.size) }
+}
+
 // Only a valid line that's the sender's own offers a figure.
 pub spec fn figure_in(entry: Entry) -> Figure? {
   :line(ItemLine { reading: :valid(measurement), is_quoted: false }) =
