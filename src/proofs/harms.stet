@@ -1,0 +1,118 @@
+// The inductions behind harms.stet.
+part of harms
+
+spec fn were_sent(entries: [Entry], mailbox: [Email]) -> Bool {
+  every entry in entries { was_sent(entry.content, entry.source, mailbox) }
+}
+
+proof fn entries_were_sent(mailbox: [Email]) {
+  claim were_sent(rules.entries_in(mailbox), mailbox)
+
+  if mailbox.last() is some(email) {
+    entries_were_sent(mailbox[..mailbox.size - 1])
+    prove were_sent(rules.entries_in(mailbox[..mailbox.size - 1]), mailbox)
+    prove were_sent(rules.entries_of(email, mailbox.size), mailbox)
+  }
+}
+
+proof fn history_is_genuine(entries: [Entry], mailbox: [Email], code: Code) {
+  require were_sent(entries, mailbox)
+  claim every figure in rules.history(entries, code) { is_genuine(figure, mailbox) }
+
+  if entries.size > 0 {
+    history_is_genuine(entries[..entries.size - 1], mailbox, code)
+  }
+}
+
+proof fn conflicts_are_genuine(entries: [Entry], mailbox: [Email]) {
+  require were_sent(entries, mailbox)
+  claim every conflict in rules.conflicts(entries) {
+    is_genuine(conflict.rejected, mailbox)
+      and if conflict.standing is some(figure) { is_genuine(figure, mailbox) }
+  }
+
+  if entries.last() is some(entry) {
+    earlier = entries[..entries.size - 1]
+    conflicts_are_genuine(earlier, mailbox)
+    if rules.figure_in(entry) is some(figure) {
+      history_is_genuine(earlier, mailbox, figure.measurement.code)
+    }
+  }
+}
+
+proof fn content_has_an_entry(mailbox: [Email], email: Email, content: Content) {
+  require mailbox.has(email), has_content(email, content), mailbox.size <= Int.max_value()
+  claim any entry in rules.entries_in(mailbox) {
+    entry.content == content and entry.source.surveyor == email.surveyor
+  }
+
+  earlier = mailbox[..mailbox.size - 1]
+  if earlier.has(email) {
+    content_has_an_entry(earlier, email, content)
+  } else {
+    prove mailbox.last() == email
+    prove any entry in rules.entries_of(email, mailbox.size) {
+      entry.content == content and entry.source.surveyor == email.surveyor
+    }
+  }
+}
+
+proof fn answers_only_grow(entries: [Entry], count: Int, code: Code) {
+  require 0 <= count <= entries.size
+  claim rules.history(entries[..count], code).is_prefix_of(rules.history(entries, code))
+  claim revision_of(rules.history(entries, code).last())
+    >= revision_of(rules.history(entries[..count], code).last())
+
+  if count < entries.size {
+    answers_only_grow(entries[..entries.size - 1], count, code)
+    prove entries[..entries.size - 1][..count] == entries[..count]
+  }
+}
+
+proof fn lists_only_grow(entries: [Entry], count: Int) {
+  require 0 <= count <= entries.size
+  claim rules.conflicts(entries[..count]).is_prefix_of(rules.conflicts(entries))
+  claim rules.unused(entries[..count]).is_prefix_of(rules.unused(entries))
+
+  if count < entries.size {
+    lists_only_grow(entries[..entries.size - 1], count)
+    prove entries[..entries.size - 1][..count] == entries[..count]
+  }
+}
+
+proof fn entry_is_reported(ledger: Ledger, at: Int) {
+  require 0 <= at < ledger.entries.size
+  claim is_reported(ledger.entries[at].content, ledger.entries[at].source, ledger)
+
+  entry = ledger.entries[at]
+  earlier = ledger.entries[..at]
+  so_far = ledger.entries[..at + 1]
+  prove so_far[..at] == earlier and so_far.last() == entry
+  lists_only_grow(ledger.entries, at + 1)
+  if rules.reason_for(entry, earlier) is some(reason) {
+    prove ledger.unused[rules.unused(earlier).size] == Unused { source: entry.source, reason }
+  } else if rules.conflict_for(entry, earlier) is some(conflict) {
+    prove ledger.bill.conflicts[rules.conflicts(earlier).size] == conflict
+  } else if rules.figure_in(entry) is some(figure) {
+    code = figure.measurement.code
+    answers_only_grow(ledger.entries, at + 1, code)
+    prove ledger.bill.history_of(code)[rules.history(earlier, code).size] == figure
+  }
+}
+
+proof fn only_stale_numbers_are_unused(entries: [Entry]) {
+  claim every unused in rules.unused(entries) {
+    if unused.reason is :not_newer(measurement) { measurement.revision <= measurement.base }
+  }
+
+  if entries.size > 0 { only_stale_numbers_are_unused(entries[..entries.size - 1]) }
+}
+
+proof fn entries_only_grow(mailbox: [Email], more: [Email]) {
+  claim rules.entries_in(mailbox).is_prefix_of(rules.entries_in(mailbox + more))
+
+  if more.size > 0 {
+    entries_only_grow(mailbox, more[..more.size - 1])
+    prove (mailbox + more)[..mailbox.size + more.size - 1] == mailbox + more[..more.size - 1]
+  }
+}
