@@ -5,7 +5,7 @@ import ./main as boq
 // Few values, so that revisions often meet.
 type Surveyor = ann | bob
 type Revision = Int where 0 <= it <= 3
-type Thousandths = Int where 0 <= it <= 99_999
+type Parts = Int where 0 <= it <= 99_999
 
 table Work | code: Str | trade: Str {
   slab     | "A-1"     | "A"
@@ -13,30 +13,59 @@ table Work | code: Str | trade: Str {
   drain    | "B-1"     | "B"
 }
 
-type Unit = m | t
-data Line { work: Work, parts: Thousandths, unit: Unit, revision: Revision, base: Revision }
-data Email { surveyor: Surveyor, lines: List<Line> } where lines.size <= 4
+table Unit | places: Int | scale: Int {
+  m        | 3           | 1000
+  t        | 3           | 1000
+  hr       | 2           | 100
+  nr       | 0           | 1
+}
+
+data Line { work: Work, parts: Parts, unit: Unit, revision: Revision, base: Revision }
+
+// A surveyor may also quote a line, or give it one decimal place too many.
+type Written = own(Line) | quoted(Line) | too_precise(Line)
+
+data Email { surveyor: Surveyor, lines: List<Written>, has_spreadsheet: Bool } where lines.size <= 4
 type Mailbox = List<Email> where it.size <= 10
 
 data Sent { line: Line, from: Text }
 
-fn decimal(parts: Int) -> Text { "{parts / 1000}.{(parts % 1000).zero_pad(3)}" }
-
-fn Line.written(self) -> Text {
-  "{@work.code} {decimal(@parts)} {@unit.name} rev {@revision} base {@base}"
+fn decimal(parts: Int, unit: Unit) -> Text {
+  if unit == :nr { return "{parts}" }
+  "{parts / unit.scale}.{(parts % unit.scale).zero_pad(unit.places)}"
 }
 
-fn Sent.described(self) -> Text {
-  "{decimal(@line.parts)} {@line.unit.name} at rev {@line.revision}, from {@from}"
+fn Line.amount(self) -> Text { "{decimal(@parts, @unit)} {@unit.name}" }
+
+fn Line.written(self) -> Text { "{@work.code} {@amount()} rev {@revision} base {@base}" }
+
+fn Written.text(self) -> Text {
+  match self {
+    :own(line) => line.written()
+    :quoted(line) => "> {line.written()}"
+    :too_precise(line) => {
+      extra_place = if line.unit == :nr { ".5" } else { "5" }
+      line.written().replace(" {line.unit.name} ", "{extra_place} {line.unit.name} ")
+    }
+  }
 }
+
+fn Sent.described(self) -> Text { "{@line.amount()} at rev {@line.revision}, from {@from}" }
 
 fn mbox_file(mailbox: Mailbox) -> Text {
   var file = ""
   for at, email in mailbox {
-    file.add(
-      "From x Mon Jan  4 09:00:00 2027\nFrom: {email.surveyor.name}\nMessage-ID: <{at}@x>\n\n"
-    )
-    for line in email.lines { file.add("{line.written()}\n") }
+    file.add("From x Mon Jan  4 09:00:00 2027\nFrom: {email.surveyor.name}\nMessage-ID: <{at}@x>\n")
+    if email.has_spreadsheet {
+      file.add("Content-Type: multipart/mixed; boundary=b\n\n--b\n")
+    }
+
+    file.add("\nToday's figures:\n")
+    for line in email.lines { file.add("{line.text()}\n") }
+    if email.has_spreadsheet {
+      file.add("--b\nContent-Type: application/vnd.ms-excel; name=rest.xls\n\nMore\n--b--\n")
+    }
+
     file.add("\n")
   }
 
@@ -54,16 +83,14 @@ fn trade_lines(trade: Str, accepted: [Sent]) -> List<Text> {
   var lines: List<Text> = ["Trade {trade}"]
   for sent in current {
     line = sent.line
-    lines.push(
-      "{line.work.code} {decimal(line.parts)} {line.unit.name} rev {line.revision}, from {sent.from}"
-    )
+    lines.push("{line.work.code} {line.amount()} rev {line.revision}, from {sent.from}")
     history = accepted.filter(other => other.line.work == line.work).reversed()
     for earlier in history[1..] { lines.push("was {earlier.described()}") }
   }
 
   for unit in Unit.all {
     parts = current.filter(sent => sent.line.unit == unit).map(sent => Int(sent.line.parts))
-    if not parts.is_empty() { lines.push("Total {decimal(parts.sum())} {unit.name}") }
+    if not parts.is_empty() { lines.push("Total {decimal(parts.sum(), unit)} {unit.name}") }
   }
 
   lines
@@ -71,17 +98,41 @@ fn trade_lines(trade: Str, accepted: [Sent]) -> List<Text> {
 
 // Returns the report's lines without their spacing, and the exit code.
 fn expected(mailbox: Mailbox) -> (List<Text>, Int) {
-  var accepted = List<Sent>(), conflicts = List<(Sent, Sent?)>(), refused = List<Sent>()
+  var accepted = List<Sent>(), conflicts = List<(Sent, Sent?)>(), refused = List<(Text, Text)>()
+  var seen = List<Line>()
   for at, email in mailbox {
-    for line in email.lines {
-      sent = Sent { line, from: "{email.surveyor.name} (email {at + 1})" }
+    from = "{email.surveyor.name} (email {at + 1})"
+    if email.has_spreadsheet {
+      refused.push(("The attachment rest.xls, from {from}", "attachments aren't read"))
+    }
+
+    for written in email.lines {
+      (:own(line) | :quoted(line)) = written else {
+        refused.push(
+          ("{written.text()}, from {from}", "the quantity is finer than the unit's smallest part")
+        )
+        continue
+      }
+
+      is_new = not seen.has(line)
+      seen.push(line)
+      what = "{line.written()}, from {from}"
+      if written is :quoted(_) {
+        if is_new {
+          refused.push((what, "it's quoted or forwarded, and no earlier email has it"))
+        }
+
+        continue
+      }
+
+      sent = Sent { line, from }
       standing = latest(accepted, line.work)
       if line.base != (standing?.line.revision else 0) {
         conflicts.push((sent, standing))
       } else if line.revision > line.base {
         accepted.push(sent)
       } else {
-        refused.push(sent)
+        refused.push((what, "rev should be higher than base"))
       }
     }
   }
@@ -106,9 +157,9 @@ fn expected(mailbox: Mailbox) -> (List<Text>, Int) {
   }
 
   if not refused.is_empty() { lines.push("Not used") }
-  for sent in refused {
-    lines.push("{sent.line.written()}, from {sent.from}")
-    lines.push("Reason: rev should be higher than base.")
+  for (what, why) in refused {
+    lines.push(what)
+    lines.push("Reason: {why}.")
   }
 
   (lines, if refused.is_empty() { 0 } else { 1 })
