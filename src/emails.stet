@@ -105,11 +105,19 @@ fn text_besides(covered: [mime.Part], part: mime.Part) -> Text {
   text + part.body[done..].utf8_lossy()
 }
 
-// Returns the measurements in the subject, or in any other text that isn't used, that `text` lacks.
-fn measurements_outside(text: Str, message: mime.Part, covered: [mime.Part]) -> List<Measurement> {
-  subject = message.headers.get_text("subject") else ""
-  var outside = item_lines.find_anywhere("{subject}\n{text_besides(covered, message)}")
+// Returns the measurements in `other_text` that `text`, whose item lines are `lines`, lacks.
+fn measurements_only_in(other_text: Str, text: Str, lines: [ItemLine]) -> List<Measurement> {
+  outside = item_lines.find_anywhere(other_text)
   if outside.is_empty() { return [] }
+
+  // Nearly always they're just the item lines again, and then `text` needn't be searched.
+  own = lines.filter_map(line => if line.reading is :valid(measurement) {
+    measurement
+  } else {
+    none
+  })
+
+  if outside == own { return [] }
 
   var known = Set.of(item_lines.find_anywhere(text))
   outside.filter(measurement => known.add(measurement))
@@ -132,7 +140,9 @@ fn read_body(message: mime.Part) -> (List<ItemLine>, List<Flaw>) {
     }
   }
 
-  for measurement in measurements_outside(text, message, body + attachments) {
+  subject = message.headers.get_text("subject") else ""
+  other_text = "{subject}\n{text_besides(body + attachments, message)}"
+  for measurement in measurements_only_in(other_text, text, lines) {
     flaws.push(:outside_text(measurement))
   }
 

@@ -42,8 +42,13 @@ fn read_measurement(line: Str) -> Measurement {
   }
 
   lowered = line.lower_ascii()
+  read_words(unicode.words(lowered))
+}
+
+// The words have to be in lower case.
+fn read_words(words: [Str]) -> Measurement {
   [code_word, quantity_word, unit_word, "rev", revision, "base", base] =
-    unicode.words(lowered) else fail Mistake.wrong_form
+    words else fail Mistake.wrong_form
 
   code = codes.read(code_word) else fail Mistake.bad_code
   unit = quantities.read_unit(unit_word) else fail Mistake.unknown_unit
@@ -146,9 +151,7 @@ pub fn find_anywhere(text: Str) -> List<Measurement> {
   words = unicode.words(lowered)
   var found = List<Measurement>()
   for at in 0..words.size {
-    candidate = words[at..].first_items(7)
-    if candidate is not [_, _, _, "rev", _, "base", _] { continue }
-    measurement = read_measurement(candidate.join(" ")) catch _ { continue }
+    measurement = read_words(words[at..].first_items(7)) catch _ { continue }
     found.push(measurement)
   }
 
