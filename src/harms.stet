@@ -79,8 +79,6 @@ pub proof fn no_higher_revision_is_put_aside(ledger: Ledger) {
   claim every unused in ledger.unused {
     if unused.reason is :not_newer(measurement) { measurement.revision <= measurement.base }
   }
-
-  only_stale_numbers_are_unused(ledger.entries)
 }
 
 // More mail never takes an item back to an earlier revision, or rewrites what has been reported.

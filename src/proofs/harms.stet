@@ -8,11 +8,7 @@ spec fn were_sent(entries: [Entry], mailbox: [Email]) -> Bool {
 proof fn entries_were_sent(mailbox: [Email]) {
   claim were_sent(rules.entries_in(mailbox), mailbox)
 
-  if mailbox.last() is some(email) {
-    entries_were_sent(mailbox[..mailbox.size - 1])
-    prove were_sent(rules.entries_in(mailbox[..mailbox.size - 1]), mailbox)
-    prove were_sent(rules.entries_of(email, mailbox.size), mailbox)
-  }
+  if mailbox.last() is some(email) { entries_were_sent(mailbox[..mailbox.size - 1]) }
 }
 
 proof fn history_is_genuine(entries: [Entry], mailbox: [Email], code: Code) {
@@ -47,14 +43,7 @@ proof fn content_has_an_entry(mailbox: [Email], email: Email, content: Content) 
   }
 
   earlier = mailbox[..mailbox.size - 1]
-  if earlier.has(email) {
-    content_has_an_entry(earlier, email, content)
-  } else {
-    prove mailbox.last() == email
-    prove any entry in rules.entries_of(email, mailbox.size) {
-      entry.content == content and entry.source.surveyor == email.surveyor
-    }
-  }
+  if earlier.has(email) { content_has_an_entry(earlier, email, content) }
 }
 
 proof fn answers_only_grow(entries: [Entry], count: Int, code: Code) {
@@ -63,10 +52,7 @@ proof fn answers_only_grow(entries: [Entry], count: Int, code: Code) {
   claim revision_of(rules.history(entries, code).last())
     >= revision_of(rules.history(entries[..count], code).last())
 
-  if count < entries.size {
-    answers_only_grow(entries[..entries.size - 1], count, code)
-    prove entries[..entries.size - 1][..count] == entries[..count]
-  }
+  if count < entries.size { answers_only_grow(entries[..entries.size - 1], count, code) }
 }
 
 proof fn lists_only_grow(entries: [Entry], count: Int) {
@@ -74,45 +60,22 @@ proof fn lists_only_grow(entries: [Entry], count: Int) {
   claim rules.conflicts(entries[..count]).is_prefix_of(rules.conflicts(entries))
   claim rules.unused(entries[..count]).is_prefix_of(rules.unused(entries))
 
-  if count < entries.size {
-    lists_only_grow(entries[..entries.size - 1], count)
-    prove entries[..entries.size - 1][..count] == entries[..count]
-  }
+  if count < entries.size { lists_only_grow(entries[..entries.size - 1], count) }
 }
 
 proof fn entry_is_reported(ledger: Ledger, at: Int) {
   require 0 <= at < ledger.entries.size
   claim is_reported(ledger.entries[at].content, ledger.entries[at].source, ledger)
 
-  entry = ledger.entries[at]
-  earlier = ledger.entries[..at]
-  so_far = ledger.entries[..at + 1]
-  prove so_far[..at] == earlier and so_far.last() == entry
+  // It's reported as it arrives, and nothing that comes later takes that back.
   lists_only_grow(ledger.entries, at + 1)
-  if rules.reason_for(entry, earlier) is some(reason) {
-    prove ledger.unused[rules.unused(earlier).size] == Unused { source: entry.source, reason }
-  } else if rules.conflict_for(entry, earlier) is some(conflict) {
-    prove ledger.bill.conflicts[rules.conflicts(earlier).size] == conflict
-  } else if rules.figure_in(entry) is some(figure) {
-    code = figure.measurement.code
-    answers_only_grow(ledger.entries, at + 1, code)
-    prove ledger.bill.history_of(code)[rules.history(earlier, code).size] == figure
+  if rules.figure_in(ledger.entries[at]) is some(figure) {
+    answers_only_grow(ledger.entries, at + 1, figure.measurement.code)
   }
-}
-
-proof fn only_stale_numbers_are_unused(entries: [Entry]) {
-  claim every unused in rules.unused(entries) {
-    if unused.reason is :not_newer(measurement) { measurement.revision <= measurement.base }
-  }
-
-  if entries.size > 0 { only_stale_numbers_are_unused(entries[..entries.size - 1]) }
 }
 
 proof fn entries_only_grow(mailbox: [Email], more: [Email]) {
   claim rules.entries_in(mailbox).is_prefix_of(rules.entries_in(mailbox + more))
 
-  if more.size > 0 {
-    entries_only_grow(mailbox, more[..more.size - 1])
-    prove (mailbox + more)[..mailbox.size + more.size - 1] == mailbox + more[..more.size - 1]
-  }
+  if more.size > 0 { entries_only_grow(mailbox, more[..more.size - 1]) }
 }

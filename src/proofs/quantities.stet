@@ -8,10 +8,7 @@ spec fn ten_to(exponent: Int) -> Int { Int(10).power(exponent) }
 proof fn value_of_joined(high: [u8], low: [u8]) {
   claim value(high + low) == value(high) * ten_to(low.size) + value(low)
 
-  if low.size > 0 {
-    value_of_joined(high, low[..low.size - 1])
-    prove (high + low)[..high.size + low.size - 1] == high + low[..low.size - 1]
-  }
+  if low.size > 0 { value_of_joined(high, low[..low.size - 1]) }
 }
 
 proof fn value_range(digits: [u8]) {
@@ -31,11 +28,6 @@ proof fn no_remainder(high: Int, low: Int, scale: Int, unit_scale: Int, parts: I
   require 0 <= low < scale, unit_scale > 0
   claim ((high * scale + low) * unit_scale == parts * (scale * unit_scale))
     == (low == 0 and parts == high)
-
-  prove ((high * scale + low) * unit_scale == parts * (scale * unit_scale))
-    == (high * scale + low == parts * scale)
-  prove if parts > high { parts * scale >= high * scale + scale }
-  prove if parts < high { parts * scale <= high * scale - scale }
 }
 
 // A number is a whole count of parts just when it has only zeros beyond the unit's places. That
@@ -54,12 +46,7 @@ proof fn is_count(whole: [u8], decimals: [u8], places: Int, parts: Int) {
     value_of_joined(whole + decimals, zeros)
     value_range(zeros)
     power_of_sum(10, zeros.size, decimals.size)
-    prove value(whole + decimals) * ten_to(places)
-      == value(whole + kept + zeros) * ten_to(decimals.size)
-    no_remainder(value(whole + kept + zeros), 0, 1, ten_to(decimals.size), parts)
   } else {
-    prove whole + kept + beyond == whole + decimals
-    prove whole + kept + zeros == whole + kept
     value_of_joined(whole + kept, beyond)
     value_range(beyond)
     power_of_sum(10, beyond.size, places)
@@ -67,6 +54,7 @@ proof fn is_count(whole: [u8], decimals: [u8], places: Int, parts: Int) {
   }
 }
 
+// What `read` needs: `is_count` for every quantity, in terms of the text that it parses.
 proof fn counting_parts(whole: [u8], decimals: [u8], places: Int) {
   require are_digits(decimals), places >= 0
 
@@ -81,18 +69,15 @@ proof fn counting_parts(whole: [u8], decimals: [u8], places: Int) {
   }
 
   ascii_char_count(kept)
-  prove whole + kept.pad_end(places, '0') == whole + kept + repeated_byte('0', places - kept.size)
 }
 
 proof fn cut_at_point(whole: [u8], decimals: [u8]) {
   require are_digits(whole)
   claim whole.cut('.') == (whole, none)
   claim (whole + "." + decimals).cut('.') == (whole, some(decimals))
-
-  prove (whole + "." + decimals)[whole.size] == '.'
-  prove (whole + "." + decimals).find('.') == whole.size
 }
 
+// What `format` needs: leading zeros and a point leave a number's value as it was.
 proof fn placing_the_point(parts: Int, unit: Unit) {
   require parts >= 0
 
@@ -110,16 +95,10 @@ proof fn placing_the_point(parts: Int, unit: Unit) {
   spec zeros = repeated_byte('0', unit.places + 1 - decimal(parts).size)
   decimal_back(parts)
   ascii_char_count(decimal(parts))
-  prove digits == zeros + decimal(parts)
   prove are_digits(digits)
-  if unit.places == 0 {
-    cut_at_point(decimal(parts), [])
-    value_of_joined(decimal(parts), "0")
-  } else {
+  if unit.places > 0 {
     value_of_joined(zeros, decimal(parts))
     value_range(zeros)
-    prove value(digits) == parts
-    prove digits[..point] + digits[point..] == digits
     cut_at_point(digits[..point], digits[point..])
   }
 }
