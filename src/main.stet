@@ -23,7 +23,9 @@ fn read_email(take message: mbox.Message) -> Email? {
   claim if result is some(email) {
     email == emails.read(message)
   } else {
-    emails.read(message).is_empty()
+    message.is_folder_data()
+      and emails.read(message).lines.is_empty()
+      and emails.read(message).flaws.is_empty()
   }
 
   is_folder_data = message.is_folder_data()
@@ -77,7 +79,8 @@ fn main() -> u8 {
   }
 
   claim every read_mailbox returned ledger { result != 0 or ledger.unused.is_empty() }
-  claim if result == 0 { io.write_stdout never failed }
+  claim if result == 0 { read_mailbox never failed and io.write_stdout never failed }
+  claim read_mailbox called or cli.read<Options> failed _
   claim after read_mailbox returned _ { io.write_stdout called }
 
   options = cli.read<Options>("boq") catch e { return cli.report(e) }

@@ -120,6 +120,13 @@ test "a mailbox that can't be read gives 2, and no bill" with scenarios {
   })
 }
 
+test "a wrong command line gives 2, and no bill" with scenarios {
+  with_tool(() => {
+    outcome = run_command(each("--nonsense", "site.mbox site.mbox"))
+    expect outcome.exit_code == 2 and outcome.stdout == ""
+  })
+}
+
 test "--help shows an item line" with scenarios {
   with_tool(() => {
     expect run_command("--help").stdout.contains("CONC-010 12.5 m3 rev 2 base 1")
