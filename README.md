@@ -41,6 +41,7 @@ that can't be used is listed at the end under "Not used", with the reason.
 ## What surveyors write
 
 One line for each item, in the plain text of an email, in any case. Other text can go around them.
+Attachments aren't read.
 
     CONC-010 13.125 m3 rev 2 base 1
 
@@ -52,20 +53,46 @@ One line for each item, in the plain text of an email, in any case. Other text c
 
 ## What's proved, and what's tested
 
-Proved, for emails whose lines have been read:
+The proofs are about runs that finish. They don't rule out a panic, or running out of memory.
 
+**Proved of the whole mailbox,** starting from the sender and the item lines that were found in each
+email. src/rules.stet states what the bill has to be, and src/harms.stet what must never happen.
+
+- Every message that the mbox reader gives is taken once, in order. The only ones passed over are a
+  copy of an earlier email, and a mail program's own data in which nothing was found.
 - A revision replaces a figure exactly when its base is that figure's revision and its own number is
   higher. The old figure stays in the history, and no other item changes.
 - With any other base, the figure stays, and a conflict is recorded with both figures and their
   senders.
-- An item's revision number only grows.
-- Each item is under its own trade, once, and each total is exactly the sum of that trade's current
-  figures in that unit.
+- Each figure in a history or a conflict is an unquoted line of the email that it names, with the
+  same quantity, unit and revision, and with that email's sender.
+- Each unquoted line is in a history, a conflict or "Not used", and each part that was flagged as
+  unread is in "Not used". A valid, unquoted line is only there if its rev isn't above its base.
+- More mail never lowers an item's revision number, or takes anything out of a history or a list.
 - Going through the same emails a second time changes nothing, and nor does a quoted line change a
   figure or cause a conflict.
-- Each unquoted item line of a new email adds one entry: a figure, a conflict or a "Not used".
+- Once a mailbox has been read, the exit code is 0 only if "Not used" is empty and the report was
+  written.
 
-Only tested: reading the mailbox and its emails, recognizing a copy of an email, finding and reading
-item lines and their quantities, passing each line and its sender on to the bill, and printing. The
-whole report is compared with a plain model on generated mailboxes, and a script runs 120,000 item
-lines through the built program.
+**Proved of quantities and totals:**
+
+- A quantity that's read from an item line is exactly the number that was written. A number in the
+  right form is refused only if it's finer than its unit allows, or too large.
+- The text that's made for a quantity or a total is exactly its value, with all of its unit's places.
+- Each item is under its own trade, once. A trade has one total for each unit that its items have,
+  and no other, and that total is exactly the sum of their current figures in that unit.
+
+**Only tested:**
+
+- Opening the mailbox, splitting it into emails, decoding them, and finding each one's sender and
+  date.
+- Finding the item lines, telling them from prose and from quotes, and accepting each one that's well
+  written. Also reading codes and units, and how many places each unit has.
+- Noticing what wasn't read, such as an attachment. So it's proved that nothing goes missing once
+  it's found, and only tested that it's found. NOTES.md says what's passed over on purpose.
+- That two copies of an email are read as the same, and two different emails aren't.
+- The report's wording, order and layout, including that each figure and total is printed in its own
+  row.
+
+The whole report is compared with a plain model on generated mailboxes, generated emails nest their
+parts in many ways, and a script runs 120,000 item lines through the built program.
