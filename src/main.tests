@@ -40,6 +40,18 @@ test "an email that's marked as such data is still used" with scenarios {
   })
 }
 
+test "a reply that repeats a figure with no > before it causes no conflict" with scenarios {
+  heading = each(
+    "*From:* Ann Lee\n*Sent:* 04 January 2027 09:00\n*Subject:* First measure",
+    "On Monday, 4 January 2027, Ann Lee <ann@site.example> wrote:",
+  )
+
+  reply = "{separator}From: di\n\nThanks.\n\n{heading}\n\nCONC-020 4.25 m3 rev 1 base 0\n"
+  with_tool(() => {
+    expect run_command("", input: site_mailbox + reply) == CommandResult { stdout: site_bill }
+  })
+}
+
 test "an empty mailbox gives an empty bill" with scenarios {
   with_tool(() => {
     expect run_command("")
