@@ -84,8 +84,56 @@ test "everything below the start of an earlier email is quoted" {
   expect find("{sample}\n{start}\n\n{sample}").map(line => line.is_quoted) == [false, true]
 }
 
+table Field | label: Str | value: Str {
+  to        | "To"       | "The QS"
+  cc        | "Cc"       | "Cy Okoro"
+  date      | "Date"     | "04/01/2027 09:00"
+  sent      | "Sent"     | "Monday 09:00"
+}
+
+// How a mail program sets out the header of the email that's answered. Subject comes last.
+data Heading {
+  before_from: List<Field>,
+  after_from: List<Field>,
+  has_address: Bool,
+  is_bold: Bool,
+  is_wrapped: Bool,
+  is_double_spaced: Bool,
+} where before_from.size <= 2 and after_from.size <= 3
+
+fn Heading.written(self) -> Text {
+  stars = if @is_bold { "*" } else { "" }
+  sender = "Ann{if @is_wrapped { "\n" } else { " " }}Lee{if @has_address { " <a@x>" } else { "" }}"
+  var lines = @before_from.map(field => "{stars}{field.label}:{stars} {field.value}")
+  lines.push("{stars}From:{stars} {sender}")
+  lines += @after_from.map(field => "{stars}{field.label}:{stars} {field.value}")
+  lines.push("{stars}Subject:{stars} Figures")
+  lines.join(if @is_double_spaced { "\n\n" } else { "\n" })
+}
+
+fn quoted_flags(text: Str) -> List<Bool> { find(text).map(line => line.is_quoted) }
+
+test "however an earlier email is headed, only the lines above it are the sender's" (
+  heading: Heading,
+) {
+  expect quoted_flags("{sample}\n{heading.written()}\n\n{sample}") == [false, true]
+
+  // With > before it, it's plain where the earlier email ends.
+  marked = "{heading.written()}\n\n{sample}".lines().map(line => "> {line}\n").join("")
+  expect quoted_flags("{sample}\n{marked}{sample}") == [false, true, false]
+}
+
+test "what someone wrote is quoted to the end, unless > marks it" {
+  intro = "On 4 Jan 2027, Ann{each(" ", "\n")}<a@x>{each(" ", "\n")}wrote:{each("\n", "  \n \n")}"
+  expect quoted_flags("{sample}\n{intro}{each("", "    ")}{sample}\n{sample}")
+    == [false, true, true]
+  expect quoted_flags("{sample}\n{intro}> {sample}\n{sample}") == [false, true, false]
+  expect quoted_flags("On site today.\n> {intro.replace("\n", "\n> ")}\n{sample}") == [false]
+}
+
 test "prose that begins with From: doesn't start an earlier email" {
-  expect find("From: gridline A\nTo: gridline C\n{sample}").map(line => line.is_quoted) == [false]
+  expect quoted_flags("From: gridline A\nTo: gridline C\n{each("", "Date: 4 Jan\n")}{sample}")
+    == [false]
 }
 
 test "a whole measurement is found anywhere in a text, and a part of one isn't" {
