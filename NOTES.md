@@ -40,6 +40,8 @@
   was taken.
 - A quoted line is never applied. That's one after `>`, or below the start of a forwarded or original
   message. It's listed as not used unless an earlier email has it.
+- Such a message starts at a title like "Original Message", at "On ... wrote:" unless `>` follows,
+  or at a `From:` line that has an address, has `Date:` next, or has `Sent:` or `Subject:` soon after.
 - A line in the wrong form is listed as not used if it begins with a code and a number, or has any
   two of a code, an amount with a unit, a `rev` number and a `base` number. Anything else is prose.
 - Only an email's plain text is applied. HTML is listed if it has no plain text version.

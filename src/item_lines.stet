@@ -5,6 +5,7 @@ import unicode
 import ./bills { Measurement, Revision }
 import ./codes
 import ./quantities
+import ./quotes
 
 const digits_and_point = ascii_set("0123456789.")
 
@@ -118,22 +119,15 @@ fn read_line(line: Str) -> Reading? {
   :valid(measurement)
 }
 
-// Some mail programs put an earlier email below a line like these, with no > before its lines.
-fn starts_earlier_email(line: Str, next_line: Str) -> Bool {
-  title = line.trim_chars(ascii_set("- :")).lower_ascii()
-  title is "original message" | "forwarded message" | "begin forwarded message"
-    or (line.starts_with("From:")
-      and (next_line.starts_with("Sent:") or next_line.starts_with("Date:")))
-}
-
 fn is_invisible(c: Char) -> Bool { c.is_space() or unicode.is_default_ignorable(c) }
 
 // Returns the item lines of `text` in order, including those that are mistyped.
 pub fn find(text: Str) -> List<ItemLine> {
-  lines = text.lines().map(line => unicode.trim_where(line, is_invisible))
+  lines =
+    text.lines().map(line => unicode.trim_where(line, is_invisible)).filter(line => line != "")
   var found = List<ItemLine>(), is_in_earlier_email = false
   for at, line in lines {
-    if starts_earlier_email(line, lines.get(at + 1) else "") { is_in_earlier_email = true }
+    if quotes.starts_earlier_email(line, lines[at + 1..]) { is_in_earlier_email = true }
     (quote_marks, rest) = unicode.split_prefix_where(line, c => c == '>' or c.is_space())
     reading = read_line(rest) else continue
     found.push(ItemLine { reading, is_quoted: is_in_earlier_email or not quote_marks.is_empty() })
