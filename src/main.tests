@@ -52,6 +52,22 @@ test "a reply that repeats a figure with no > before it causes no conflict" with
   })
 }
 
+test "an email whose Content-Length covers the next one doesn't get its figures" with scenarios {
+  body = "Hello.\n\n{separator}From: bob\n\nB-1 1 nr rev 1 base 0\n"
+  with_tool(() => {
+    outcome = run_command("", input: "{separator}From: ann\nContent-Length: {body.size}\n\n{body}")
+    expect outcome.stdout == """
+      Bill of quantities: 0 items, 0 conflicts, 1 not used
+
+      Not used
+        The whole email, from ann (email 1)
+          Reason: it can't be read: another email begins inside it.
+
+      """
+    expect outcome.exit_code == 1
+  })
+}
+
 test "an empty mailbox gives an empty bill" with scenarios {
   with_tool(() => {
     expect run_command("")
