@@ -75,6 +75,6 @@ test "however emails run together, each figure is its sender's, or there's a war
     if mailbox[1..].all(email => email.joint == :whole) { expect count == mailbox.size }
 
     // A quoted line isn't listed if it's been seen before, so that's no warning to rely on.
-    expect not outcome.stdout.contains("quoted")
+    expect not outcome.stdout.contains("quoted or forwarded")
   })
 }

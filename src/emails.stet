@@ -7,6 +7,7 @@ import extra/mbox
 import extra/mime
 import ./bills { Measurement }
 import ./item_lines { ItemLine }
+import ./separators
 
 // Why some or all of an email wasn't read.
 pub type Flaw =
@@ -128,6 +129,11 @@ fn read_body(message: mime.Part) -> (List<ItemLine>, List<Flaw>) {
   body = message.body_parts("text/plain")
   attachments = message.attachments()
   text = plain_text(body)
+  besides = text_besides(body + attachments, message)
+  if separators.has_another_email(text) or separators.has_another_email(besides) {
+    fail Flaw.damaged("another email begins inside it")
+  }
+
   lines = item_lines.find(text)
   var flaws = List<Flaw>()
   if not body.all(is_plain_text) { flaws.push(:html_only) }
@@ -141,7 +147,7 @@ fn read_body(message: mime.Part) -> (List<ItemLine>, List<Flaw>) {
   }
 
   subject = message.headers.get_text("subject") else ""
-  other_text = "{subject}\n{text_besides(body + attachments, message)}"
+  other_text = "{subject}\n{besides}"
   for measurement in measurements_only_in(other_text, text, lines) {
     flaws.push(:outside_text(measurement))
   }

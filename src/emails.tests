@@ -150,6 +150,16 @@ test "none of a damaged email is used" {
   expect email.lines.is_empty() and email.flaws is [:damaged(_)]
 }
 
+test "prose that begins with From, or an attached email, doesn't make an email damaged" {
+  prose = each("From 09:00 on 4 Jan 2027 we measured\n", "From Monday\n\n", "From the east end\n")
+  expect_only_the_item_line(email_of("{from_ann}\n{prose}{item_line}\nFrom: gridline A\n"))
+
+  inner = "Content-Type: message/rfc822\n\nFrom bob Mon Jan  4 09:00:00 2027\nFrom: bob\n\nHello"
+  email = email_of(multipart("mixed", [plain_part, inner]))
+  expect email.lines == item_lines.find(item_line)
+    and email.flaws == [:attachment("message/rfc822")]
+}
+
 test "item lines need exactly one sender" {
   from =
     each("", "From:\n", "From: <>\n", "From: a@x, b@x\n", "From: a@x\nFrom: b@x\n", "From: <a@x\n")
