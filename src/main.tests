@@ -68,6 +68,21 @@ test "an email whose Content-Length covers the next one doesn't get its figures"
   })
 }
 
+test "a mailbox that's cut short in the middle of a number doesn't revise the item" with scenarios {
+  whole = "{site_mailbox}{separator}From: di\n\nCONC-020 9 m3 rev 13 base 12\n"
+  with_tool(() => {
+    outcome = run_command("", input: whole.trim_suffix("2\n"))
+    expect outcome.stdout == site_bill.replace("0 not used", "1 not used") + """
+
+      Not used
+        The whole email, from di (email 4)
+          Reason: it can't be read: the mailbox ends in the middle of a line.
+
+      """
+    expect outcome.exit_code == 1
+  })
+}
+
 test "an empty mailbox gives an empty bill" with scenarios {
   with_tool(() => {
     expect run_command("")
