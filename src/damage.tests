@@ -78,3 +78,21 @@ test "however emails run together, each figure is its sender's, or there's a war
     expect not outcome.stdout.contains("quoted or forwarded")
   })
 }
+
+test "if a mailbox is cut in the middle of an email's line, just that email is left out" (
+  mailbox: Mailbox,
+  place: u16,
+) with scenarios {
+  file = mbox_file(mailbox.map(email => Email { ..email, joint: :whole }))
+  kept = file.first_bytes(Int(place) % file.size)
+
+  // A cut at the end of a line may leave a sound mailbox, and so may one in a separator.
+  last_line = kept.cut_last('\n').1 else kept
+  if last_line.starts_with("From ") or "From ".starts_with(last_line) { return }
+
+  scenarios.run(boq.main, autostart: false, () => {
+    outcome = run_command("", input: kept)
+    expect outcome.exit_code == 1
+    expect expect_true_figures(outcome, mailbox) == kept.count("From s") - 1
+  })
+}
