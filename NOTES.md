@@ -54,6 +54,8 @@
   The address is taken on trust.
 - An email is damaged if its text has a mailbox's separator line and then a header, as when two
   emails have run together. Neither is used, since it's unknown which lines are whose.
+- The last email is damaged if the mailbox ends in the middle of a line. A cut at the end of a line
+  can't be told from a shorter mailbox.
 - CONC-10 and CONC-010 are different items. Codes are sorted as people count, so 9 comes before 10.
 - A quantity may be 0, and its item stays in the bill.
 - A quantity's count of smallest parts, and a revision number, have to be below 2^63. Totals have no

@@ -169,10 +169,14 @@ fn fingerprint(message: mime.Part) -> List<u8> {
 }
 
 pub fn read(take stored: mbox.Message) -> Email {
+  // Every line of an mbox file has an ending. What's left of one without may be another valid line.
+  is_cut_short = stored.bytes.last() is some(byte) and byte != '\n'
   flags = stored.take_flags()
   (message, problems) = mime.parse(stored.bytes, mime.Limits {})
   surveyor = read_surveyor(message.headers)
-  (lines, flaws) = if problems.first() is some(problem) {
+  (lines, flaws) = if is_cut_short {
+    ([], [Flaw.damaged("the mailbox ends in the middle of a line")])
+  } else if problems.first() is some(problem) {
     ([], [Flaw.damaged("{problem}")])
   } else {
     read_body(message) catch flaw { ([], [flaw]) }

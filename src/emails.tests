@@ -6,7 +6,10 @@ const from_ann = "From: Ann Lee <ann@site.example>\n"
 const plain_part = "Content-Type: text/plain\n\n{item_line}"
 const html_part = "Content-Type: text/html\n\n<p>{item_line}</p>"
 
-fn email_of(message: Str) -> Email { read(mbox.Message { bytes: copy message.bytes }) }
+// Ends the last line, as it would be in a mailbox.
+fn email_of(message: Str) -> Email {
+  read(mbox.Message { bytes: concat([message.trim_suffix("\n"), "\n"]) })
+}
 
 fn multipart(kind: Str, parts: [Str]) -> Text {
   body = parts.map(part => "--b\n{part}\n").join("")
