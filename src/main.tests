@@ -115,6 +115,21 @@ test "a line that isn't used gives 1, and the rest of the bill" with scenarios {
   })
 }
 
+test "a table that comes with a cell on each line is listed, and gives 1" with scenarios {
+  with_tool(() => {
+    outcome = run_command("", input: "{separator}From: ann\n\nA-1\n\n12.5 m3\n\nrev 1\n\nbase 0\n")
+    expect outcome.stdout == """
+      Bill of quantities: 0 items, 0 conflicts, 1 not used
+
+      Not used
+        A-1 12.5 m3 rev 1 base 0, from ann (email 1)
+          Reason: it should all be on one line.
+
+      """
+    expect outcome.exit_code == 1
+  })
+}
+
 test "a spreadsheet beside an item line is listed, and gives 1" with scenarios {
   message = """
     From: ann
