@@ -5,6 +5,21 @@ import ./quantities { Quantity, Unit }
 
 pub fn code(word: Str) -> Code { codes.read(word) else panic("that's a code") }
 
+// Ways to write a figure for A-1, in seven words or fewer. Only the first is right.
+pub table Attempt | words: Str {
+  right           | "A-1 12.5 m3 rev 2 base 1"
+  comma           | "A-1 12,5 m3 rev 2 base 1"
+  too_precise     | "A-1 12.5555 m3 rev 2 base 1"
+  unknown_unit    | "A-1 12.5 yd rev 2 base 1"
+  no_spaces       | "A-1 12.5m3 rev2 base1"
+  punctuated      | "(A-1: 12.5 m3, rev 2, base 1.)"
+  swapped         | "A-1 base 1 rev 2 12.5 m3"
+  described       | "A-1 slab 12.5m3 rev 2 base 1"
+  labeled         | "Code:A-1 Quantity: 12.5 Rev: 2 Base: 1"
+  under_headings  | "A-1 12.5 m3 2 1"
+  no_base         | "A-1 12.5 m3 rev 2"
+}
+
 pub fn figure(
   word: Str,
   quantity: Quantity,

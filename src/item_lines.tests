@@ -1,4 +1,4 @@
-import ./helpers { code, figure }
+import ./helpers { Attempt, code, figure }
 import ./quantities { Quantity, Unit }
 
 const sample = "CONC-010 12.5 m3 rev 2 base 1"
@@ -33,6 +33,8 @@ test "prose is passed over" {
       "Re-measured 3 walls against drawing rev 4",
       "Thanks for CONC-010",
       "The pour was about 40 m3.",
+      "CONC-010 is next.\nThe pour was about 40 m3.\nSee drawing rev 4.",
+      "Thanks for CONC-010\n4 walls are left",
     )
   ).is_empty()
 }
@@ -64,6 +66,26 @@ test "a near miss isn't taken for prose" {
       "{sample} (approx)",
     )
   ) == :wrong_form
+}
+
+table Gap   | text: Str {
+  space     | " "
+  line      | "\n"
+  paragraph | "\r\n \r\n\t"
+}
+
+test "wherever its lines break, a figure is found, and a quote of it reads the same" (
+  attempt: Attempt,
+  gaps: [Gap; 7],
+) {
+  var text = ""
+  for at, word in attempt.words.words().list() { text += "{word}{gaps[at].text}" }
+
+  found = find("Hello,\n{text}\nThanks")
+  expect not found.is_empty() and found.all(line => not line.is_quoted)
+
+  quote = text.lines().map(line => "> {line}\n").join("")
+  expect find("Thanks\n{quote}") == found.map(line => ItemLine { ..line, is_quoted: true })
 }
 
 test "a line after > is quoted, and the next one isn't" {
