@@ -44,6 +44,8 @@
   or at a `From:` line that has an address, has `Date:` next, or has `Sent:` or `Subject:` soon after.
 - A line in the wrong form is listed as not used if it begins with a code and a number, or has any
   two of a code, an amount with a unit, a `rev` number and a `base` number. Anything else is prose.
+- A figure that's spread over lines of prose, as a table's cells are, is listed as not used. A figure
+  is a code and then an amount, or a code with a `rev`, a `base` and a quantity in the next 15 words.
 - Only an email's plain text is applied. HTML is listed if it has no plain text version.
 - A correctly written measurement that the plain text lacks is listed as not used, if it's in the
   subject, in another version of the text, or before or after a multipart's parts. A mistyped one

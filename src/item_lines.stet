@@ -2,12 +2,11 @@
 //
 //     CONC-010 12.5 m3 rev 2 base 1
 import unicode
+import ./attempts
 import ./bills { Measurement, Revision }
 import ./codes
 import ./quantities
 import ./quotes
-
-const digits_and_point = ascii_set("0123456789.")
 
 pub table Mistake    | message: Str {
   wrong_form         | "expected CODE QUANTITY UNIT rev NUMBER base NUMBER"
@@ -18,6 +17,7 @@ pub table Mistake    | message: Str {
   quantity_too_large | "the quantity is too large"
   bad_revision       | "rev and base should be whole numbers"
   revision_too_large | "rev or base is too large"
+  split_over_lines   | "it should all be on one line"
 }
 
 pub type Reading = valid(Measurement) | mistyped(text: Text, Mistake)
@@ -64,56 +64,10 @@ fn read_words(words: [Str]) -> Measurement {
   Measurement { code, quantity, unit, revision: read_revision(revision), base: read_revision(base) }
 }
 
-fn starts_with_digit(word: Str) -> Bool { word.get(0) is some(first) and first.is_digit() }
-
-// Whether the words have something like "rev 2" or "rev2".
-fn has_number_after(label: Str, words: [Str]) -> Bool {
-  for at, word in words {
-    rest = word.strip_prefix(label) else continue
-    number = if rest.is_empty() { words.get(at + 1) else "" } else { rest }
-    if starts_with_digit(number) { return true }
-  }
-
-  false
-}
-
-// Whether the words have something like "12.5 m3" or "12.5m3".
-fn has_amount(words: [Str]) -> Bool {
-  for at, word in words {
-    if not starts_with_digit(word) { continue }
-    rest = word[word.bytes.skip(0, digits_and_point)..]
-    unit = if rest.is_empty() { words.get(at + 1) else "" } else { rest }
-    if quantities.read_unit(unit) is not none { return true }
-  }
-
-  false
-}
-
-fn is_code(word: Str) -> Bool { codes.read(word) is not none }
-
-// Tells an attempt at an item line from prose. It leans toward yes, since a false alarm costs less
-// than a lost figure.
-fn looks_like_item_line(line: Str) -> Bool {
-  lowered = line.lower_ascii()
-  words = unicode
-    .split_where(lowered, c => c.is_space() or c is ',' | ':' | ';' | '|' | '=')
-    .map(word => unicode.trim_where(word, unicode.is_punctuation_or_symbol))
-    .filter(word => not word.is_empty())
-
-  if words is [first, second, ..] and is_code(first) and starts_with_digit(second) { return true }
-  signs = [
-    words.any(is_code),
-    has_amount(words),
-    has_number_after("rev", words),
-    has_number_after("base", words),
-  ]
-  signs.count(is_present => is_present) >= 2
-}
-
 // Returns none for prose.
 fn read_line(line: Str) -> Reading? {
   measurement = read_measurement(line) catch mistake {
-    return if looks_like_item_line(line) { :mistyped(line, mistake) } else { none }
+    return if attempts.looks_like_item_line(line) { :mistyped(line, mistake) } else { none }
   }
 
   :valid(measurement)
@@ -121,19 +75,37 @@ fn read_line(line: Str) -> Reading? {
 
 fn is_invisible(c: Char) -> Bool { c.is_space() or unicode.is_default_ignorable(c) }
 
+// Lines that each pass as prose may give a figure between them, as a table's cells do.
+fn find_split(prose: [Str], is_quoted: Bool) -> List<ItemLine> {
+  if prose.size < 2 { return [] }
+  attempts.find_passages(prose.join("\n"))
+    .map(passage => ItemLine { reading: :mistyped(passage, :split_over_lines), is_quoted })
+}
+
 // Returns the item lines of `text` in order, including those that are mistyped.
 pub fn find(text: Str) -> List<ItemLine> {
   lines =
     text.lines().map(line => unicode.trim_where(line, is_invisible)).filter(line => line != "")
   var found = List<ItemLine>(), is_in_earlier_email = false
+  var prose = List<Str>(), is_prose_quoted = false
   for at, line in lines {
     if quotes.starts_earlier_email(line, lines[at + 1..]) { is_in_earlier_email = true }
     (quote_marks, rest) = unicode.split_prefix_where(line, c => c == '>' or c.is_space())
-    reading = read_line(rest) else continue
-    found.push(ItemLine { reading, is_quoted: is_in_earlier_email or not quote_marks.is_empty() })
+    is_quoted = is_in_earlier_email or not quote_marks.is_empty()
+    reading = read_line(rest)
+    if reading is not none or is_quoted != is_prose_quoted {
+      found += find_split(prose, is_prose_quoted)
+      prose.clear()
+      is_prose_quoted = is_quoted
+    }
+
+    match reading {
+      some(item) => found.push(ItemLine { reading: item, is_quoted })
+      none => prose.push(rest)
+    }
   }
 
-  found
+  found + find_split(prose, is_prose_quoted)
 }
 
 // Returns each measurement that's written out in full, even in the middle of a line or over
