@@ -130,6 +130,22 @@ test "a table that comes with a cell on each line is listed, and gives 1" with s
   })
 }
 
+test "a figure in the subject is listed, even with a full stop or a mistake" with scenarios {
+  subject = each("A-1 12.5 m3 rev 1 base 0.", "A-1 12,5 m3 rev 1 base 0")
+  with_tool(() => {
+    outcome = run_command("", input: "{separator}From: ann\nSubject: {subject}\n\nThanks\n")
+    expect outcome.stdout == """
+      Bill of quantities: 0 items, 0 conflicts, 1 not used
+
+      Not used
+        {subject}, from ann (email 1)
+          Reason: it isn't in the email's plain text.
+
+      """
+    expect outcome.exit_code == 1
+  })
+}
+
 test "a spreadsheet beside an item line is listed, and gives 1" with scenarios {
   message = """
     From: ann
