@@ -1,5 +1,5 @@
 import codec
-import ./helpers { figure }
+import ./helpers { Attempt, figure }
 
 const item_line = "A-1 2.5 m rev 1 base 0"
 const from_ann = "From: Ann Lee <ann@site.example>\n"
@@ -92,8 +92,41 @@ test "so is one in the subject, in another plain version, or around the parts" {
   expect email.lines == item_lines.find(item_line) and email.flaws == [other_line_is_outside]
 }
 
+type Place = subject | page | table_row | preamble | epilogue
+
+// Returns an email whose plain text is `text`, and which has `words` somewhere else.
+fn with_words_in(place: Place, words: Str, text: Str) -> Text {
+  plain = "Content-Type: text/plain\n\n{text}"
+  page = "Content-Type: text/html\n\n"
+  match place {
+    :subject => "{from_ann}Subject: Re:{words}\n\n{text}"
+    :page => multipart("alternative", [plain, "{page}<p>Hello</p><p>&#8203;{words}</p>"])
+    :table_row => multipart("alternative", [plain, "{page}<td>{words.replace(" ", "<td>")}"])
+    :preamble => multipart("mixed", [plain]).replace("\n\n--b\n", "\n\n{words}\n--b\n")
+    :epilogue => multipart("mixed", [plain]) + words
+  }
+}
+
+test "however and wherever a figure is written, it's a flaw just if the plain text lacks it" (
+  attempt: Attempt,
+  place: Place,
+) {
+  // An earlier figure for the same item doesn't stand in for it.
+  text = each("Thanks", item_line, "> {item_line}")
+  expect email_of(with_words_in(place, attempt.words, text)).flaws is [:outside_text(_)]
+  expect email_of(with_words_in(place, attempt.words, "{text}\n{attempt.words}")).flaws.is_empty()
+}
+
 test "a subject that repeats an item line, or only names an item, is no flaw" {
-  subject = each(item_line, "Re: a-1 2.50 M rev 1 base 0", "A-1 rev 1")
+  subject = each(
+    item_line,
+    "Re: a-1 2.50 M rev 1 base 0",
+    "A-1 rev 1",
+    "A-1 rev 1 base 0",
+    "A-1: 2.5m",
+    "[{item_line}]",
+    "A-1 4 Jan",
+  )
   expect_only_the_item_line(email_of("{from_ann}Subject: {subject}\n\n{item_line}"))
 }
 
