@@ -47,9 +47,8 @@
 - A figure that's spread over lines of prose, as a table's cells are, is listed as not used. A figure
   is a code and then an amount, or a code with a `rev`, a `base` and a quantity in the next 15 words.
 - Only an email's plain text is applied. HTML is listed if it has no plain text version.
-- A correctly written measurement that the plain text lacks is listed as not used, if it's in the
-  subject, in another version of the text, or before or after a multipart's parts. A mistyped one
-  there isn't noticed.
+- A figure that the plain text lacks is listed as not used, even if it's mistyped, when it's in the
+  subject, in another version of the text, or before or after a multipart's parts.
 - Attachments aren't read. Each is listed, except for a picture or a digital signature in an email
   that has item lines of its own.
 - None of an email is used if it's damaged, is marked as deleted, or hasn't exactly one From address.

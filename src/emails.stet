@@ -5,8 +5,7 @@ import time
 import zone
 import extra/mbox
 import extra/mime
-import ./bills { Measurement }
-import ./item_lines { ItemLine }
+import ./item_lines { ItemLine, Reading }
 import ./separators
 
 // Why some or all of an email wasn't read.
@@ -14,7 +13,7 @@ pub type Flaw =
   | damaged(detail: Text)
   | html_only
   | attachment(name: Text)
-  | outside_text(Measurement)
+  | outside_text(Reading)
   | no_sender
   | deleted
 
@@ -106,24 +105,6 @@ fn text_besides(covered: [mime.Part], part: mime.Part) -> Text {
   text + part.body[done..].utf8_lossy()
 }
 
-// Returns the measurements in `other_text` that `text`, whose item lines are `lines`, lacks.
-fn measurements_only_in(other_text: Str, text: Str, lines: [ItemLine]) -> List<Measurement> {
-  outside = item_lines.find_anywhere(other_text)
-  if outside.is_empty() { return [] }
-
-  // Nearly always they're just the item lines again, and then `text` needn't be searched.
-  own = lines.filter_map(line => if line.reading is :valid(measurement) {
-    measurement
-  } else {
-    none
-  })
-
-  if outside == own { return [] }
-
-  var known = Set.of(item_lines.find_anywhere(text))
-  outside.filter(measurement => known.add(measurement))
-}
-
 // Returns the message's item lines, and the parts that were passed over but might have more.
 fn read_body(message: mime.Part) -> (List<ItemLine>, List<Flaw>) {
   body = message.body_parts("text/plain")
@@ -147,9 +128,8 @@ fn read_body(message: mime.Part) -> (List<ItemLine>, List<Flaw>) {
   }
 
   subject = message.headers.get_text("subject") else ""
-  other_text = "{subject}\n{besides}"
-  for measurement in measurements_only_in(other_text, text, lines) {
-    flaws.push(:outside_text(measurement))
+  for reading in item_lines.find_only_in([subject, besides], text, lines) {
+    flaws.push(:outside_text(reading))
   }
 
   (lines, flaws)

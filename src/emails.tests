@@ -61,7 +61,7 @@ test "HTML alone is a flaw" {
 }
 
 const other_line = "B-1 2 m3 rev 1 base 0"
-const other_line_is_outside = Flaw.outside_text(figure("B-1", 2000).measurement)
+const other_line_is_outside = Flaw.outside_text(:valid(figure("B-1", 2000).measurement))
 
 test "a measurement that's only in the HTML version is a flaw" {
   text = each("", "Please read this in HTML.", item_line)
@@ -282,7 +282,7 @@ test "however the parts are nested, each one's measurement is read or flagged" (
     :leaf(content, is_named) = piece else continue
     measurement = figure("A-{at}", 1000, unit: :m).measurement
     expect email.lines.has(ItemLine { reading: :valid(measurement), is_quoted: false })
-      or email.flaws.has(:outside_text(measurement))
+      or email.flaws.has(:outside_text(:valid(measurement)))
       or email.flaws.has(:attachment(if is_named { "{at}" } else { content.kind }))
       or (content == :page and email.flaws.has(:html_only))
   }

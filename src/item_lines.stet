@@ -43,13 +43,8 @@ fn read_measurement(line: Str) -> Measurement {
   }
 
   lowered = line.lower_ascii()
-  read_words(unicode.words(lowered))
-}
-
-// The words have to be in lower case.
-fn read_words(words: [Str]) -> Measurement {
   [code_word, quantity_word, unit_word, "rev", revision, "base", base] =
-    words else fail Mistake.wrong_form
+    unicode.words(lowered) else fail Mistake.wrong_form
 
   code = codes.read(code_word) else fail Mistake.bad_code
   unit = quantities.read_unit(unit_word) else fail Mistake.unknown_unit
@@ -108,18 +103,24 @@ pub fn find(text: Str) -> List<ItemLine> {
   found + find_split(prose, is_prose_quoted)
 }
 
-// Returns each measurement that's written out in full, even in the middle of a line or over
-// several.
-pub fn find_anywhere(text: Str) -> List<Measurement> {
-  lowered = text.lower_ascii()
-  if not lowered.contains("base") { return [] }  // Most text has none, and needn't be split.
+fn read_passage(passage: Str) -> Reading {
+  :valid(read_measurement(passage) catch mistake { return :mistyped(passage, mistake) })
+}
 
-  words = unicode.words(lowered)
-  var found = List<Measurement>()
-  for at in 0..words.size {
-    measurement = read_words(words[at..].first_items(7)) catch _ { continue }
-    found.push(measurement)
-  }
+// Returns each figure that's written anywhere in `others`, and that `text` lacks. `lines` are the
+// item lines of `text`.
+pub fn find_only_in(others: [Text], text: Str, lines: [ItemLine]) -> List<Reading> {
+  outside = others.flat_map(attempts.find_passages).map(read_passage)
 
-  found
+  // Nearly always there are none, or they're the item lines again. Then `text` needn't be searched.
+  if outside.is_empty() or outside == lines.map(line => line.reading) { return [] }
+
+  inside = attempts.find_passages(text)
+  var known = Set.of(inside.map(read_passage))
+  beginnings = Set.of(inside.flat_map(attempts.beginnings))
+  outside.filter(reading => match reading {
+    :valid(_) => known.add(reading)
+    :mistyped(passage, _) =>
+      not beginnings.has(attempts.beginnings(passage).last() else "") and known.add(reading)
+  })
 }

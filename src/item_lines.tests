@@ -158,9 +158,20 @@ test "prose that begins with From: doesn't start an earlier email" {
     == [false]
 }
 
-test "a whole measurement is found anywhere in a text, and a part of one isn't" {
-  text =
-    each(sample, "Re: {sample} again", sample.replace(" ", "\n"), "A-1 1 yd rev 1 base 0 {sample}")
-  expect find_anywhere(text).map(found => Reading.valid(found)) == [sample_reading]
-  expect find_anywhere(each("", "base", "CONC-010 12.5 m3 rev 2 base", "rev 2 base 1")).is_empty()
+fn find_anywhere(other: Str) -> List<Reading> { find_only_in([other], "", []) }
+
+test "a figure is found anywhere in a text, and a part with no amount isn't" {
+  text = each(sample, "Re: {sample} again", sample.replace(" ", "\n"))
+  expect find_anywhere(text) == [sample_reading]
+  expect find_anywhere("A-1 1 yd rev 1 base 0 {sample}")
+    == [:mistyped("A-1 1 yd rev 1 base 0", :unknown_unit), sample_reading]
+  expect find_anywhere("CONC-010 12.5 m3 rev 2 base")
+    == [:mistyped("CONC-010 12.5 m3", :wrong_form)]
+  expect find_anywhere(each("", "base", "rev 2 base 1")).is_empty()
+}
+
+test "a figure isn't taken for another that has the same digits" {
+  text = "A-1 15 m rev 2 base 1"
+  other = each("A-1 1,5 m", "A-1 1.5 m", "A-11 5 m", "A-1 15 m2")
+  expect find_only_in([other], text, find(text)) == [:mistyped(other, :wrong_form)]
 }

@@ -2,6 +2,7 @@
 import printf
 import unicode
 import ./bills { Bill, Conflict, Figure, Measurement, Source }
+import ./item_lines { Reading }
 import ./ledgers { Ledger, Unused }
 import ./quantities
 import ./trades { Trade }
@@ -62,20 +63,26 @@ fn conflict_lines(conflict: Conflict, bill: Bill) -> List<Text> {
   lines
 }
 
+fn describe_reading(reading: Reading) -> Text {
+  match reading {
+    :valid(measurement) => as_item_line(measurement)
+    :mistyped(text, _) => text
+  }
+}
+
 // Returns what wasn't used, and why.
 fn describe_unused(unused: Unused) -> (Text, Text) {
-  only_quoted = "it's quoted or forwarded, and no earlier email has it"
   match unused.reason {
     :flawed_email(:damaged(detail)) => ("The whole email", "it can't be read: {detail}")
     :flawed_email(:html_only) => ("Text in HTML", "only plain text is read")
     :flawed_email(:attachment(name)) => ("The attachment {name}", "attachments aren't read")
-    :flawed_email(:outside_text(measurement)) =>
-      (as_item_line(measurement), "it isn't in the email's plain text")
+    :flawed_email(:outside_text(reading)) =>
+      (describe_reading(reading), "it isn't in the email's plain text")
     :flawed_email(:no_sender) => ("The whole email", "its From field should have one address")
     :flawed_email(:deleted) => ("The whole email", "it's marked as deleted")
     :mistyped(text, mistake) => (text, mistake.message)
-    :only_quoted(:valid(measurement)) => (as_item_line(measurement), only_quoted)
-    :only_quoted(:mistyped(text, _)) => (text, only_quoted)
+    :only_quoted(reading) =>
+      (describe_reading(reading), "it's quoted or forwarded, and no earlier email has it")
     :not_newer(measurement) => (as_item_line(measurement), "rev should be higher than base")
   }
 }

@@ -1,6 +1,5 @@
 import ./emails { Email }
 import ./helpers { figure }
-import ./item_lines
 
 fn email(surveyor: Str, text: Str) -> Email {
   Email { message_id: [], sent: "", surveyor, lines: item_lines.find(text), flaws: [] }
@@ -69,7 +68,7 @@ test "whatever isn't used is listed with its reason" {
         :damaged("why"),
         :html_only,
         :attachment("a.csv"),
-        :outside_text(figure("A-4", 1).measurement),
+        :outside_text(:valid(figure("A-4", 1).measurement)),
         :no_sender,
         :deleted,
       ],
