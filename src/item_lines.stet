@@ -120,7 +120,9 @@ pub fn find_only_in(others: [Text], text: Str, lines: [ItemLine]) -> List<Readin
   beginnings = Set.of(inside.flat_map(attempts.beginnings))
   outside.filter(reading => match reading {
     :valid(_) => known.add(reading)
-    :mistyped(passage, _) =>
-      not beginnings.has(attempts.beginnings(passage).last() else "") and known.add(reading)
+    :mistyped(passage, _) => {
+      whole = attempts.beginnings(passage).last() else panic("a passage begins with a code")
+      not beginnings.has(whole) and known.add(reading)
+    }
   })
 }
