@@ -16,6 +16,14 @@
 7. **Can a picture hold a measurement?** One that's beside item lines is taken for a site photo or a
    logo, and isn't listed, or most bills would end with a warning. So a photographed dimension sheet
    that's sent with typed lines passes without a word.
+8. **Do surveyors' mail programs use other languages?** Only English headings mark an earlier email.
+   Below "Von: ... Gesendet: ...", with no `>`, a repeated line counts as the replier's own.
+9. **Should a draft, or mail in Gmail's Trash or Spam, be used?** It is, if it's in the file. Only
+   the mailbox's own mark for a deleted email is heeded.
+10. **Should wrapped lines be joined?** They aren't. If a sentence such as "don't use ..." wraps so
+    that a whole measurement is alone on a line, it's applied.
+11. **Should a deleted copy of an email that was used be listed?** It is, so the exit code is 1
+    until the mailbox is compacted.
 
 ## Rules that must always hold
 
@@ -41,14 +49,15 @@
 - A quoted line is never applied. That's one after `>`, or below the start of a forwarded or original
   message. It's listed as not used unless an earlier email has it.
 - Such a message starts at a title like "Original Message", at "On ... wrote:" unless `>` follows,
-  or at a `From:` line that has an address, has `Date:` next, or has `Sent:` or `Subject:` soon after.
+  or at a `From:` line with an address, with `Date:` next, or with `Sent:` or `Subject:` soon after.
 - A line in the wrong form is listed as not used if it begins with a code and a number, or has any
   two of a code, an amount with a unit, a `rev` number and a `base` number. Anything else is prose.
-- A figure that's spread over lines of prose, as a table's cells are, is listed as not used. A figure
-  is a code and then an amount, or a code with a `rev`, a `base` and a quantity in the next 15 words.
+- A figure that's spread over lines of prose, as a table's cells are, is listed as not used.
 - Only an email's plain text is applied. HTML is listed if it has no plain text version.
 - A figure that the plain text lacks is listed as not used, even if it's mistyped, when it's in the
   subject, in another version of the text, or before or after a multipart's parts.
+- For those two rules, a figure is a code and then an amount with a unit, or a code with a quantity,
+  a `rev` number and a `base` number in the next 15 words. Anything looser isn't noticed.
 - Attachments aren't read. Each is listed, except for a picture or a digital signature in an email
   that has item lines of its own.
 - None of an email is used if it's damaged, is marked as deleted, or hasn't exactly one From address.

@@ -85,7 +85,7 @@ email. src/rules.stet states what the bill has to be, and src/harms.stet what mu
 **Only tested:**
 
 - Opening the mailbox, splitting it into emails, decoding them, and finding each one's sender and
-  date.
+  date. Also noticing that it's cut short, or that two emails have run together.
 - Finding the item lines, telling them from prose and from quotes, and accepting each one that's well
   written. Also reading codes and units, and how many places each unit has.
 - Noticing what wasn't read, such as an attachment. So it's proved that nothing goes missing once
@@ -95,4 +95,5 @@ email. src/rules.stet states what the bill has to be, and src/harms.stet what mu
   row.
 
 The whole report is compared with a plain model on generated mailboxes, generated emails nest their
-parts in many ways, and a script runs 120,000 item lines through the built program.
+parts in many ways, generated mailboxes are cut or run together, and a script runs 120,000 item
+lines through the built program.
