@@ -2,28 +2,7 @@
 
 ## Open questions about the spec
 
-1. **Can a revision number mean two figures?** If Ann and Bob both send rev 2, Ann's is taken and
-   Bob's is a conflict. If Bob then sends rev 3 on base 2, he may mean his own rev 2, but the number
-   matches, so it replaces Ann's, as the spec says. His first conflict stays listed.
-2. **Where does an item's trade come from?** Emails don't give one, so it's the part of the code
-   before the hyphen: CONC-010 is in CONC.
-3. **What's the total of a trade with several units?** It has one total for each unit. Nothing is
-   converted, not even kg to t.
-4. **Do surveyors write the smallest parts, or the unit?** The unit: `12.5 m` is kept as 12,500
-   thousandths, and `12 m` is twelve metres. The spec names no units, so README.md lists ours.
-5. **May a revision change an item's unit?** Yes, if its base matches. The history shows both.
-6. **When is a conflict settled?** The spec doesn't say, so it's always listed.
-7. **Can a picture hold a measurement?** One that's beside item lines is taken for a site photo or a
-   logo, and isn't listed, or most bills would end with a warning. So a photographed dimension sheet
-   that's sent with typed lines passes without a word.
-8. **Do surveyors' mail programs use other languages?** Only English headings mark an earlier email.
-   Below "Von: ... Gesendet: ...", with no `>`, a repeated line counts as the replier's own.
-9. **Should a draft, or mail in Gmail's Trash or Spam, be used?** It is, if it's in the file. Only
-   the mailbox's own mark for a deleted email is heeded.
-10. **Should wrapped lines be joined?** They aren't. If a sentence such as "don't use ..." wraps so
-    that a whole measurement is alone on a line, it's applied.
-11. **Should a deleted copy of an email that was used be listed?** It is, so the exit code is 1
-    until the mailbox is compacted.
+None.
 
 ## Rules that must always hold
 
@@ -35,21 +14,35 @@
 5. Reading the same mailbox twice gives the same bill, and an email that's in it twice counts once.
 6. No measurement goes missing in silence: it's in an item's history, or listed as a conflict, or
    listed as not used, with the reason.
+7. An email that's marked as deleted, spam or a draft never changes a figure or causes a conflict.
+8. Adding a marked copy of any email at the end of the mailbox changes nothing in the report or the
+   exit code.
 
 ## Other rules that a user would notice
 
 - Emails are applied in file order, whatever their dates, and each line stands or falls alone.
+- A base is only a number. If Ann's rev 2 is taken and Bob's is a conflict, his rev 3 on base 2 still
+  replaces hers.
+- A conflict stays on record, whatever comes after it.
+- An item's trade is the part of its code before the hyphen: CONC-010 is in CONC.
+- A trade has one total for each unit. Nothing is converted, not even kg to t.
+- A quantity is written in its unit, not in smallest parts: `12 m` is twelve metres.
+- A revision may change an item's unit, if its base matches. The history shows both.
 - A revision that arrives before its base is a conflict, and stays one. It can be sent again.
 - A revision of an item that has no figure, on a base other than 0, is a conflict with one surveyor.
 - A revision on the right base whose own number isn't higher is listed as not used. Numbers may skip.
 - An email is a copy if its Message-ID, Date, sender and item lines match an earlier one's, and the
   same parts of it are unreadable. If some are, and it has no Message-ID, its body has to match too.
+- Marks don't count in telling a copy. A marked copy of any earlier email is passed over. If the
+  marked one comes first, it's listed, and the first unmarked copy is used in its own place.
 - The same line in a new email is a new revision, so it conflicts with its own first sending if that
   was taken.
 - A quoted line is never applied. That's one after `>`, or below the start of a forwarded or original
   message. It's listed as not used unless an earlier email has it.
 - Such a message starts at a title like "Original Message", at "On ... wrote:" unless `>` follows,
   or at a `From:` line with an address, with `Date:` next, or with `Sent:` or `Subject:` soon after.
+- Only English headings mark an earlier email.
+- Wrapped lines aren't joined, so a measurement that wrapping leaves alone on a line is applied.
 - A line in the wrong form is listed as not used if it begins with a code and a number, or has any
   two of a code, an amount with a unit, a `rev` number and a `base` number. Anything else is prose.
 - A figure that's spread over lines of prose, as a table's cells are, is listed as not used.
@@ -59,9 +52,15 @@
 - For those two rules, a figure is a code and then an amount with a unit, or a code with a quantity,
   a `rev` number and a `base` number in the next 15 words. Anything looser isn't noticed.
 - Attachments aren't read. Each is listed, except for a picture or a digital signature in an email
-  that has item lines of its own.
-- None of an email is used if it's damaged, is marked as deleted, or hasn't exactly one From address.
-  The address is taken on trust.
+  that has item lines of its own. That goes for a photographed dimension sheet too.
+- None of an email is used if it's damaged, is marked, or hasn't exactly one From address. The
+  address is taken on trust.
+- An email is marked if the mailbox's own flags say that it's deleted or a draft, or if
+  X-Gmail-Labels has Trash, Bin, Spam, Draft or Drafts. Labels are parted by commas, and match whole,
+  in any case, apart from spaces around them.
+- A marked email keeps its number. If it has item lines, it's listed once as "The whole email", as
+  deleted (which covers Trash and Bin), or else as spam, or else as a draft, whatever its From field.
+  Its attachments and other unread parts are listed as any email's are.
 - An email is damaged if its text has a mailbox's separator line and then a header, as when two
   emails have run together. Neither is used, since it's unknown which lines are whose.
 - The last email is damaged if the mailbox ends in the middle of a line. A cut at the end of a line
