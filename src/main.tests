@@ -83,6 +83,39 @@ test "a mailbox that's cut short in the middle of a number doesn't revise the it
   })
 }
 
+// An email that was sent on that day of January. `fields` go at the end of its header.
+fn mail(sender: Str, day: Int, text: Str, fields: Str = "") -> Text {
+  header = "From: {sender}@site.example\nDate: {day} Jan 2027 09:00:00 +0000\n"
+  "{separator}{header}Message-ID: <{day}@site.example>\nSubject: Measurements\n{fields}\n{text}\n\n"
+}
+
+const first_line = "CONC-010 12.5 m3 rev 1 base 0"
+const lost_line = "From 10:30 on 4 Jan 2027 CONC-010 13 m3 rev 2 base 1"
+
+const first_figure = """
+  Trade CONC
+    CONC-010  12.500  m3  rev 1, from ann@site.example (email 1, 2027-01-04)
+    Total     12.500  m3
+  """
+
+test "a line of text that's taken for the start of an email is listed" with scenarios {
+  input = mail("ann", 4, first_line) + mail("bob", 5, "Morning.\n\n{lost_line}\n\nThanks")
+  with_tool(() => {
+    outcome = run_command("", input: input)
+    expect outcome.stdout == """
+      Bill of quantities: 1 item, 0 conflicts, 1 not used
+
+      {first_figure}
+
+      Not used
+        The whole email, from unknown sender (email 3)
+          Reason: its From field should have one address.
+
+      """
+    expect outcome.exit_code == 1
+  })
+}
+
 test "an empty mailbox gives an empty bill" with scenarios {
   with_tool(() => {
     expect run_command("")
