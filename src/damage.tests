@@ -1,6 +1,7 @@
 // Damages a mailbox file. Whatever is then lost, nothing may be made up or go missing in silence.
 import codec
 import server/scenarios { CommandResult, run_command }
+import ./helpers { Attempt }
 import ./main as boq
 
 type Format = plain | base64 | multipart
@@ -94,5 +95,41 @@ test "if a mailbox is cut in the middle of an email's line, just that email is l
     outcome = run_command("", input: kept)
     expect outcome.exit_code == 1
     expect expect_true_figures(outcome, mailbox) == kept.count("From s") - 1
+  })
+}
+
+// Ways to begin a line of text with From. The mbox reader takes all but the last for a separator.
+table Opening | words: Str {
+  time_first  | "From 10:30 on 4 Jan 2027"
+  year_first  | "From 4 Jan 2027 at 10:30:00"
+  mailbox     | "From bob Mon Jan  4 09:00:00 2027"
+  dash        | "From -"
+  place       | "From the east end"
+}
+
+// What the sender writes below that line.
+table Sequel | text: Str {
+  nothing    | ""
+  prose      | "Thanks\n"
+  paragraph  | "\nThanks\n"
+  field      | "Note: by tape\n\nThanks\n"
+}
+
+data Unescaped { opening: Opening, attempt: Attempt, has_gap_above: Bool, sequel: Sequel }
+
+fn Unescaped.email(self, at: Int) -> Text {
+  header = "From s{at} Mon Jan  4 09:00:00 2027\nFrom: s{at}\nMessage-ID: <{at}@x>\n"
+  figure = @attempt.words.replace("A-1", "A-{at}")
+  gap = if @has_gap_above { "\n" } else { "" }
+  "{header}\nMorning.\n{gap}{@opening.words} {figure}\n{@sequel.text}\n"
+}
+
+test "a figure on a line that begins with From is warned of once" (line: Unescaped, has_cr: Bool)
+    with scenarios {
+  file = line.email(0).replace("\n", if has_cr { "\r\n" } else { "\n" })
+  scenarios.run(boq.main, autostart: false, () => {
+    outcome = run_command("", input: file)
+    expect outcome.stdout.starts_with("Bill of quantities: 0 items, 0 conflicts, 1 not used\n")
+    expect outcome.exit_code == 1
   })
 }
