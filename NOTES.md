@@ -55,6 +55,8 @@ None.
   that has item lines of its own. That goes for a photographed dimension sheet too.
 - None of an email is used if it's damaged, is marked, or hasn't exactly one From address. The
   address is taken on trust.
+- Whatever is taken for an email and has no From field is listed even with no item lines, since it
+  may begin at a line of text like "From 10:30 on 4 Jan 2027 ...". A damaged one is listed just once.
 - An email is marked if the mailbox's own flags say that it's deleted or a draft, or if
   X-Gmail-Labels has Trash, Bin, Spam, Draft or Drafts. Labels are parted by commas, and match whole,
   in any case, apart from spaces around them.

@@ -151,6 +151,7 @@ fn fingerprint(message: mime.Part) -> List<u8> {
 pub fn read(take stored: mbox.Message) -> Email {
   // Every line of an mbox file has an ending. What's left of one without may be another valid line.
   is_cut_short = stored.bytes.last() is some(byte) and byte != '\n'
+  is_folder_data = stored.is_folder_data()
   flags = stored.take_flags()
   (message, problems) = mime.parse(stored.bytes, mime.Limits {})
   surveyor = read_surveyor(message.headers)
@@ -173,6 +174,14 @@ pub fn read(take stored: mbox.Message) -> Email {
   // Some mail programs keep a deleted email in the file until they compact it.
   if flags.standard.has(:deleted) { email.withhold_lines(:deleted) }
   if surveyor is none { email.withhold_lines(:no_sender) }
+
+  // With no From field, it may be the rest of an email whose text had a line like a separator. The
+  // mbox reader drops that line, with any figure on it.
+  may_be_fragment = message.headers.get("from") is none and not is_folder_data
+  if may_be_fragment and not email.flaws.any(flaw => flaw is :damaged(_) | :deleted | :no_sender) {
+    email.flaws.push(:no_sender)
+  }
+
   if email.message_id.is_empty() and not email.flaws.is_empty() {
     email.message_id = fingerprint(message)
   }

@@ -201,7 +201,20 @@ test "item lines need exactly one sender" {
     each("", "From:\n", "From: <>\n", "From: a@x, b@x\n", "From: a@x\nFrom: b@x\n", "From: <a@x\n")
   email = email_of("{from}Subject: Figures\n\n{item_line}\n")
   expect email.lines.is_empty() and email.flaws == [:no_sender]
-  expect email_of("{from}Subject: Lunch\n\nAt one?\n").flaws.is_empty()
+}
+
+test "with no item lines, a sender is only missed if there's no From field at all" {
+  lunch = "Subject: Lunch\n\nAt one?\n"
+  from = each("From:\n", "From: <>\n", "From: a@x, b@x\n", "From: a@x\nFrom: b@x\n", "From: <a@x\n")
+  expect email_of(from + lunch).flaws.is_empty()
+  expect email_of(lunch).flaws == [:no_sender]
+  expect email_of(html_part).flaws == [:html_only, :no_sender]
+}
+
+test "an email with no From field is listed just once if it's damaged or deleted" {
+  expect email_of("At one?\n").flaws is [:damaged(_)]
+  expect email_of("X-Status: D\n\n{item_line}\n").flaws == [:deleted]
+  expect email_of("X-Status: D\n\nAt one?\n").flaws == [:no_sender]
 }
 
 test "a deleted email isn't used" {
