@@ -116,6 +116,36 @@ test "a line of text that's taken for the start of an email is listed" with scen
   })
 }
 
+test "two such lines are both listed, though the same words follow each" with scenarios {
+  other_line = "From 10:30 on 4 Jan 2027 CONC-020 4 m3 rev 1 base 0"
+  input = mail("bob", 5, "{lost_line}\n\nThanks") + mail("bob", 6, "{other_line}\n\nThanks")
+  with_tool(() => {
+    expect run_command("", input: input).stdout == """
+      Bill of quantities: 0 items, 0 conflicts, 2 not used
+
+      Not used
+        The whole email, from unknown sender (email 2)
+          Reason: its From field should have one address.
+        The whole email, from unknown sender (email 4)
+          Reason: its From field should have one address.
+
+      """
+  })
+}
+
+test "such a line's figure is listed if the next line passes for a From field" with scenarios {
+  with_tool(() => {
+    expect run_command("", input: mail("bob", 5, "{lost_line}\nFrom: A\nTo: C")).stdout == """
+      Bill of quantities: 0 items, 0 conflicts, 1 not used
+
+      Not used
+        CONC-010 13.000 m3 rev 2 base 1, from A (email 2)
+          Reason: it isn't in the email's plain text.
+
+      """
+  })
+}
+
 test "an empty mailbox gives an empty bill" with scenarios {
   with_tool(() => {
     expect run_command("")
