@@ -108,14 +108,17 @@ table Opening | words: Str {
 }
 
 // What the sender writes below that line.
-table Sequel | text: Str {
-  nothing    | ""
-  prose      | "Thanks\n"
-  paragraph  | "\nThanks\n"
-  field      | "Note: by tape\n\nThanks\n"
+table Sequel  | text: Str {
+  nothing     | ""
+  prose       | "Thanks\n"
+  paragraph   | "\nThanks\n"
+  field       | "Note: by tape\n\nThanks\n"
+  gridlines   | "From: A\nTo: C\n"
+  folder_data | "X-IMAP: 1799000000 0000000003\n"
 }
 
 data Unescaped { opening: Opening, attempt: Attempt, has_gap_above: Bool, sequel: Sequel }
+type UnescapedLines = List<Unescaped> where 1 <= it.size <= 4
 
 fn Unescaped.email(self, at: Int) -> Text {
   header = "From s{at} Mon Jan  4 09:00:00 2027\nFrom: s{at}\nMessage-ID: <{at}@x>\n"
@@ -124,12 +127,20 @@ fn Unescaped.email(self, at: Int) -> Text {
   "{header}\nMorning.\n{gap}{@opening.words} {figure}\n{@sequel.text}\n"
 }
 
-test "a figure on a line that begins with From is warned of once" (line: Unescaped, has_cr: Bool)
-    with scenarios {
-  file = line.email(0).replace("\n", if has_cr { "\r\n" } else { "\n" })
+test "each figure on a line that begins with From is warned of once" (
+  lines: UnescapedLines,
+  has_cr: Bool,
+) with scenarios {
+  var file = ""
+  for at, line in lines {
+    file += line.email(at).replace("\n", if has_cr { "\r\n" } else { "\n" })
+  }
+
   scenarios.run(boq.main, autostart: false, () => {
     outcome = run_command("", input: file)
-    expect outcome.stdout.starts_with("Bill of quantities: 0 items, 0 conflicts, 1 not used\n")
+    expect outcome.stdout.lines().first()
+      == "Bill of quantities: 0 items, 0 conflicts, {lines.size} not used"
     expect outcome.exit_code == 1
+    expect run_command("", input: file.repeat(2)) == outcome
   })
 }
