@@ -57,6 +57,8 @@ None.
   address is taken on trust.
 - Whatever is taken for an email and has no From field is listed even with no item lines, since it
   may begin at a line of text like "From 10:30 on 4 Jan 2027 ...". A damaged one is listed just once.
+- If a separator has no proper date and no From field follows, it has to match for that to be a copy.
+  If one does follow, a figure on the separator is listed as one in the subject is.
 - An email is marked if the mailbox's own flags say that it's deleted or a draft, or if
   X-Gmail-Labels has Trash, Bin, Spam, Draft or Drafts. Labels are parted by commas, and match whole,
   in any case, apart from spaces around them.

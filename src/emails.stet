@@ -106,7 +106,8 @@ fn text_besides(covered: [mime.Part], part: mime.Part) -> Text {
 }
 
 // Returns the message's item lines, and the parts that were passed over but might have more.
-fn read_body(message: mime.Part) -> (List<ItemLine>, List<Flaw>) {
+// `line_above` came just before the message.
+fn read_body(message: mime.Part, line_above: Str) -> (List<ItemLine>, List<Flaw>) {
   body = message.body_parts("text/plain")
   attachments = message.attachments()
   text = plain_text(body)
@@ -128,7 +129,7 @@ fn read_body(message: mime.Part) -> (List<ItemLine>, List<Flaw>) {
   }
 
   subject = message.headers.get_text("subject") else ""
-  for reading in item_lines.find_only_in([subject, besides], text, lines) {
+  for reading in item_lines.find_only_in([line_above, subject, besides], text, lines) {
     flaws.push(:outside_text(reading))
   }
 
@@ -144,23 +145,31 @@ fn Email.withhold_lines(edit self, flaw: Flaw) {
 
 // Stands in for a missing Message-ID. Two emails that couldn't be read in full may differ in just
 // the parts that weren't, and then both have to be listed. Line endings and spacing don't count.
-fn fingerprint(message: mime.Part) -> List<u8> {
-  copy sha256.sha256(message.body.filter(byte => not byte.is_space()))[..]
+fn fingerprint(text: [u8]) -> List<u8> {
+  copy sha256.sha256(text.filter(byte => not byte.is_space()))[..]
 }
 
-pub fn read(take stored: mbox.Message) -> Email {
+// `separator` is the line that began the message in the mailbox.
+pub fn read(take stored: mbox.Message, separator: Str) -> Email {
   // Every line of an mbox file has an ending. What's left of one without may be another valid line.
   is_cut_short = stored.bytes.last() is some(byte) and byte != '\n'
   is_folder_data = stored.is_folder_data()
   flags = stored.take_flags()
   (message, problems) = mime.parse(stored.bytes, mime.Limits {})
   surveyor = read_surveyor(message.headers)
+
+  // A separator with no proper date may be a line of the last email's text, with a figure on it.
+  // What follows then seldom has a From field. It's listed whole, and that line counts as its own.
+  stray_line = if stored.received_at is none { separator } else { "" }
+  may_be_fragment = message.headers.get("from") is none and not is_folder_data
+  (own_line, line_above) = if may_be_fragment { (stray_line, "") } else { ("", stray_line) }
+
   (lines, flaws) = if is_cut_short {
     ([], [Flaw.damaged("the mailbox ends in the middle of a line")])
   } else if problems.first() is some(problem) {
     ([], [Flaw.damaged("{problem}")])
   } else {
-    read_body(message) catch flaw { ([], [flaw]) }
+    read_body(message, line_above) catch flaw { ([], [flaw]) }
   }
 
   var email = Email {
@@ -174,16 +183,12 @@ pub fn read(take stored: mbox.Message) -> Email {
   // Some mail programs keep a deleted email in the file until they compact it.
   if flags.standard.has(:deleted) { email.withhold_lines(:deleted) }
   if surveyor is none { email.withhold_lines(:no_sender) }
-
-  // With no From field, it may be the rest of an email whose text had a line like a separator. The
-  // mbox reader drops that line, with any figure on it.
-  may_be_fragment = message.headers.get("from") is none and not is_folder_data
   if may_be_fragment and not email.flaws.any(flaw => flaw is :damaged(_) | :deleted | :no_sender) {
     email.flaws.push(:no_sender)
   }
 
   if email.message_id.is_empty() and not email.flaws.is_empty() {
-    email.message_id = fingerprint(message)
+    email.message_id = fingerprint(concat([own_line, message.body]))
   }
 
   email

@@ -8,7 +8,7 @@ const html_part = "Content-Type: text/html\n\n<p>{item_line}</p>"
 
 // Ends the last line, as it would be in a mailbox.
 fn email_of(message: Str) -> Email {
-  read(mbox.Message { bytes: concat([message.trim_suffix("\n"), "\n"]) })
+  read(mbox.Message { bytes: concat([message.trim_suffix("\n"), "\n"]) }, "From x")
 }
 
 fn multipart(kind: Str, parts: [Str]) -> Text {

@@ -8,6 +8,7 @@ import extra/mbox
 import ./emails { Email }
 import ./ledgers { Ledger }
 import ./report
+import ./separators
 
 // Builds a bill of quantities from surveyors' emails, whose item lines look like this:
 // CONC-010 12.5 m3 rev 2 base 1
@@ -19,17 +20,17 @@ Options is cli.Cli { mailbox as "MAILBOX" }
 
 // Returns none for the message in which a mail program keeps its own data. Any sender can write the
 // field that marks that one, so it's read too.
-fn read_email(take message: mbox.Message) -> Email? {
+fn read_email(take message: mbox.Message, separator: Str) -> Email? {
   claim if result is some(email) {
-    email == emails.read(message)
+    email == emails.read(message, separator)
   } else {
     message.is_folder_data()
-      and emails.read(message).lines.is_empty()
-      and emails.read(message).flaws.is_empty()
+      and emails.read(message, separator).lines.is_empty()
+      and emails.read(message, separator).flaws.is_empty()
   }
 
   is_folder_data = message.is_folder_data()
-  email = emails.read(message)
+  email = emails.read(message, separator)
   if is_folder_data and email.is_empty() { none } else { email }
 }
 
@@ -41,7 +42,7 @@ fn read_mailbox(path: Path?) -> Ledger {
   claim if succeeds { result.has_read(emails_so_far()) }
 
   // Each message is read once, as it comes, until there are no more.
-  claim before read_email(message) {
+  claim before read_email(message, _) {
     last mbox.Reader.next returned some(next)
       and next == message
       and read_email.calls.size == mbox.Reader.next.calls.size - 1
@@ -54,12 +55,12 @@ fn read_mailbox(path: Path?) -> Ledger {
   var input = io.reader_or_stdin(path), reader = mbox.Reader.new()
   reader.max_message_bytes = system.no_limit
 
-  var ledger = Ledger.new(), email_number = 0
-  while reader.next(() => input.next()) is some(message) {
+  var ledger = Ledger.new(), email_number = 0, recorder = separators.Recorder.new()
+  while reader.next(() => recorder.record(try input.next())) is some(message) {
     invariant ledger.has_read(emails_so_far()) and email_number == emails_so_far().size
     invariant read_email.calls.size == mbox.Reader.next.calls.size
 
-    email = read_email(message) else continue
+    email = read_email(message, recorder.take_separator(reader.offset())) else continue
     email_number += 1
     ledger.add(email, email_number)
   }

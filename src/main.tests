@@ -286,7 +286,7 @@ test "damaged input doesn't hang or crash the program" (position: u16, new_byte:
   _ = tasks.isolated(limits: tasks.Limits { cpu: :total(1s), memory: 1 << 28 }, () => {
     var ledger = Ledger.new()
     messages = mbox.parse(input) catch _ { [] }
-    for at, message in messages { ledger.add(emails.read(message), at + 1) }
+    for at, message in messages { ledger.add(emails.read(message, separator), at + 1) }
     report.write(ledger).size
   })
 }

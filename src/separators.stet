@@ -1,6 +1,26 @@
-// Notices an email that the mbox reader took for the rest of the one before it. That happens if a
-// Content-Length field covers it, if its separator has no date, or if two files were joined and the
-// first had no line ending. Which lines are whose is then a guess.
+// Makes up for the mbox reader's two mistakes about the line that separates emails. It may miss
+// one, or take a line of text for one.
+
+// Keeps the reader's input for long enough to recover each separator line, which the reader drops.
+// `kept` begins at the offset `start`, and the next message at `next`.
+pub type Recorder { kept: List<u8> = [], start: Size = 0, next: Size = 0 }
+
+pub fn Recorder.new() -> Recorder { Recorder {} }
+
+// Returns the chunk, to pass on to the reader.
+pub fn Recorder.record(edit self, take chunk: List<u8>) -> List<u8> {
+  @kept.remove_range(0, @next - @start)
+  @start = @next
+  @kept.extend(chunk)
+  chunk
+}
+
+// Returns the separator of the next message, which ends at the offset `end`.
+pub fn Recorder.take_separator(edit self, end: Size) -> Text {
+  separator = @kept[@next - @start..].trim_start().cut('\n').0.utf8_lossy()
+  @next = end
+  separator
+}
 
 fn is_time(word: Str) -> Bool {
   word.has(':') and word.bytes.all(b => b.is_digit() or b == ':')
@@ -20,7 +40,9 @@ fn is_header_line(line: Str) -> Bool {
   is_folded or (value is not none and not name.has(' '))
 }
 
-// Whether the text has a separator line, and straight after it a header with a From field.
+// Whether the text has a separator line, and straight after it a header with a From field. The
+// reader misses one if a Content-Length field covers it, if it has no date, or if two files were
+// joined and the first had no line ending. Which lines are whose is then a guess.
 pub fn has_another_email(text: Str) -> Bool {
   var is_in_header = false
   for line in text.lines() {
