@@ -6,6 +6,7 @@ import zone
 import extra/mbox
 import extra/mime
 import ./item_lines { ItemLine, Reading }
+import ./marks { Mark }
 import ./separators
 
 // Why some or all of an email wasn't read.
@@ -15,7 +16,7 @@ pub type Flaw =
   | attachment(name: Text)
   | outside_text(Reading)
   | no_sender
-  | deleted
+  | marked(Mark)
 
 // Two copies of one email are equal, whatever mail programs have added to their headers. The
 // `message_id` and `sent` fields are here to tell a copy from a new email with the same lines.
@@ -180,10 +181,10 @@ pub fn read(take stored: mbox.Message, separator: Str) -> Email {
     flaws,
   }
 
-  // Some mail programs keep a deleted email in the file until they compact it.
-  if flags.standard.has(:deleted) { email.withhold_lines(:deleted) }
+  if marks.read(flags, message.headers) is some(mark) { email.withhold_lines(:marked(mark)) }
   if surveyor is none { email.withhold_lines(:no_sender) }
-  if may_be_fragment and not email.flaws.any(flaw => flaw is :damaged(_) | :deleted | :no_sender) {
+  if may_be_fragment
+      and not email.flaws.any(flaw => flaw is :damaged(_) | :marked(_) | :no_sender) {
     email.flaws.push(:no_sender)
   }
 

@@ -213,13 +213,13 @@ test "with no item lines, a sender is only missed if there's no From field at al
 
 test "an email with no From field is listed just once if it's damaged or deleted" {
   expect email_of("At one?\n").flaws is [:damaged(_)]
-  expect email_of("X-Status: D\n\n{item_line}\n").flaws == [:deleted]
+  expect email_of("X-Status: D\n\n{item_line}\n").flaws == [:marked(:deleted)]
   expect email_of("X-Status: D\n\nAt one?\n").flaws == [:no_sender]
 }
 
 test "a deleted email isn't used" {
   email = email_of("{from_ann}{each("X-Status: D", "X-Mozilla-Status: 0009")}\n\n{item_line}\n")
-  expect email.lines.is_empty() and email.flaws == [:deleted]
+  expect email.lines.is_empty() and email.flaws == [:marked(:deleted)]
 }
 
 test "a copy of an email equals it, and a new email with the same lines doesn't" {

@@ -146,6 +146,74 @@ test "such a line's figure is listed if the next line passes for a From field" w
   })
 }
 
+const second_figure = """
+  Trade CONC
+    CONC-010  13.000  m3  rev 2, from bob@site.example (email 3, 2027-01-06)
+                          was 12.500 m3 at rev 1, from ann@site.example (email 1, 2027-01-04)
+    Total     13.000  m3
+  """
+
+fn labels(list: Str) -> Text { "X-Gmail-Labels: {list}\n" }
+
+test "a figure in the Trash doesn't get in the way of the right one" with scenarios {
+  input = mail("ann", 4, first_line)
+    + mail("bob", 5, "CONC-010 130 m3 rev 2 base 1", labels("Trash,Opened"))
+    + mail("bob", 6, "CONC-010 13 m3 rev 2 base 1", labels("Inbox"))
+  with_tool(() => {
+    outcome = run_command("", input: input)
+    expect outcome.stdout == """
+      Bill of quantities: 1 item, 0 conflicts, 1 not used
+
+      {second_figure}
+
+      Not used
+        The whole email, from bob@site.example (email 2, 2027-01-05)
+          Reason: it's marked as deleted.
+
+      """
+    expect outcome.exit_code == 1
+  })
+}
+
+test "a marked email is listed with the first reason that fits" with scenarios {
+  input = mail("ann", 4, first_line)
+    + mail("qs", 5, "CONC-010 14 m3 rev 2 base 1", labels("Drafts"))
+    + mail("qs", 6, "CONC-020 4 m3 rev 1 base 0", "X-Status: T\n")
+    + mail("cy", 7, "CONC-010 15 m3 rev 1 base 0", labels("Draft, SPAM"))
+    + mail("cy", 8, "CONC-010 16 m3 rev 2 base 1", labels("Spam,bin"))
+  with_tool(() => {
+    outcome = run_command("", input: input)
+    expect outcome.stdout == """
+      Bill of quantities: 1 item, 0 conflicts, 4 not used
+
+      {first_figure}
+
+      Not used
+        The whole email, from qs@site.example (email 2, 2027-01-05)
+          Reason: it's marked as a draft.
+        The whole email, from qs@site.example (email 3, 2027-01-06)
+          Reason: it's marked as a draft.
+        The whole email, from cy@site.example (email 4, 2027-01-07)
+          Reason: it's marked as spam.
+        The whole email, from cy@site.example (email 5, 2027-01-08)
+          Reason: it's marked as deleted.
+
+      """
+    expect outcome.exit_code == 1
+  })
+}
+
+test "spam with no item lines keeps its number, and other labels aren't marks" with scenarios {
+  input = mail("ann", 4, first_line)
+    + mail("cy", 5, "Cheap scaffolding for hire.", labels("Spam"))
+    + mail("bob", 6, "CONC-010 13 m3 rev 2 base 1", labels("Inbox,Site/Trash,Bin store"))
+  with_tool(() => {
+    expect run_command("", input: input) == CommandResult {
+      stdout: "Bill of quantities: 1 item, 0 conflicts, 0 not used\n\n{second_figure}\n",
+    }
+  })
+}
+
 test "an empty mailbox gives an empty bill" with scenarios {
   with_tool(() => {
     expect run_command("")

@@ -79,7 +79,7 @@ fn describe_unused(unused: Unused) -> (Text, Text) {
     :flawed_email(:outside_text(reading)) =>
       (describe_reading(reading), "it isn't in the email's plain text")
     :flawed_email(:no_sender) => ("The whole email", "its From field should have one address")
-    :flawed_email(:deleted) => ("The whole email", "it's marked as deleted")
+    :flawed_email(:marked(mark)) => ("The whole email", "it's marked as {mark.description}")
     :mistyped(text, mistake) => (text, mistake.message)
     :only_quoted(reading) =>
       (describe_reading(reading), "it's quoted or forwarded, and no earlier email has it")

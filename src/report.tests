@@ -70,7 +70,7 @@ test "whatever isn't used is listed with its reason" {
         :attachment("a.csv"),
         :outside_text(:valid(figure("A-4", 1).measurement)),
         :no_sender,
-        :deleted,
+        :marked(:deleted),
       ],
     },
   ]) == """
