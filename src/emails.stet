@@ -18,14 +18,17 @@ pub type Flaw =
   | no_sender
   | marked(Mark)
 
-// Two copies of one email are equal, whatever mail programs have added to their headers. The
-// `message_id` and `sent` fields are here to tell a copy from a new email with the same lines.
+// Two copies of one email are equal but for `mark`, whatever mail programs have added to their
+// headers. The `message_id` and `sent` fields are here to tell a copy from a new email with the
+// same lines. So that they can tell a copy too, `lines` are kept even if the email is refused.
 pub data Email {
   message_id: List<u8>,
   sent: Text,
   surveyor: Text,
   lines: List<ItemLine>,
   flaws: List<Flaw>,
+  lacks_sender: Bool = false,
+  mark: Mark? = none,
 }
 
 const unknown_sender = "unknown sender"
@@ -33,8 +36,15 @@ const unknown_sender = "unknown sender"
 // The day on the sender's own calendar.
 pub fn Email.date(self) -> time.Date? { zone.parse_email_date(@sent)?.local_time().date }
 
+// Returns why none of its lines may be used, or none if they may.
+pub fn Email.refusal(self) -> Flaw? {
+  if @mark is some(mark) { :marked(mark) } else if @lacks_sender { :no_sender } else { none }
+}
+
 // Whether it has nothing to apply, and nothing to list.
-pub fn Email.is_empty(self) -> Bool { @lines.is_empty() and @flaws.is_empty() }
+pub fn Email.is_empty(self) -> Bool {
+  @lines.is_empty() and @flaws.is_empty() and @refusal() is none
+}
 
 // Returns none unless the email is from exactly one address, since a conflict has to name someone.
 fn read_surveyor(headers: mime.Headers) -> Text? {
@@ -137,13 +147,6 @@ fn read_body(message: mime.Part, line_above: Str) -> (List<ItemLine>, List<Flaw>
   (lines, flaws)
 }
 
-// Leaves out all of the email's item lines. An email that has none loses nothing, so it isn't
-// listed.
-fn Email.withhold_lines(edit self, flaw: Flaw) {
-  if not @lines.is_empty() { @flaws.push(flaw) }
-  @lines.clear()
-}
-
 // Stands in for a missing Message-ID. Two emails that couldn't be read in full may differ in just
 // the parts that weren't, and then both have to be listed. Line endings and spacing don't count.
 fn fingerprint(text: [u8]) -> List<u8> {
@@ -173,24 +176,23 @@ pub fn read(take stored: mbox.Message, separator: Str) -> Email {
     read_body(message, line_above) catch flaw { ([], [flaw]) }
   }
 
-  var email = Email {
-    message_id: message.headers.get("message-id") else [],
+  // An email with no item lines loses nothing by a mark or a bad address, so neither is recorded.
+  mark = if lines.is_empty() { none } else { marks.read(flags, message.headers) }
+  is_damaged = flaws is [:damaged(_)]
+  lacks_sender = surveyor is none and not is_damaged and (may_be_fragment or not lines.is_empty())
+
+  var message_id = message.headers.get("message-id") else []
+  if message_id.is_empty() and (lacks_sender or not flaws.is_empty()) {
+    message_id = fingerprint(concat([own_line, message.body]))
+  }
+
+  Email {
+    message_id,
     sent: message.headers.get_text("date") else "",
     surveyor: surveyor else unknown_sender,
     lines,
     flaws,
+    lacks_sender,
+    mark,
   }
-
-  if marks.read(flags, message.headers) is some(mark) { email.withhold_lines(:marked(mark)) }
-  if surveyor is none { email.withhold_lines(:no_sender) }
-  if may_be_fragment
-      and not email.flaws.any(flaw => flaw is :damaged(_) | :marked(_) | :no_sender) {
-    email.flaws.push(:no_sender)
-  }
-
-  if email.message_id.is_empty() and not email.flaws.is_empty() {
-    email.message_id = fingerprint(concat([own_line, message.body]))
-  }
-
-  email
 }

@@ -11,6 +11,11 @@ fn email_of(message: Str) -> Email {
   read(mbox.Message { bytes: concat([message.trim_suffix("\n"), "\n"]) }, "From x")
 }
 
+fn listed(message: Str) -> List<Flaw> {
+  email = email_of(message)
+  if email.refusal() is some(refusal) { email.flaws + [refusal] } else { email.flaws }
+}
+
 fn multipart(kind: Str, parts: [Str]) -> Text {
   body = parts.map(part => "--b\n{part}\n").join("")
   "{from_ann}Content-Type: multipart/{kind}; boundary=b\n\n{body}--b--\n"
@@ -24,7 +29,7 @@ fn attached(kind: Str, name: Str) -> Text {
 
 fn expect_only_the_item_line(email: Email) {
   expect email.lines == item_lines.find(item_line) and email.lines.size == 1
-  expect email.flaws.is_empty()
+  expect email.flaws.is_empty() and email.refusal() is none
 }
 
 test "an email gives its surveyor, its day and its item lines" {
@@ -200,26 +205,26 @@ test "item lines need exactly one sender" {
   from =
     each("", "From:\n", "From: <>\n", "From: a@x, b@x\n", "From: a@x\nFrom: b@x\n", "From: <a@x\n")
   email = email_of("{from}Subject: Figures\n\n{item_line}\n")
-  expect email.lines.is_empty() and email.flaws == [:no_sender]
+  expect email.refusal() == :no_sender and email.flaws.is_empty()
 }
 
 test "with no item lines, a sender is only missed if there's no From field at all" {
   lunch = "Subject: Lunch\n\nAt one?\n"
   from = each("From:\n", "From: <>\n", "From: a@x, b@x\n", "From: a@x\nFrom: b@x\n", "From: <a@x\n")
-  expect email_of(from + lunch).flaws.is_empty()
-  expect email_of(lunch).flaws == [:no_sender]
-  expect email_of(html_part).flaws == [:html_only, :no_sender]
+  expect listed(from + lunch).is_empty()
+  expect listed(lunch) == [:no_sender]
+  expect listed(html_part) == [:html_only, :no_sender]
 }
 
 test "an email with no From field is listed just once if it's damaged or deleted" {
-  expect email_of("At one?\n").flaws is [:damaged(_)]
-  expect email_of("X-Status: D\n\n{item_line}\n").flaws == [:marked(:deleted)]
-  expect email_of("X-Status: D\n\nAt one?\n").flaws == [:no_sender]
+  expect listed("At one?\n") is [:damaged(_)]
+  expect listed("X-Status: D\n\n{item_line}\n") == [:marked(:deleted)]
+  expect listed("X-Status: D\n\nAt one?\n") == [:no_sender]
 }
 
 test "a deleted email isn't used" {
   email = email_of("{from_ann}{each("X-Status: D", "X-Mozilla-Status: 0009")}\n\n{item_line}\n")
-  expect email.lines.is_empty() and email.flaws == [:marked(:deleted)]
+  expect email.refusal() == :marked(:deleted) and email.flaws.is_empty()
 }
 
 test "a copy of an email equals it, and a new email with the same lines doesn't" {
@@ -228,6 +233,25 @@ test "a copy of an email equals it, and a new email with the same lines doesn't"
     == email_of(original)
   expect email_of(original.replace("<1@x>", "<2@x>")) != email_of(original)
   expect email_of(original.replace("09:00", "09:01")) != email_of(original)
+}
+
+test "a mark makes no other difference to an email, and item lines count even if it's refused" {
+  original = each("", "Message-ID: <1@x>\n")
+    + each(
+      "{from_ann}\n{item_line}\n",
+      "Subject: From nobody\n\n{item_line}\n",
+      multipart("mixed", [plain_part, attached("text/csv", "more")]),
+    )
+
+  marked = each("X-Status: T\n", "X-Gmail-Labels: Spam\n") + original
+  expect email_of(marked).mark is not none
+  expect Email { ..email_of(marked), mark: none } == email_of(original)
+  expect email_of(marked.replace("A-1", "A-2")) != email_of(marked)
+}
+
+test "with no item lines, a marked email is read as any other is" {
+  original = each("{from_ann}\nAt one?\n", "{from_ann}{html_part}", "At one?\n")
+  expect email_of("X-Gmail-Labels: Spam\n{original}") == email_of(original)
 }
 
 test "with no Message-ID, emails that differ only in what wasn't read aren't copies" {

@@ -16,7 +16,7 @@ pub data Unused { source: Source, reason: Reason }
 pub type Ledger {
   pub readonly bill: Bill = Bill.new(),
   pub readonly unused: List<Unused> = [],
-  seen_emails: Set<Email> = Set(),
+  seen_emails: Map<Email, Bool> = Map(),  // each without its mark, and whether a copy had none
   seen_lines: Set<Reading> = Set(),
   pub readonly entries: ProofOnly<List<Entry>> = proof_only([]),  // all that it has been given
 }
@@ -32,7 +32,15 @@ pub fn Ledger.new() -> Ledger { Ledger {} }
 // Whether it has been given just these emails, in this order, each with its place as its number.
 pub spec fn Ledger.has_read(self, mailbox: [Email]) -> Bool {
   @entries == rules.entries_in(mailbox)
-    and every email: Email { @seen_emails.has(email) == mailbox.has(email) }
+    and every email: Email { @passes_over(email) == rules.is_passed_over(email, mailbox) }
+}
+
+// A second copy of an email is passed over. Otherwise it would conflict with its own figures, or
+// bring in a revision that was rejected the first time for arriving before its base. But the first
+// unmarked copy isn't, since the marked ones before it gave no figures.
+fn Ledger.passes_over(self, email: Email) -> Bool {
+  has_come_unmarked = @seen_emails.get(Email { ..email, mark: none }) else return false
+  has_come_unmarked or email.mark is not none
 }
 
 // How many things the reader of the bill is told about.
@@ -75,29 +83,29 @@ fn Ledger.add_line(edit self, line: ItemLine, source: Source) {
   }
 }
 
-// A second copy of an email is passed over. Otherwise it would conflict with its own figures, or
-// bring in a revision that was rejected the first time for arriving before its base.
 pub fn Ledger.add(edit self, email: Email, email_number: Int) {
-  claim @seen_emails.has(email) and @seen_emails.has_all(old @seen_emails)
-  claim if (old @seen_emails).has(email) {
+  claim if (old self).passes_over(email) {
     identical(self, old self)
+  } else if email.mark is not none or email.lacks_sender {
+    identical(@bill, old @bill)
+      and entry_count(self) == entry_count(old self) + email.flaws.size + 1
   } else {
     entry_count(self)
       >= entry_count(old self) + email.flaws.size + email.lines.count(line => not line.is_quoted)
   }
 
   // A new email's lines are all given to the rules, in order, in its own sender's name.
-  claim if not (old @seen_emails).has(email) {
+  claim if not (old self).passes_over(email) {
     @entries == old @entries + rules.entries_of(email, email_number)
   }
 
   // Only a copy is passed over.
   claim every other: Email {
-    other == email or @seen_emails.has(other) == (old @seen_emails).has(other)
+    @passes_over(other) == ((old self).passes_over(other) or rules.is_passed_over(other, [email]))
   }
 
-  if @seen_emails.has(email) { return }
-  _ = @seen_emails.add(email)
+  if @passes_over(email) { return }
+  @seen_emails[Email { ..email, mark: none }] = email.mark is none
 
   source = Source { surveyor: email.surveyor, email_number, date: email.date() }
   spec count_before = entry_count(self)
@@ -106,6 +114,11 @@ pub fn Ledger.add(edit self, email: Email, email_number: Int) {
     invariant entry_count(self) == count_before + at
 
     @add_flaw(flaw, source)
+  }
+
+  if email.refusal() is some(refusal) {
+    @add_flaw(refusal, source)
+    return
   }
 
   for at, line in email.lines {
@@ -123,7 +136,7 @@ pub fn second_reading_changes_nothing(mailbox: [Email]) -> ProofOnly<Bool> {
 
   var ledger = Ledger.new()
   for at, email in mailbox {
-    invariant every done in mailbox[..at] { ledger.seen_emails.has(done) }
+    invariant every done in mailbox[..at] { ledger.passes_over(done) }
 
     ledger.add(email, at + 1)
   }

@@ -75,6 +75,22 @@ test "a quoted line that no earlier email has is listed once, and isn't used" {
   expect ledger.reasons() == [:only_quoted(:valid(figure("A-1", 2000).measurement))]
 }
 
+test "a refused email is listed after its flaws, and a quote of its line is new" {
+  flawed = Email { ..email("1", "A-1 2 m3 rev 1 base 0"), flaws: [:html_only] }
+  (refused, why) = each(
+    (Email { ..flawed, lacks_sender: true }, Flaw.no_sender),
+    (Email { ..flawed, mark: :spam }, Flaw.marked(:spam)),
+  )
+
+  ledger = ledger_of([refused, email("2", "> A-1 2 m3 rev 1 base 0")])
+  expect ledger.bill.items.is_empty()
+  expect ledger.reasons() == [
+    :flawed_email(:html_only),
+    :flawed_email(why),
+    :only_quoted(:valid(figure("A-1", 2000).measurement)),
+  ]
+}
+
 test "an email's flaws are listed" {
   expect ledger_of([Email { ..email("1", ""), flaws: [:html_only] }]).reasons()
     == [:flawed_email(:html_only)]

@@ -27,6 +27,7 @@ fn read_email(take message: mbox.Message, separator: Str) -> Email? {
     message.is_folder_data()
       and emails.read(message, separator).lines.is_empty()
       and emails.read(message, separator).flaws.is_empty()
+      and emails.read(message, separator).refusal() is none
   }
 
   is_folder_data = message.is_folder_data()

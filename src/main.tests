@@ -214,6 +214,59 @@ test "spam with no item lines keeps its number, and other labels aren't marks" w
   })
 }
 
+test "a marked copy of an email that was used is passed over" with scenarios {
+  input = mail("ann", 4, first_line)
+    + mail("ann", 4, first_line, "X-Mozilla-Status: 0009\n")
+    + mail("ann", 4, first_line, labels("Trash"))
+    + mail("bob", 5, "CONC-010 13 m3 rev 2 base 1")
+  trade = second_figure.replace("email 3, 2027-01-06", "email 4, 2027-01-05")
+  with_tool(() => {
+    expect run_command("", input: input) == CommandResult {
+      stdout: "Bill of quantities: 1 item, 0 conflicts, 0 not used\n\n{trade}\n",
+    }
+  })
+}
+
+test "if a marked copy comes first, it's listed, and the first unmarked one is used"
+    with scenarios {
+  input = mail("ann", 4, first_line, labels("Spam"))
+    + mail("ann", 4, first_line, labels("Trash"))
+    + mail("ann", 4, first_line).repeat(2)
+  with_tool(() => {
+    outcome = run_command("", input: input)
+    expect outcome.stdout == """
+      Bill of quantities: 1 item, 0 conflicts, 1 not used
+
+      {first_figure.replace("email 1", "email 3")}
+
+      Not used
+        The whole email, from ann@site.example (email 1, 2027-01-04)
+          Reason: it's marked as spam.
+
+      """
+    expect outcome.exit_code == 1
+  })
+}
+
+test "a marked email with other item lines isn't a copy" with scenarios {
+  input =
+    mail("ann", 4, first_line) + mail("ann", 4, "CONC-010 12.6 m3 rev 1 base 0", labels("Trash"))
+  with_tool(() => {
+    outcome = run_command("", input: input)
+    expect outcome.stdout == """
+      Bill of quantities: 1 item, 0 conflicts, 1 not used
+
+      {first_figure}
+
+      Not used
+        The whole email, from ann@site.example (email 2, 2027-01-04)
+          Reason: it's marked as deleted.
+
+      """
+    expect outcome.exit_code == 1
+  })
+}
+
 test "an empty mailbox gives an empty bill" with scenarios {
   with_tool(() => {
     expect run_command("")

@@ -19,18 +19,30 @@ pub spec fn entries_from(source: Source, flaws: [Flaw], lines: [ItemLine]) -> [E
 // `number` is the email's place in the mailbox.
 pub spec fn entries_of(email: Email, number: Int) -> [Entry] {
   email_number = Int.of(number) else return []
-  entries_from(
-    Source { surveyor: email.surveyor, email_number, date: email.date() },
-    email.flaws,
-    email.lines,
-  )
+  source = Source { surveyor: email.surveyor, email_number, date: email.date() }
+  if email.mark is some(mark) {
+    return entries_from(source, email.flaws + [:marked(mark)], [])
+  }
+
+  if email.lacks_sender { return entries_from(source, email.flaws + [:no_sender], []) }
+  entries_from(source, email.flaws, email.lines)
+}
+
+pub spec fn is_copy(email: Email, other: Email) -> Bool {
+  Email { ..email, mark: other.mark } == other
+}
+
+// A marked email gives way to any earlier copy, but an unmarked one only to an unmarked copy.
+pub spec fn is_passed_over(email: Email, earlier: [Email]) -> Bool {
+  if email.mark is none { earlier.has(email) } else { earlier.any(other => is_copy(email, other)) }
 }
 
 // Everything in the mailbox, in order, apart from second copies of an email.
 pub spec fn entries_in(mailbox: [Email]) -> [Entry] {
   email = mailbox.last() else return []
   earlier = mailbox[..mailbox.size - 1]
-  entries_in(earlier) + if earlier.has(email) { [] } else { entries_of(email, mailbox.size) }
+  entries_in(earlier)
+    + if is_passed_over(email, earlier) { [] } else { entries_of(email, mailbox.size) }
 }
 
 // Only a valid line that's the sender's own offers a figure.
