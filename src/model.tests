@@ -25,8 +25,38 @@ data Line { work: Work, parts: Parts, unit: Unit, revision: Revision, base: Revi
 // A surveyor may also quote a line, or give it one decimal place too many.
 type Written = own(Line) | quoted(Line) | too_precise(Line)
 
-data Email { surveyor: Surveyor, lines: List<Written>, has_spreadsheet: Bool } where lines.size <= 4
-type Mailbox = List<Email> where it.size <= 10
+// An email with no surveyor has no From field.
+data Email { surveyor: Surveyor?, lines: List<Written>, has_spreadsheet: Bool }
+  where lines.size <= 4
+
+table Mark | field: Str                      | reason: Str {
+  deleted  | "X-Status: D"                   | "deleted"
+  trash    | "X-Gmail-Labels: Opened, trash" | "deleted"
+  spam     | "X-Gmail-Labels: Drafts,Spam"   | "spam"
+  draft    | "X-Status: T"                   | "a draft"
+}
+
+// `repeats` picks an earlier email, to store again in place of `email`.
+data Drawn { email: Email, repeats: u8?, mark: Mark? }
+type Mailbox = List<Drawn> where it.size <= 10
+
+// Copies have the same `id`.
+data Stored { id: Int, email: Email, mark: Mark? }
+
+fn store(mailbox: Mailbox) -> List<Stored> {
+  var stored = List<Stored>()
+  for at, drawn in mailbox {
+    next = if at > 0 and drawn.repeats is some(pick) {
+      Stored { ..stored[Int(pick) % at], mark: drawn.mark }
+    } else {
+      Stored { id: at, email: drawn.email, mark: drawn.mark }
+    }
+
+    stored.push(next)
+  }
+
+  stored
+}
 
 data Sent { line: Line, from: Text }
 
@@ -52,10 +82,13 @@ fn Written.text(self) -> Text {
 
 fn Sent.described(self) -> Text { "{@line.amount()} at rev {@line.revision}, from {@from}" }
 
-fn mbox_file(mailbox: Mailbox) -> Text {
+fn mbox_file(mailbox: [Stored]) -> Text {
   var file = ""
-  for at, email in mailbox {
-    file.add("From x Mon Jan  4 09:00:00 2027\nFrom: {email.surveyor.name}\nMessage-ID: <{at}@x>\n")
+  for stored in mailbox {
+    email = stored.email
+    file.add("From x Mon Jan  4 09:00:00 2027\nMessage-ID: <{stored.id}@x>\n")
+    if email.surveyor is some(surveyor) { file.add("From: {surveyor.name}\n") }
+    if stored.mark is some(mark) { file.add("{mark.field}\n") }
     if email.has_spreadsheet {
       file.add("Content-Type: multipart/mixed; boundary=b\n\n--b\n")
     }
@@ -97,13 +130,31 @@ fn trade_lines(trade: Str, accepted: [Sent]) -> List<Text> {
 }
 
 // Returns the report's lines without their spacing, and the exit code.
-fn expected(mailbox: Mailbox) -> (List<Text>, Int) {
+fn expected(mailbox: [Stored]) -> (List<Text>, Int) {
   var accepted = List<Sent>(), conflicts = List<(Sent, Sent?)>(), refused = List<(Text, Text)>()
   var seen = List<Line>()
-  for at, email in mailbox {
-    from = "{email.surveyor.name} (email {at + 1})"
+  for at, stored in mailbox {
+    email = stored.email
+    copies = mailbox[..at].filter(other => other.id == stored.id)
+    is_first_to_use = not email.lines.is_empty()
+      and stored.mark is none
+      and copies.all(other => other.mark is not none)
+    if not copies.is_empty() and not is_first_to_use { continue }
+
+    name = if email.surveyor is some(surveyor) { surveyor.name } else { "unknown sender" }
+    from = "{name} (email {at + 1})"
     if email.has_spreadsheet {
       refused.push(("The attachment rest.xls, from {from}", "attachments aren't read"))
+    }
+
+    if stored.mark is some(mark) and not email.lines.is_empty() {
+      refused.push(("The whole email, from {from}", "it's marked as {mark.reason}"))
+      continue
+    }
+
+    if email.surveyor is none {
+      refused.push(("The whole email, from {from}", "its From field should have one address"))
+      continue
     }
 
     for written in email.lines {
@@ -165,8 +216,16 @@ fn expected(mailbox: Mailbox) -> (List<Text>, Int) {
   (lines, if refused.is_empty() { 0 } else { 1 })
 }
 
-test "the report matches the model, for a mailbox and for two copies of it" (mailbox: Mailbox)
+test "the report matches the model, for a mailbox and for two copies of it" (drawn: Mailbox)
     with scenarios {
+  // With every email in use, revisions meet more often.
+  all_in_use = drawn.map(next => Drawn {
+    email: Email { ..next.email, surveyor: next.email.surveyor else :ann },
+    repeats: none,
+    mark: none,
+  })
+
+  mailbox = store(each(drawn, all_in_use))
   (lines, exit_code) = expected(mailbox)
   scenarios.run(boq.main, autostart: false, () => {
     once = run_command("", input: mbox_file(mailbox))
@@ -175,5 +234,19 @@ test "the report matches the model, for a mailbox and for two copies of it" (mai
     expect printed == lines
     expect once.exit_code == exit_code
     expect run_command("", input: mbox_file(mailbox).repeat(2)) == once
+  })
+}
+
+test "marked copies at the end of the mailbox change nothing" (
+  drawn: Mailbox,
+  mark: Mark,
+  has_ids: Bool,
+) with scenarios {
+  mailbox = store(drawn)
+  marked = mailbox.map(stored => Stored { ..stored, mark })
+  id_field = if has_ids { "Message-ID" } else { "X-Other" }
+  scenarios.run(boq.main, autostart: false, () => {
+    expect run_command("", input: mbox_file(mailbox + marked).replace("Message-ID", id_field))
+      == run_command("", input: mbox_file(mailbox).replace("Message-ID", id_field))
   })
 }
