@@ -7,27 +7,31 @@ import ./codes { Code }
 import ./emails { Email }
 import ./item_lines { ItemLine }
 import ./ledgers { Ledger, Reason, Unused }
+import ./marks { Mark }
 import ./rules { Content, Entry }
 
-// Whether `source` names the sender of the email at its place, and that email has `content`.
-spec fn was_sent(content: Content, source: Source, mailbox: [Email]) -> Bool {
+spec fn is_usable(email: Email) -> Bool { email.mark is none and not email.lacks_sender }
+
+// Whether `source` names the sender of the email at its place, which is usable and has `line`.
+spec fn was_sent(line: ItemLine, source: Source, mailbox: [Email]) -> Bool {
   email = mailbox.get(source.email_number - 1) else return false
-  source.surveyor == email.surveyor and has_content(email, content)
+  source.surveyor == email.surveyor and has_content(email, :line(line))
 }
 
 spec fn has_content(email: Email, content: Content) -> Bool {
   match content {
     :flaw(flaw) => email.flaws.has(flaw)
-    :line(line) => email.lines.has(line)
+    :line(line) => email.lines.has(line) and is_usable(email)
   }
 }
 
 spec fn is_genuine(figure: Figure, mailbox: [Email]) -> Bool {
   own_line = ItemLine { reading: :valid(figure.measurement), is_quoted: false }
-  was_sent(:line(own_line), figure.source, mailbox)
+  was_sent(own_line, figure.source, mailbox)
 }
 
-// Nobody is named for a figure that they didn't write, in the bill or on either side of a conflict.
+// Nobody is named for a figure that they didn't write, or that's from a marked email, in the bill
+// or on either side of a conflict.
 pub proof fn no_figure_is_made_up(ledger: Ledger, mailbox: [Email], code: Code) {
   require ledger.has_read(mailbox)
   claim every figure in ledger.bill.history_of(code) { is_genuine(figure, mailbox) }
@@ -54,7 +58,8 @@ spec fn is_reported(content: Content, source: Source, ledger: Ledger) -> Bool {
   }
 }
 
-// Each flaw, and each line that a sender wrote, is reported in that sender's name.
+// Each flaw, and each line that a sender wrote in a usable email, is reported in that sender's
+// name.
 pub proof fn nothing_goes_missing(
   ledger: Ledger,
   mailbox: [Email],
@@ -72,6 +77,39 @@ pub proof fn nothing_goes_missing(
   } by {
     entry_is_reported(ledger, at)
   }
+}
+
+spec fn is_listed_whole(email_number: Int, unused: [Unused]) -> Bool {
+  any entry in unused {
+    entry.source.email_number == email_number
+      and entry.reason is :flawed_email(:marked(_) | :no_sender)
+  }
+}
+
+// Any other email is listed whole, or else a copy of it is listed whole or is usable.
+pub proof fn no_email_is_left_out_in_silence(ledger: Ledger, mailbox: [Email], email: Email) {
+  require ledger.has_read(mailbox), mailbox.has(email)
+  claim any at in 0..mailbox.size {
+    Email { ..mailbox[at], mark: email.mark } == email
+      and (is_usable(mailbox[at]) or is_listed_whole(at + 1, ledger.unused))
+  }
+
+  first_copy_is_listed(mailbox, email)
+}
+
+// Throwing away a second copy of an email changes no figure, and adds no warning.
+pub proof fn a_marked_copy_changes_nothing(
+  before: Ledger,
+  after: Ledger,
+  mailbox: [Email],
+  email: Email,
+  mark: Mark,
+  code: Code,
+) {
+  require mailbox.has(email)
+  require before.has_read(mailbox), after.has_read(mailbox + [Email { ..email, mark }])
+  claim after.bill.history_of(code) == before.bill.history_of(code)
+  claim after.bill.conflicts == before.bill.conflicts and after.unused == before.unused
 }
 
 // A line is only put aside for its revision number if that isn't higher than its own base.

@@ -2,7 +2,9 @@
 part of harms
 
 spec fn were_sent(entries: [Entry], mailbox: [Email]) -> Bool {
-  every entry in entries { was_sent(entry.content, entry.source, mailbox) }
+  every entry in entries {
+    if entry.content is :line(line) { was_sent(line, entry.source, mailbox) }
+  }
 }
 
 proof fn entries_were_sent(mailbox: [Email]) {
@@ -43,7 +45,28 @@ proof fn content_has_an_entry(mailbox: [Email], email: Email, content: Content) 
   }
 
   earlier = mailbox[..mailbox.size - 1]
-  if earlier.has(email) { content_has_an_entry(earlier, email, content) }
+  if earlier.has(email) {
+    content_has_an_entry(earlier, email, content)
+  } else if email.mark is not none
+      and earlier.first_where(other => rules.is_copy(email, other)) is some(other) {
+    content_has_an_entry(earlier, other, content)
+  }
+}
+
+proof fn first_copy_is_listed(mailbox: [Email], email: Email) {
+  require any other in mailbox { rules.is_copy(email, other) }
+  require mailbox.size <= Int.max_value()
+  claim any at in 0..mailbox.size {
+    rules.is_copy(email, mailbox[at])
+      and (is_usable(mailbox[at])
+        or is_listed_whole(at + 1, rules.unused(rules.entries_in(mailbox))))
+  }
+
+  earlier = mailbox[..mailbox.size - 1]
+  if earlier.any(other => rules.is_copy(email, other)) {
+    first_copy_is_listed(earlier, email)
+    lists_only_grow(rules.entries_in(mailbox), rules.entries_in(earlier).size)
+  }
 }
 
 proof fn answers_only_grow(entries: [Entry], count: Int, code: Code) {
