@@ -21,3 +21,8 @@ test "$(grep -c '^  Total  *5001\.000  m3$' out)" = 20
 test "$(grep -c '^  *was ' out)" = 80000
 
 cat large.mbox large.mbox | "$PROGRAM" | cmp - out
+
+# Nor does a copy of each email in the Trash change anything.
+awk '{ print } /^Message-ID:/ { print "X-Gmail-Labels: Trash" }' large.mbox > trash.mbox
+cat large.mbox trash.mbox | "$PROGRAM" > with_trash
+cmp with_trash out
