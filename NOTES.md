@@ -21,8 +21,8 @@ None.
 ## Other rules that a user would notice
 
 - Emails are applied in file order, whatever their dates, and each line stands or falls alone.
-- A base is only a number. If Ann's rev 2 is taken and Bob's is a conflict, his rev 3 on base 2 still
-  replaces hers.
+- A base is only a number. If Ann's rev 2 is taken and Bob's is a conflict, his rev 3 on base 2
+  still replaces hers.
 - A conflict stays on record, whatever comes after it.
 - An item's trade is the part of its code before the hyphen: CONC-010 is in CONC.
 - A trade has one total for each unit. Nothing is converted, not even kg to t.
@@ -34,7 +34,8 @@ None.
 - An email is a copy if its Message-ID, Date, sender and item lines match an earlier one's, and the
   same parts of it are unreadable. If some are, and it has no Message-ID, its body has to match too.
 - Marks don't count in telling a copy. A marked copy of any earlier email is passed over. If the
-  marked one comes first, it's listed, and the first unmarked copy is used in its own place.
+  marked one comes first, it's listed, and the first unmarked copy is used in its own place. With no
+  item lines, that one is passed over too.
 - The same line in a new email is a new revision, so it conflicts with its own first sending if that
   was taken.
 - A quoted line is never applied. That's one after `>`, or below the start of a forwarded or original
@@ -56,15 +57,16 @@ None.
 - None of an email is used if it's damaged, is marked, or hasn't exactly one From address. The
   address is taken on trust.
 - Whatever is taken for an email and has no From field is listed even with no item lines, since it
-  may begin at a line of text like "From 10:30 on 4 Jan 2027 ...". A damaged one is listed just once.
-- If a separator has no proper date and no From field follows, it has to match for that to be a copy.
-  If one does follow, a figure on the separator is listed as one in the subject is.
+  may begin at a line of text like "From 10:30 on 4 Jan 2027 ...". A damaged one is listed just
+  once.
+- If a separator has no proper date and no From field follows, it has to match for that to be a
+  copy. If one does follow, a figure on the separator is listed as one in the subject is.
 - An email is marked if the mailbox's own flags say that it's deleted or a draft, or if
-  X-Gmail-Labels has Trash, Bin, Spam, Draft or Drafts. Labels are parted by commas, and match whole,
-  in any case, apart from spaces around them.
+  X-Gmail-Labels has Trash, Bin, Spam, Draft or Drafts. Labels are parted by commas, and match
+  whole, in any case, apart from spaces around them.
 - A marked email keeps its number. If it has item lines, it's listed once as "The whole email", as
-  deleted (which covers Trash and Bin), or else as spam, or else as a draft, whatever its From field.
-  Its attachments and other unread parts are listed as any email's are.
+  deleted (which covers Trash and Bin), or else as spam, or else as a draft, whatever its From
+  field. Its attachments and other unread parts are listed as any email's are.
 - An email is damaged if its text has a mailbox's separator line and then a header, as when two
   emails have run together. Neither is used, since it's unknown which lines are whose.
 - The last email is damaged if the mailbox ends in the middle of a line. A cut at the end of a line
@@ -74,5 +76,5 @@ None.
 - A quantity's count of smallest parts, and a revision number, have to be below 2^63. Totals have no
   limit.
 - An email is named by its place in the mailbox, and by the day in its Date field. The message
-  in which a mail program keeps its own data (X-IMAP) isn't counted, unless it has something to use
-  or to list.
+  in which a mail program keeps its own data (X-IMAP) needs no From field. It isn't counted, unless
+  it has something to use or to list.

@@ -31,6 +31,10 @@ That prints:
 The mailbox is an mbox file, which is only read. With no file, or `-`, it's standard input. Anything
 that can't be used is listed at the end under "Not used", with the reason.
 
+An email that's *marked* as deleted, spam or a draft isn't used. That's by the mailbox's own flags,
+or by Gmail's label Trash, Bin, Spam, Draft or Drafts. It's listed if it has item lines, unless it's
+a copy of an earlier email.
+
 | Exit code | Meaning |
 |-|-|
 | 0 | The bill is printed, with any conflicts |
@@ -51,23 +55,46 @@ Attachments aren't read.
 - `rev` is this revision's number, and `base` is the one that it was measured against. An item's
   first figure has `base 0`.
 
+## Limits
+
+- A base is only a number. If Ann and Bob both send rev 2, Ann's is taken and Bob's is a conflict.
+  If Bob then sends rev 3 on base 2, it replaces Ann's figure, though he may have meant his own.
+- A picture beside item lines isn't listed, so a photographed dimension sheet that's sent with typed
+  lines passes without a word.
+- Only English headings mark an earlier email in a reply. Below "Von: ... Gesendet: ...", with no
+  `>`, a repeated line counts as the replier's own.
+- Wrapped lines aren't joined. If a sentence such as "don't use ..." wraps so that a whole
+  measurement is alone on a line, it's applied.
+- A mailbox that's cut exactly at a line's end isn't noticed.
+- Loose wording, such as "A-1 is now 14", isn't noticed.
+- A line of text such as "From 10:30 on 4 Jan 2027 ..." is taken for the start of a new email,
+  unless the mail program escaped it. That's listed as an email from an unknown sender, so look for
+  the figure in the email before it.
+
 ## What's proved, and what's tested
 
 The proofs are about runs that finish. They don't rule out a panic, or running out of memory.
 
-**Proved of the whole mailbox,** starting from the sender and the item lines that were found in each
-email. src/rules.stet states what the bill has to be, and src/harms.stet what must never happen.
+**Proved of the whole mailbox,** starting from the sender, the mark and the item lines that were
+found in each email. src/rules.stet states what the bill has to be, and src/harms.stet what must
+never happen.
 
 - Every message that the mbox reader gives is taken once, in order. The only ones passed over are a
-  copy of an earlier email, and a mail program's own data in which nothing was found.
+  copy of an earlier email, and a mail program's own data in which nothing was found. The first
+  unmarked copy of an email with item lines is never passed over.
 - A revision replaces a figure exactly when its base is that figure's revision and its own number is
   higher. The old figure stays in the history, and no other item changes.
 - With any other base, the figure stays, and a conflict is recorded with both figures and their
   senders.
 - Each figure in a history or a conflict is an unquoted line of the email that it names, with the
   same quantity, unit and revision, and with that email's sender.
-- Each unquoted line is in a history, a conflict or "Not used", and each part that was flagged as
-  unread is in "Not used". A valid, unquoted line is only there if its rev isn't above its base.
+- Each unquoted line of an unmarked email with a sender is in a history, a conflict or "Not used". A
+  valid, unquoted line is only in "Not used" if its rev isn't above its base.
+- An email that's marked, or has no sender, never changes a figure or causes a conflict. If it has
+  item lines, it or a copy of it is in "Not used" as a whole, or else an unmarked copy is used.
+- Each part that was flagged as unread is in "Not used".
+- A marked copy of any email, at the end of the mailbox, changes no history, conflict or entry in
+  "Not used".
 - More mail never lowers an item's revision number, or takes anything out of a history or a list.
 - Going through the same emails a second time changes nothing, and nor does a quoted line change a
   figure or cause a conflict.
@@ -85,15 +112,18 @@ email. src/rules.stet states what the bill has to be, and src/harms.stet what mu
 **Only tested:**
 
 - Opening the mailbox, splitting it into emails, decoding them, and finding each one's sender and
-  date. Also noticing that it's cut short, or that two emails have run together.
+  date. Also noticing that it's cut short, that two emails have run together, or that a line of text
+  was taken for the start of an email.
+- Finding an email's mark in its flags and labels.
 - Finding the item lines, telling them from prose and from quotes, and accepting each one that's well
   written. Also reading codes and units, and how many places each unit has.
 - Noticing what wasn't read, such as an attachment. So it's proved that nothing goes missing once
   it's found, and only tested that it's found. NOTES.md says what's passed over on purpose.
-- That two copies of an email are read as the same, and two different emails aren't.
+- That two copies of an email are read as the same, whatever their marks, and two different emails
+  aren't.
 - The report's wording, order and layout, including that each figure and total is printed in its own
   row.
 
 The whole report is compared with a plain model on generated mailboxes, generated emails nest their
-parts in many ways, generated mailboxes are cut or run together, and a script runs 120,000 item
-lines through the built program.
+parts in many ways, generated mailboxes are cut, run together or given false separators, and a
+script runs 120,000 item lines through the built program.
