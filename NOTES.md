@@ -2,7 +2,11 @@
 
 ## Open questions about the spec
 
-None.
+1. Rule 11 can't hold if what's added changes where an old email ends. That happens if the mailbox
+   was cut in the middle of a line and is then completed, or if an email's wrong Content-Length
+   happens to end just where a later email does. The ordinary bill changes then too, and the
+   valuation follows it (rule 10). Either the earlier valuation or the later one counts that email
+   as not used, and gives 1. Is that enough, or should a valuation refuse a damaged email?
 
 ## Rules that must always hold
 
@@ -17,6 +21,11 @@ None.
 7. An email that's marked as deleted, spam or a draft never changes a figure or causes a conflict.
 8. Adding a marked copy of any email at the end of the mailbox changes nothing in the report or the
    exit code.
+9. With the same rates, the changes in back-to-back valuations from email 0 add up exactly to the
+   last one's amounts, for each item, each trade and the job.
+10. A valuation's quantities are exactly the bill's at each cut-off, and each total is exactly the
+    sum of its rows.
+11. New mail at the end never changes a valuation that was made with `--until`.
 
 ## Other rules that a user would notice
 
@@ -78,3 +87,19 @@ None.
 - An email is named by its place in the mailbox, and by the day in its Date field. The message
   in which a mail program keeps its own data (X-IMAP) needs no From field. It isn't counted, unless
   it has something to use or to list.
+- A copy has a number as any email does, so a cut-off may name one, even at the end of the mailbox.
+  The default `--until` stops short of copies at the end, and `--since` can't be above that either.
+- Nothing after email `--until` is decoded, listed or counted.
+- In the rates, rows with only empty fields are skipped even above the first row. That row has to be
+  spelled exactly, and every other has exactly four fields.
+- Fields aren't trimmed, so a space around a code, a unit or a rate makes a bad row. So does a rate
+  that's empty, or is like `.5`, `5.` or `1.500`. A rate may be 0.
+- A rate that isn't needed is still checked, and can't be given twice.
+- A mistake in the rates is named by its line in the file, which counts empty lines and line breaks
+  in quotes. A row that's over several lines is named by its first.
+- A description is printed as it's written, with any line breaks.
+- Only the units at the two cut-offs count, so an item that changes its unit and changes back has
+  one row. Each of an item's two rows has its own rate, or counts as a row with no rate.
+- A later line in the same email can close a conflict. A figure that was there before it never does.
+- The row of an item that has a conflict and no figure is in order of code with the rest. It doesn't
+  count as a row with no rate, and its trade has a total even if it has no other row.
