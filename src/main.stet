@@ -1,4 +1,4 @@
-// boq [MAILBOX]
+// boq [--until N] [MAILBOX]
 //
 // Reads the named mbox file, or standard input if there's none, and prints the bill of quantities.
 import cli
@@ -10,13 +10,26 @@ import ./ledgers { Ledger }
 import ./report
 import ./separators
 
+// An email's number, or 0 for the start of the mailbox.
+type CutOff = Int where it >= 0
+
+// The mailbox ended before the cut-off.
+data TooFewEmails { count: Int }
+
+TooFewEmails is Shown {
+  fn text(self) -> Text {
+    "--until is above the mailbox's count of emails, which is {@count}"
+  }
+}
+
 // Builds a bill of quantities from surveyors' emails, whose item lines look like this:
 // CONC-010 12.5 m3 rev 2 base 1
 data Options {
   mailbox: cli.FileOrDash?,  // an mbox file, or else standard input is read
+  until: CutOff?,            // read the mailbox as if it ended after email N
 }
 
-Options is cli.Cli { mailbox as "MAILBOX" }
+Options is cli.Cli { mailbox as "MAILBOX", until as "--until N" }
 
 // Returns none for the message in which a mail program keeps its own data. Any sender can write the
 // field that marks that one, so it's read too.
@@ -39,17 +52,18 @@ spec fn emails_so_far() -> [Email] {
   read_email.calls.flat_map(call => if call.result is some(some(email)) { [email] } else { [] })
 }
 
-fn read_mailbox(path: Path?) -> Ledger {
+fn read_mailbox(path: Path?, until: CutOff?) -> Ledger {
   claim if succeeds { result.has_read(emails_so_far()) }
+  claim if succeeds and until is some(count) { emails_so_far().size == count }
 
-  // Each message is read once, as it comes, until there are no more.
+  // Each message is read once, as it comes, until the cut-off or until there are no more.
   claim before read_email(message, _) {
     last mbox.Reader.next returned some(next)
       and next == message
       and read_email.calls.size == mbox.Reader.next.calls.size - 1
   }
 
-  claim if succeeds {
+  claim if succeeds and until is none {
     last mbox.Reader.next returned none and read_email.calls.size == mbox.Reader.next.calls.size - 1
   }
 
@@ -61,11 +75,13 @@ fn read_mailbox(path: Path?) -> Ledger {
     invariant ledger.has_read(emails_so_far()) and email_number == emails_so_far().size
     invariant read_email.calls.size == mbox.Reader.next.calls.size
 
+    if email_number == until { break }
     email = read_email(message, recorder.take_separator(reader.offset())) else continue
     email_number += 1
     ledger.add(email, email_number)
   }
 
+  if until is some(count) and email_number != count { fail TooFewEmails { count: email_number } }
   ledger
 }
 
@@ -87,7 +103,7 @@ fn main() -> u8 {
 
   options = cli.read<Options>("boq") catch e { return cli.report(e) }
   path = if options.mailbox is some(mailbox) { mailbox.path() } else { none }
-  ledger = read_mailbox(path) catch e { return report_error(2, "{e}") }
+  ledger = read_mailbox(path, options.until) catch e { return report_error(2, "{e}") }
   io.write_stdout(report.write(ledger)) catch e {
     return report_error(3, "the bill is incomplete: {e}")
   }

@@ -367,6 +367,57 @@ test "a spreadsheet beside an item line is listed, and gives 1" with scenarios {
   })
 }
 
+test "--until leaves out later mail, whatever its date" with scenarios {
+  input = mail("ann", 20, first_line)
+    + mail("bob", 21, "CONC-010 130 m3 rev 2 base 1", "X-Gmail-Labels: Trash\n")
+    + mail("cy", 22, "CONC-010 12.9 m3 rev 1 base 0")
+    + mail(
+      "bob",
+      5,
+      "CONC-010 13 m3 rev 2 base 1\nJOIN-100 2.5 nr rev 1 base 0\nDRN-1 4 m rev 1 base 0",
+    )
+
+  with_tool(() => {
+    expect run_command("--until 1", input: input) == CommandResult {
+      stdout: """
+        Bill of quantities: 1 item, 0 conflicts, 0 not used
+
+        Trade CONC
+          CONC-010  12.500  m3  rev 1, from ann@site.example (email 1, 2027-01-20)
+          Total     12.500  m3
+
+        """,
+    }
+  })
+}
+
+test "--until counts copies, and not a mail program's own data" with scenarios {
+  input = "{separator}X-IMAP: 1799000000 0000000003\n\nInternal data.\n\n{site_mailbox.repeat(2)}"
+  with_tool(() => {
+    expect run_command("--until {each(3, 6)}", input: input) == CommandResult { stdout: site_bill }
+    expect run_command("--until 7", input: input) == CommandResult {
+      exit_code: 2,
+      stderr: "boq: --until is above the mailbox's count of emails, which is 6\n",
+    }
+  })
+}
+
+test "--until 0 gives an empty bill, so long as the file is a mailbox" with scenarios {
+  with_tool(() => {
+    expect run_command("--until 0", input: each("", site_mailbox))
+      == CommandResult { stdout: "Bill of quantities: 0 items, 0 conflicts, 0 not used\n" }
+    expect run_command("--until 0", input: "Hello.\n").exit_code == 2
+  })
+}
+
+test "a cut-off that isn't an email's number gives 2, and no bill" with scenarios {
+  cut_off = each("-1", "4", "1.5", "1.0", "x", "''", "99999999999999999999")
+  with_tool(() => {
+    outcome = run_command("--until {cut_off} site.mbox")
+    expect outcome.exit_code == 2 and outcome.stdout == "" and outcome.stderr.contains("--until")
+  })
+}
+
 test "a mailbox that can't be read gives 2, and no bill" with scenarios {
   with_tool(() => {
     expect run_command("x")

@@ -250,3 +250,13 @@ test "marked copies at the end of the mailbox change nothing" (
       == run_command("", input: mbox_file(mailbox).replace("Message-ID", id_field))
   })
 }
+
+test "--until gives the report on a mailbox that ends there" (drawn: Mailbox, pick: u8)
+    with scenarios {
+  mailbox = store(drawn)
+  until = Int(pick) % (mailbox.size + 1)
+  scenarios.run(boq.main, autostart: false, () => {
+    expect run_command("--until {until}", input: mbox_file(mailbox))
+      == run_command("", input: mbox_file(mailbox[..until]))
+  })
+}
