@@ -96,7 +96,7 @@
   that's empty, or is like `.5`, `5.` or `1.500`. A rate may be 0.
 - A rate that isn't needed is still checked, and can't be given twice.
 - A mistake in the rates is named by its line in the file, which counts empty lines and line breaks
-  in quotes. A row that's over several lines is named by its first.
+  in quotes. A bad row that's over several lines is named by its first, unless it isn't valid CSV.
 - A description is printed as it's written, with any line breaks.
 - Only the units at the two cut-offs count, so an item that changes its unit and changes back has
   one row. Each of an item's two rows has its own rate, or counts as a row with no rate.
