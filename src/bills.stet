@@ -28,6 +28,12 @@ pub type Outcome = accepted | conflict | not_newer
 // `superseded` has the item's earlier figures, oldest first.
 pub data Item { current: Figure, superseded: List<Figure> }
 
+// Returns the figure that the item had just after that email, or none if it had none yet.
+pub fn Item.figure_after(self, email_number: Int) -> Figure? {
+  if @current.source.email_number <= email_number { return @current }
+  @superseded.last_where(figure => figure.source.email_number <= email_number)
+}
+
 pub type Bill {
   pub readonly items: Map<Code, Item> = Map(),
   pub readonly conflicts: List<Conflict> = [],

@@ -1,0 +1,86 @@
+// Prices a bill, beside what it came to at the previous cut-off.
+import ./bills { Bill, Measurement }
+import ./codes { Code }
+import ./money { Money }
+import ./quantities { Quantity, Unit }
+import ./rates { Rate, Rates }
+
+// What something comes to at the previous cut-off, and at this one.
+pub data Amounts { previous: Money, current: Money }
+
+pub data Pricing { rate: Rate, amounts: Amounts }
+
+// An item's quantities in one unit. `pricing` is none if there's no rate for that.
+pub data Row { unit: Unit, previous: Quantity, current: Quantity, pricing: Pricing? }
+
+// It has two rows if its unit differs at the two cut-offs.
+pub data Item { code: Code, rows: List<Row> }
+
+pub data Trade { name: Text, items: List<Item>, total: Amounts }
+
+pub data Valuation { trades: List<Trade>, total: Amounts, unpriced_count: Int }
+
+pub fn Amounts.change(self) -> Money { @current.minus(@previous) }
+
+fn Amounts.plus(self, other: Amounts) -> Amounts {
+  Amounts { previous: @previous.plus(other.previous), current: @current.plus(other.current) }
+}
+
+fn priced_row(code: Code, unit: Unit, previous: Quantity, current: Quantity, prices: Rates) -> Row {
+  rate = prices.get((code, unit)) else return Row { unit, previous, current, pricing: none }
+  amounts = Amounts {
+    previous: money.price(previous, unit, rate.price),
+    current: money.price(current, unit, rate.price),
+  }
+
+  Row { unit, previous, current, pricing: Pricing { rate, amounts } }
+}
+
+fn rows_for(before: Measurement?, now: Measurement, prices: Rates) -> List<Row> {
+  if before is some(then) and then.unit != now.unit {
+    return [
+      priced_row(now.code, then.unit, then.quantity, 0, prices),
+      priced_row(now.code, now.unit, 0, now.quantity, prices),
+    ]
+  }
+
+  [priced_row(now.code, now.unit, before?.quantity else 0, now.quantity, prices)]
+}
+
+fn value_item(item: bills.Item, prices: Rates, since: Int) -> Item {
+  now = item.current.measurement
+  Item { code: now.code, rows: rows_for(item.figure_after(since)?.measurement, now, prices) }
+}
+
+fn total_of(items: [Item]) -> Amounts {
+  var total = Amounts { previous: Money.zero(), current: Money.zero() }
+  for item in items {
+    for row in item.rows {
+      if row.pricing is some(pricing) { total = total.plus(pricing.amounts) }
+    }
+  }
+
+  total
+}
+
+// Returns the trades and their items in the bill's order.
+fn group(items: [Item]) -> List<Trade> {
+  var trades = List<Trade>()
+  for name, members in items.group_by(item => item.code.trade) {
+    sorted = members.sorted_by(item => item.code.sort_key())
+    trades.push(Trade { name, total: total_of(sorted), items: sorted })
+  }
+
+  trades.sort_by(trade => trade.name[..])
+  trades
+}
+
+// `since` is the last email of the previous valuation.
+pub fn value(bill: Bill, prices: Rates, since: Int) -> Valuation {
+  items = bill.items.values().map(item => value_item(item, prices, since))
+  Valuation {
+    trades: group(items),
+    total: total_of(items),
+    unpriced_count: items.sum(item => item.rows.count(row => row.pricing is none)),
+  }
+}
