@@ -122,3 +122,24 @@ pub fn Bill.revise(edit self, figure: Figure) -> Outcome {
 
   :accepted
 }
+
+// A conflict is open until a later figure is accepted with a revision above the conflict's base.
+// Revisions only grow, so if there are later figures, the current one has the highest.
+fn Bill.is_open(self, conflict: Conflict) -> Bool {
+  item = @items.get(conflict.rejected.measurement.code) else return true
+  item.current == conflict.standing
+    or item.current.measurement.revision <= conflict.rejected.measurement.base
+}
+
+// Returns, for each item that has an open conflict, the number of the email with the earliest.
+pub fn Bill.open_conflicts(self) -> Map<Code, Int> {
+  var earliest = Map<Code, Int>()
+  for conflict in @conflicts {
+    code = conflict.rejected.measurement.code
+    if @is_open(conflict) and not earliest.has(code) {
+      earliest[code] = conflict.rejected.source.email_number
+    }
+  }
+
+  earliest
+}

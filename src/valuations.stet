@@ -13,8 +13,9 @@ pub data Pricing { rate: Rate, amounts: Amounts }
 // An item's quantities in one unit. `pricing` is none if there's no rate for that.
 pub data Row { unit: Unit, previous: Quantity, current: Quantity, pricing: Pricing? }
 
-// It has two rows if its unit differs at the two cut-offs.
-pub data Item { code: Code, rows: List<Row> }
+// It has two rows if its unit differs at the two cut-offs, and none if it has no figure.
+// `open_conflict` is the number of the email with the earliest conflict that's still open.
+pub data Item { code: Code, rows: List<Row>, open_conflict: Int? }
 
 pub data Trade { name: Text, items: List<Item>, total: Amounts }
 
@@ -47,9 +48,9 @@ fn rows_for(before: Measurement?, now: Measurement, prices: Rates) -> List<Row> 
   [priced_row(now.code, now.unit, before?.quantity else 0, now.quantity, prices)]
 }
 
-fn value_item(item: bills.Item, prices: Rates, since: Int) -> Item {
-  now = item.current.measurement
-  Item { code: now.code, rows: rows_for(item.figure_after(since)?.measurement, now, prices) }
+fn rows_of(code: Code, bill: Bill, prices: Rates, since: Int) -> List<Row> {
+  item = bill.items.get(code) else return []
+  rows_for(item.figure_after(since)?.measurement, item.current.measurement, prices)
 }
 
 fn total_of(items: [Item]) -> Amounts {
@@ -77,7 +78,14 @@ fn group(items: [Item]) -> List<Trade> {
 
 // `since` is the last email of the previous valuation.
 pub fn value(bill: Bill, prices: Rates, since: Int) -> Valuation {
-  items = bill.items.values().map(item => value_item(item, prices, since))
+  open_conflicts = bill.open_conflicts()
+  unmeasured = open_conflicts.keys().filter(code => not bill.items.has(code))
+  items = (bill.items.keys() + unmeasured).map(code => Item {
+    code,
+    rows: rows_of(code, bill, prices, since),
+    open_conflict: open_conflicts.get(code),
+  })
+
   Valuation {
     trades: group(items),
     total: total_of(items),

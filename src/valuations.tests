@@ -64,3 +64,43 @@ test "totals add up the rounded amounts, and trades and items are in the bill's 
     == ["0.01 + 0.00 = 0.01", "0.01 + 0.01 = 0.02", "0.00 + 0.00 = 0.00"]
   expect valuation.total.listed() == "0.02 + 0.01 = 0.03"
 }
+
+fn open_conflict(texts: [Str]) -> Int? {
+  valuation_of(texts, "", 0).trades[0].items[0].open_conflict
+}
+
+test "a conflict is open until a later line is accepted with a rev above its base" {
+  early = "A-1 1 nr rev 4 base 3"
+  expect open_conflict([early, "A-1 1 nr rev 3 base 0"]) == 1
+  expect open_conflict([early, "A-1 1 nr rev 4 base 0"]) is none
+  expect open_conflict([early, "A-1 1 nr rev 3 base 0", "A-1 1 nr rev 9 base 3"]) is none
+
+  // None of these is accepted for A-1.
+  other = each("A-1 1 nr rev 9 base 8", "> A-1 1 nr rev 9 base 0", "A-2 1 nr rev 9 base 0")
+  expect open_conflict([early, other]) == 1
+}
+
+test "an earlier line doesn't close a conflict, and a later one in the same email does" {
+  first = "A-1 1 nr rev 1 base 0"
+  stale = "A-1 2 nr rev 1 base 0"
+  next = "A-1 3 nr rev 2 base 1"
+  expect open_conflict([first, stale]) == 2
+  expect open_conflict([first, "{next}\n{stale}"]) == 2
+  expect open_conflict([first, "{stale}\n{next}"]) is none
+}
+
+test "the earliest conflict that's still open is named" {
+  first = "A-1 1 nr rev 1 base 0"
+  early = "A-1 1 nr rev 6 base 5"
+  expect open_conflict([first, first, early, early]) == 2
+  expect open_conflict([first, first, early, early, "A-1 3 nr rev 2 base 1"]) == 3
+}
+
+test "an item with a conflict and no figure is in order with the rest, and needs no rate" {
+  valuation =
+    valuation_of(["B-1 1 nr rev 1 base 0\nB-3 1 nr rev 1 base 0", "B-2 1 nr rev 2 base 1"], "", 0)
+  expect valuation.trades[0].items.map(
+    item => ("{item.code}", Int(item.rows.size), item.open_conflict)
+  ) == [("B-1", 1, none), ("B-2", 0, 2), ("B-3", 1, none)]
+  expect valuation.unpriced_count == 2
+}
