@@ -16,6 +16,7 @@ pub data Unused { source: Source, reason: Reason }
 pub type Ledger {
   pub readonly bill: Bill = Bill.new(),
   pub readonly unused: List<Unused> = [],
+  pub readonly last_email: Int = 0,       // the number of the last one that wasn't passed over
   seen_emails: Map<Email, Bool> = Map(),  // each without its mark, and whether a copy had none
   seen_lines: Set<Reading> = Set(),
   pub readonly entries: ProofOnly<List<Entry>> = proof_only([]),  // all that it has been given
@@ -106,6 +107,7 @@ pub fn Ledger.add(edit self, email: Email, email_number: Int) {
 
   if @passes_over(email) { return }
   @seen_emails[Email { ..email, mark: none }] = email.mark is none
+  @last_email = email_number
 
   source = Source { surveyor: email.surveyor, email_number, date: email.date() }
   spec count_before = entry_count(self)

@@ -1,14 +1,18 @@
-// boq [--until N] [MAILBOX]
+// boq [--rates FILE [--since N]] [--until N] [MAILBOX]
 //
-// Reads the named mbox file, or standard input if there's none, and prints the bill of quantities.
+// Reads the named mbox file, or standard input if there's none, and prints the bill of quantities,
+// or with --rates a valuation of it.
 import cli
 import io
 import system
 import extra/mbox
 import ./emails { Email }
 import ./ledgers { Ledger }
+import ./rates
 import ./report
 import ./separators
+import ./sheet
+import ./valuations
 
 // An email's number, or 0 for the start of the mailbox.
 type CutOff = Int where it >= 0
@@ -26,10 +30,14 @@ TooFewEmails is Shown {
 // CONC-010 12.5 m3 rev 2 base 1
 data Options {
   mailbox: cli.FileOrDash?,  // an mbox file, or else standard input is read
-  until: CutOff?,            // read the mailbox as if it ended after email N
-}
+  rates: cli.File?,  // print a valuation as CSV, from these rates: Code,Description,Unit,Rate
+  since: CutOff?,  // the previous valuation ended after email N (default: 0)
+  until: CutOff?,  // read the mailbox as if it ended after email N
+} where since is none or rates is not none, "--since needs --rates"
 
-Options is cli.Cli { mailbox as "MAILBOX", until as "--until N" }
+Options is cli.Cli {
+  mailbox as "MAILBOX", rates as "--rates FILE", since as "--since N", until as "--until N"
+}
 
 // Returns none for the message in which a mail program keeps its own data. Any sender can write the
 // field that marks that one, so it's read too.
@@ -90,7 +98,7 @@ fn report_error(exit_code: u8, message: Str) -> u8 {
   io.report(exit_code, "boq: {system.unquoted_line(message)}")
 }
 
-fn main() -> u8 {
+fn print_bill(path: Path?, until: CutOff?) -> u8 {
   // What's printed is the report on that ledger, and 0 means that all of it was used.
   claim before io.write_stdout(bytes) {
     last read_mailbox returned ledger and bytes == report.write(ledger).bytes
@@ -98,16 +106,43 @@ fn main() -> u8 {
 
   claim every read_mailbox returned ledger { result != 0 or ledger.unused.is_empty() }
   claim if result == 0 { read_mailbox never failed and io.write_stdout never failed }
-  claim read_mailbox called or cli.read<Options> failed _
+  claim read_mailbox called
   claim after read_mailbox returned _ { io.write_stdout called }
 
-  options = cli.read<Options>("boq") catch e { return cli.report(e) }
-  path = if options.mailbox is some(mailbox) { mailbox.path() } else { none }
-  ledger = read_mailbox(path, options.until) catch e { return report_error(2, "{e}") }
+  ledger = read_mailbox(path, until) catch e { return report_error(2, "{e}") }
   io.write_stdout(report.write(ledger)) catch e {
     return report_error(3, "the bill is incomplete: {e}")
   }
 
   if ledger.unused.is_empty() { return 0 }
   report_error(1, "some figures may be missing: see \"Not used\" at the end of the bill")
+}
+
+fn print_valuation(path: Path?, rates_path: Path, since: CutOff, until: CutOff?) -> u8 {
+  prices = rates.read(io.read(rates_path)) catch e { return report_error(2, "{e}") }
+  ledger = read_mailbox(path, until) catch e { return report_error(2, "{e}") }
+
+  // Copies at the end are left out, so that they don't change the last row.
+  last_email = until else ledger.last_email
+  if since > last_email {
+    return report_error(2, "--since is above --until, which is {last_email}")
+  }
+
+  valuation = valuations.value(ledger, prices, since, last_email)
+  io.write_stdout(sheet.write(valuation)) catch e {
+    return report_error(3, "the valuation is incomplete: {e}")
+  }
+
+  if valuation.unused_count == 0 and valuation.unpriced_count == 0 { return 0 }
+  counts = "{valuation.unused_count} not used, {valuation.unpriced_count} with no rate"
+  report_error(1, "some amounts may be missing: {counts}")
+}
+
+fn main() -> u8 {
+  options = cli.read<Options>("boq") catch e { return cli.report(e) }
+  path = if options.mailbox is some(mailbox) { mailbox.path() } else { none }
+  match options.rates {
+    some(file) => print_valuation(path, file.path(), options.since else 0, options.until)
+    none => print_bill(path, options.until)
+  }
 }

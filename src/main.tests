@@ -1,10 +1,10 @@
 // These tests run the real main on a simulated machine.
 import tasks
 import server/scenarios { CommandResult, run_command, start_command }
+import ./helpers { mail, separator }
 
 const site_mailbox: Str = embed "../examples/site.mbox"
 const site_bill: Str = embed "../examples/site.txt"
-const separator = "From ann Mon Jan  4 09:00:00 2027\n"
 
 fn with_tool(scene: fn()) {
   scenarios.run(main, autostart: false, files: [("site.mbox", site_mailbox)], scene)
@@ -81,12 +81,6 @@ test "a mailbox that's cut short in the middle of a number doesn't revise the it
       """
     expect outcome.exit_code == 1
   })
-}
-
-// An email that was sent on that day of January. `fields` go at the end of its header.
-fn mail(sender: Str, day: Int, text: Str, fields: Str = "") -> Text {
-  header = "From: {sender}@site.example\nDate: {day} Jan 2027 09:00:00 +0000\n"
-  "{separator}{header}Message-ID: <{day}@site.example>\nSubject: Measurements\n{fields}\n{text}\n\n"
 }
 
 const first_line = "CONC-010 12.5 m3 rev 1 base 0"

@@ -1,6 +1,7 @@
 // Prices a bill, beside what it came to at the previous cut-off.
 import ./bills { Bill, Measurement }
 import ./codes { Code }
+import ./ledgers { Ledger }
 import ./money { Money }
 import ./quantities { Quantity, Unit }
 import ./rates { Rate, Rates }
@@ -19,7 +20,15 @@ pub data Item { code: Code, rows: List<Row>, open_conflict: Int? }
 
 pub data Trade { name: Text, items: List<Item>, total: Amounts }
 
-pub data Valuation { trades: List<Trade>, total: Amounts, unpriced_count: Int }
+// `since` and `until` are the numbers of the last email at each cut-off.
+pub data Valuation {
+  since: Int,
+  until: Int,
+  trades: List<Trade>,
+  total: Amounts,
+  unused_count: Int,
+  unpriced_count: Int,
+}
 
 pub fn Amounts.change(self) -> Money { @current.minus(@previous) }
 
@@ -76,8 +85,9 @@ fn group(items: [Item]) -> List<Trade> {
   trades
 }
 
-// `since` is the last email of the previous valuation.
-pub fn value(bill: Bill, prices: Rates, since: Int) -> Valuation {
+// `ledger` has read the mailbox as far as `until`.
+pub fn value(ledger: Ledger, prices: Rates, since: Int, until: Int) -> Valuation {
+  bill = ledger.bill
   open_conflicts = bill.open_conflicts()
   unmeasured = open_conflicts.keys().filter(code => not bill.items.has(code))
   items = (bill.items.keys() + unmeasured).map(code => Item {
@@ -87,8 +97,11 @@ pub fn value(bill: Bill, prices: Rates, since: Int) -> Valuation {
   })
 
   Valuation {
+    since,
+    until,
     trades: group(items),
     total: total_of(items),
+    unused_count: ledger.unused.size,
     unpriced_count: items.sum(item => item.rows.count(row => row.pricing is none)),
   }
 }

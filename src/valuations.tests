@@ -1,6 +1,5 @@
 import ./emails { Email }
 import ./item_lines
-import ./ledgers { Ledger }
 
 // Each text is an email of its own.
 fn valuation_of(texts: [Str], rate_rows: Str, since: Int) -> Valuation {
@@ -10,7 +9,7 @@ fn valuation_of(texts: [Str], rate_rows: Str, since: Int) -> Valuation {
     ledger.add(Email { message_id: [], sent: "{at}", surveyor: "ann", lines, flaws: [] }, at + 1)
   }
 
-  value(ledger.bill, rates.read("Code,Description,Unit,Rate\n{rate_rows}"), since)
+  value(ledger, rates.read("Code,Description,Unit,Rate\n{rate_rows}"), since, texts.size)
 }
 
 fn Amounts.listed(self) -> Text { "{@previous} + {@change()} = {@current}" }

@@ -1,0 +1,288 @@
+// These tests run the real main on a simulated machine, for valuations.
+import server/scenarios { CommandResult, run_command, start_command }
+import ./helpers { mail }
+import ./main as boq
+
+const columns =
+  "Code,Description,Unit,Rate,Previous quantity,Quantity,Previous amount,Amount,Change,Note"
+
+const rates_header = "Code,Description,Unit,Rate\n"
+
+const site_rates = """
+  Code,Description,Unit,Rate
+  CONC-010,Slab,m3,142.5
+  CONC-020,"Pads, grid A",m3,150
+  CONC-030,Rebar,kg,1.15
+  JOIN-100,Door,nr,310.00
+  ROOF-1,Felt,m2,22
+
+  """
+
+fn expect_run(options: Str, mailbox: Str, rates: Str, expected: CommandResult) {
+  scenarios.run(
+    boq.main,
+    autostart: false,
+    files: [("site.mbox", mailbox), ("rates.csv", rates)],
+    () => { expect run_command("{options} site.mbox") == expected },
+  )
+}
+
+// `warning` has the counts, if either isn't zero.
+fn printed(rows: Str, warning: Str? = none) -> CommandResult {
+  stdout = "{columns}\n{rows}\n"
+  some(counts) = warning else return CommandResult { stdout }
+  CommandResult { exit_code: 1, stdout, stderr: "boq: some amounts may be missing: {counts}\n" }
+}
+
+fn refused(message: Str) -> CommandResult {
+  CommandResult { exit_code: 2, stderr: "boq: {message}\n" }
+}
+
+test "a month's valuation" with scenarios {
+  mailbox = mail("ann", 4, """
+      CONC-010 12.5 m3 rev 1 base 0
+      CONC-030 860 kg rev 1 base 0
+      JOIN-100 16 nr rev 1 base 0
+      """)
+    + mail("bob", 5, "CONC-010 13.125 m3 rev 2 base 1\nCONC-020 4.25 m3 rev 1 base 0")
+    + mail("cy", 6, "CONC-010 12.9 m3 rev 2 base 1\nJOIN-100 14 nr rev 2 base 1")
+
+  rows = """
+    CONC-010,Slab,m3,142.50,12.500,13.125,1781.25,1870.31,89.06,re-measure (email 3)
+    CONC-020,"Pads, grid A",m3,150.00,0.000,4.250,0.00,637.50,637.50,
+    CONC-030,Rebar,kg,1.15,860.000,860.000,989.00,989.00,0.00,
+    Total CONC,,,,,,2770.25,3496.81,726.56,
+    JOIN-100,Door,nr,310.00,16,14,4960.00,4340.00,-620.00,
+    Total JOIN,,,,,,4960.00,4340.00,-620.00,
+    Total,,,,,,7730.25,7836.81,106.56,since email 1; until email 3; 0 not used; 0 with no rate
+    """
+
+  expect_run("--rates rates.csv --since 1", mailbox, site_rates, printed(rows))
+}
+
+test "half a penny is rounded up, and money has no limit" with scenarios {
+  mailbox = mail("ann", 4, """
+      A-1 0.5 m rev 1 base 0
+      A-2 2.5 m2 rev 1 base 0
+      A-10 1.25 hr rev 1 base 0
+      B-1 9223372036854775807 nr rev 1 base 0
+      """)
+    + mail("ann", 5, """
+      A-1 0.499 m rev 2 base 1
+      A-2 3.4 m2 rev 2 base 1
+      A-10 1.75 hr rev 2 base 1
+      """)
+
+  rates = "\u{feff}Code,Description,Unit,Rate\r\na-1,\"Pipe 4\"\" dia\",M,0.01\r\n,,,\r\n"
+    + "\"A-2\",\"Screed\",m²,0.01\r\nA-10,,hr,18.5\r\n\r\nB-1,Nail,nr,1000"
+
+  rows = """
+    A-1,"Pipe 4"" dia",m,0.01,0.500,0.499,0.01,0.00,-0.01,
+    A-2,Screed,m2,0.01,2.500,3.400,0.03,0.03,0.00,
+    A-10,,hr,18.50,1.25,1.75,23.13,32.38,9.25,
+    Total A,,,,,,23.17,32.41,9.24,
+    B-1,Nail,nr,1000.00,9223372036854775807,9223372036854775807,9223372036854775807000.00,9223372036854775807000.00,0.00,
+    Total B,,,,,,9223372036854775807000.00,9223372036854775807000.00,0.00,
+    Total,,,,,,9223372036854775807023.17,9223372036854775807032.41,9.24,since email 1; until email 2; 0 not used; 0 with no rate
+    """
+
+  expect_run("--rates rates.csv --since 1", mailbox, rates, printed(rows))
+}
+
+test "a change of unit gives two rows, and a row with no rate gives 1" with scenarios {
+  mailbox = mail("ann", 4, """
+      STL-1 1500 kg rev 1 base 0
+      STL-2 800 kg rev 1 base 0
+      STL-10 3 nr rev 1 base 0
+      """)
+    + mail("bob", 5, "STL-1 1.6 t rev 2 base 1\nSTL-2 0.8 t rev 2 base 1")
+    + mail("cy", 6, "STL-2 820 kg rev 2 base 1")
+
+  rates = """
+    Code,Description,Unit,Rate
+    STL-1,Beams,kg,2.10
+    STL-1,Beams by the tonne,t,2000
+    STL-2,Columns,kg,2.20
+    STL-010,Base plate,nr,45
+
+    """
+
+  rows = """
+    STL-1,Beams,kg,2.10,1500.000,0.000,3150.00,0.00,-3150.00,
+    STL-1,Beams by the tonne,t,2000.00,0.000,1.600,0.00,3200.00,3200.00,
+    STL-2,Columns,kg,2.20,800.000,0.000,1760.00,0.00,-1760.00,
+    STL-2,,t,,0.000,0.800,,,,no rate; re-measure (email 3)
+    STL-10,,nr,,3,3,,,,no rate
+    Total STL,,,,,,4910.00,3200.00,-1710.00,
+    Total,,,,,,4910.00,3200.00,-1710.00,since email 1; until email 3; 0 not used; 2 with no rate
+    """
+
+  expect_run(
+    "--rates rates.csv --since 1",
+    mailbox,
+    rates,
+    printed(rows, "0 not used, 2 with no rate"),
+  )
+}
+
+test "open conflicts are noted, even with no figure, and give 0" with scenarios {
+  mailbox = mail("ann", 4, """
+      A-1 10 nr rev 1 base 0
+      A-2 20 nr rev 1 base 0
+      A-3 30 nr rev 1 base 0
+      """)
+    + mail("bob", 5, """
+      A-1 11 nr rev 1 base 0
+      A-2 23 nr rev 3 base 2
+      A-3 31 nr rev 1 base 0
+      """)
+    + mail("cy", 6, """
+      A-1 12 nr rev 2 base 1
+      A-2 22 nr rev 2 base 1
+      A-3 32 nr rev 1 base 0
+      B-1 5 nr rev 2 base 1
+      """)
+
+  rates = """
+    Code,Description,Unit,Rate
+    A-1,One,nr,1
+    A-2,Two,nr,1
+    A-3,Three,nr,1
+    B-1,Four,nr,1
+
+    """
+
+  rows = """
+    A-1,One,nr,1.00,10,12,10.00,12.00,2.00,
+    A-2,Two,nr,1.00,20,22,20.00,22.00,2.00,re-measure (email 2)
+    A-3,Three,nr,1.00,30,30,30.00,30.00,0.00,re-measure (email 2)
+    Total A,,,,,,60.00,64.00,4.00,
+    B-1,,,,,,,,,re-measure (email 3)
+    Total B,,,,,,0.00,0.00,0.00,
+    Total,,,,,,60.00,64.00,4.00,since email 2; until email 3; 0 not used; 0 with no rate
+    """
+
+  expect_run("--rates rates.csv --since 2", mailbox, rates, printed(rows))
+}
+
+test "--until leaves out later figures, mistakes and answers to a conflict" with scenarios {
+  mailbox = mail("ann", 20, "CONC-010 12.5 m3 rev 1 base 0")
+    + mail("bob", 21, "CONC-010 130 m3 rev 2 base 1", "X-Gmail-Labels: Trash\n")
+    + mail("cy", 22, "CONC-010 12.9 m3 rev 1 base 0")
+    + mail("bob", 5, """
+      CONC-010 13 m3 rev 2 base 1
+      JOIN-100 2.5 nr rev 1 base 0
+      DRN-1 4 m rev 1 base 0
+      """)
+
+  rows = """
+    CONC-010,Slab,m3,142.50,0.000,12.500,0.00,1781.25,1781.25,re-measure (email 3)
+    Total CONC,,,,,,0.00,1781.25,1781.25,
+    Total,,,,,,0.00,1781.25,1781.25,since email 0; until email 3; 1 not used; 0 with no rate
+    """
+
+  expect_run(
+    "--rates rates.csv --until 3",
+    mailbox,
+    site_rates,
+    printed(rows, "1 not used, 0 with no rate"),
+  )
+}
+
+test "copies at the end of the mailbox aren't counted in the default --until" with scenarios {
+  mailbox = mail("ann", 4, """
+      CONC-010 12.5 m3 rev 1 base 0
+      CONC-030 860 kg rev 1 base 0
+      JOIN-100 16 nr rev 1 base 0
+      """)
+    + mail("bob", 5, "CONC-010 13.125 m3 rev 2 base 1\nCONC-020 4.25 m3 rev 1 base 0")
+    + mail("ann", 4, """
+      CONC-010 12.5 m3 rev 1 base 0
+      CONC-030 860 kg rev 1 base 0
+      JOIN-100 16 nr rev 1 base 0
+      """)
+    + mail(
+      "bob",
+      5,
+      "CONC-010 13.125 m3 rev 2 base 1\nCONC-020 4.25 m3 rev 1 base 0",
+      "X-Gmail-Labels: Trash\n",
+    )
+
+  rows = """
+    CONC-010,Slab,m3,142.50,13.125,13.125,1870.31,1870.31,0.00,
+    CONC-020,"Pads, grid A",m3,150.00,4.250,4.250,637.50,637.50,0.00,
+    CONC-030,Rebar,kg,1.15,860.000,860.000,989.00,989.00,0.00,
+    Total CONC,,,,,,3496.81,3496.81,0.00,
+    JOIN-100,Door,nr,310.00,16,16,4960.00,4960.00,0.00,
+    Total JOIN,,,,,,4960.00,4960.00,0.00,
+    Total,,,,,,8456.81,8456.81,0.00,since email 2; until email 2; 0 not used; 0 with no rate
+    """
+
+  expect_run("--rates rates.csv --since 2", mailbox, site_rates, printed(rows))
+}
+
+const one_item = mail("ann", 4, "A-1 2 nr rev 1 base 0")
+
+test "a second rate for one code and unit gives 2, and names its line" with scenarios {
+  rates = "{rates_header}CONC-010,Slab,m3,142.50\nJOIN-100,Door,nr,310\nconc-010,Slab,M3,142.50\n"
+  why = "line 4 of the rates: CONC-010 already has a rate in m3"
+  expect_run("--rates rates.csv", one_item, rates, refused(why))
+}
+
+test "rates or a mailbox that can't be read give 2" with scenarios {
+  expect_run("--rates x", one_item, site_rates, refused("\"x\": no such file or folder"))
+  why = "the file isn't an mbox, because it doesn't begin with a From line that ends in LF or CR LF"
+  expect_run("--rates rates.csv", site_rates, site_rates, refused(why))
+}
+
+test "a cut-off that's too high gives 2" with scenarios {
+  (cut_offs, why) = each(
+    ("--since 1 --until 0", "--since is above --until, which is 0"),
+    ("--since 2", "--since is above --until, which is 1"),
+    ("--since 3", "--since is above --until, which is 1"),
+    ("--since 3 --until 3", "--until is above the mailbox's count of emails, which is 2"),
+  )
+
+  expect_run("--rates rates.csv {cut_offs}", one_item.repeat(2), site_rates, refused(why))
+}
+
+test "--since gives 2 without --rates, or if it isn't a whole number from 0" with scenarios {
+  options =
+    each("--since 0", "--since 0 --until 0", "--rates r --since -1", "--rates r --since 0.0")
+  scenarios.run(boq.main, autostart: false, files: [("r", site_rates)], () => {
+    outcome = run_command(options)
+    expect outcome.exit_code == 2 and outcome.stdout == "" and outcome.stderr.contains("--since")
+  })
+}
+
+test "an empty mailbox has only the job's total" with scenarios {
+  rows = "Total,,,,,,0.00,0.00,0.00,since email 0; until email 0; 0 not used; 0 with no rate"
+  expect_run("--rates rates.csv", "", site_rates, printed(rows))
+}
+
+test "a description is quoted only if it has a comma, a quote or a line break" with scenarios {
+  field = each(
+    " =Door; 'oak' ",
+    "\u{feff}Door",
+    "\"a,b\"",
+    "\"4\"\"\"",
+    "\"a\nb\"",
+    "\"a\r\nb\"",
+    "\"a\rb\"",
+  )
+  rows = """
+    A-1,{field},nr,0.00,0,2,0.00,0.00,0.00,
+    Total A,,,,,,0.00,0.00,0.00,
+    Total,,,,,,0.00,0.00,0.00,since email 0; until email 1; 0 not used; 0 with no rate
+    """
+
+  expect_run("--rates rates.csv", one_item, "{rates_header}A-1,{field},nr,0\n", printed(rows))
+}
+
+test "a reader that goes away gives 3" with scenarios {
+  scenarios.run(boq.main, autostart: false, files: [("m", one_item), ("r", site_rates)], () => {
+    process = start_command("--rates r m")
+    process.close_output()
+    expect process.wait_for_exit(1m) == 3
+  })
+}
