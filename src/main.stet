@@ -31,7 +31,7 @@ TooFewEmails is Shown {
 data Options {
   mailbox: cli.FileOrDash?,  // an mbox file, or else standard input is read
   rates: cli.File?,  // print a valuation as CSV, from these rates: Code,Description,Unit,Rate
-  since: CutOff?,  // the previous valuation ended after email N (default: 0)
+  since: CutOff?,  // the previous valuation ended after email N, or else 0
   until: CutOff?,  // read the mailbox as if it ended after email N
 } where since is none or rates is not none, "--since needs --rates"
 

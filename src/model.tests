@@ -129,10 +129,19 @@ fn trade_lines(trade: Str, accepted: [Sent]) -> List<Text> {
   lines
 }
 
-// Returns the report's lines without their spacing, and the exit code.
-fn expected(mailbox: [Stored]) -> (List<Text>, Int) {
-  var accepted = List<Sent>(), conflicts = List<(Sent, Sent?)>(), refused = List<(Text, Text)>()
-  var seen = List<Line>()
+// `accepted_before` is how many lines had been accepted by then, for any item.
+data Conflict { sent: Sent, standing: Sent?, email_number: Int, accepted_before: Size }
+
+data Outcome {
+  accepted: List<Sent>,
+  conflicts: List<Conflict>,
+  refused: List<(Text, Text)>,
+  last_email: Int,
+}
+
+fn apply(mailbox: [Stored]) -> Outcome {
+  var accepted = List<Sent>(), conflicts = List<Conflict>(), refused = List<(Text, Text)>()
+  var seen = List<Line>(), last_email = 0
   for at, stored in mailbox {
     email = stored.email
     copies = mailbox[..at].filter(other => other.id == stored.id)
@@ -140,6 +149,7 @@ fn expected(mailbox: [Stored]) -> (List<Text>, Int) {
       and stored.mark is none
       and copies.all(other => other.mark is not none)
     if not copies.is_empty() and not is_first_to_use { continue }
+    last_email = at + 1
 
     name = if email.surveyor is some(surveyor) { surveyor.name } else { "unknown sender" }
     from = "{name} (email {at + 1})"
@@ -179,7 +189,12 @@ fn expected(mailbox: [Stored]) -> (List<Text>, Int) {
       sent = Sent { line, from }
       standing = latest(accepted, line.work)
       if line.base != (standing?.line.revision else 0) {
-        conflicts.push((sent, standing))
+        conflicts.push(Conflict {
+          sent,
+          standing,
+          email_number: at + 1,
+          accepted_before: accepted.size,
+        })
       } else if line.revision > line.base {
         accepted.push(sent)
       } else {
@@ -188,6 +203,12 @@ fn expected(mailbox: [Stored]) -> (List<Text>, Int) {
     }
   }
 
+  Outcome { accepted, conflicts, refused, last_email }
+}
+
+// Returns the report's lines without their spacing, and the exit code.
+fn expected(mailbox: [Stored]) -> (List<Text>, Int) {
+  Outcome { accepted, conflicts, refused, .. } = apply(mailbox)
   items = Work.all.count(work => latest(accepted, work) is not none).with_noun("item", "items")
   var lines: List<Text> = [
     "Bill of quantities: {items}, {conflicts.size.with_noun("conflict", "conflicts")}, {refused.size} not used",
@@ -195,7 +216,7 @@ fn expected(mailbox: [Stored]) -> (List<Text>, Int) {
 
   lines += trade_lines("A", accepted) + trade_lines("B", accepted)
   if not conflicts.is_empty() { lines.push("Conflicts") }
-  for (sent, standing) in conflicts {
+  for Conflict { sent, standing, .. } in conflicts {
     lines.push("{sent.line.written()}, from {sent.from}")
     lines.push(match standing {
       some(then) => "The figure then was {then.described()}."
@@ -216,16 +237,18 @@ fn expected(mailbox: [Stored]) -> (List<Text>, Int) {
   (lines, if refused.is_empty() { 0 } else { 1 })
 }
 
-test "the report matches the model, for a mailbox and for two copies of it" (drawn: Mailbox)
-    with scenarios {
-  // With every email in use, revisions meet more often.
-  all_in_use = drawn.map(next => Drawn {
+// With every email in use, revisions meet more often.
+fn all_in_use(drawn: Mailbox) -> Mailbox {
+  drawn.map(next => Drawn {
     email: Email { ..next.email, surveyor: next.email.surveyor else :ann },
     repeats: none,
     mark: none,
   })
+}
 
-  mailbox = store(each(drawn, all_in_use))
+test "the report matches the model, for a mailbox and for two copies of it" (drawn: Mailbox)
+    with scenarios {
+  mailbox = store(each(drawn, all_in_use(drawn)))
   (lines, exit_code) = expected(mailbox)
   scenarios.run(boq.main, autostart: false, () => {
     once = run_command("", input: mbox_file(mailbox))
@@ -258,5 +281,184 @@ test "--until gives the report on a mailbox that ends there" (drawn: Mailbox, pi
   scenarios.run(boq.main, autostart: false, () => {
     expect run_command("--until {until}", input: mbox_file(mailbox))
       == run_command("", input: mbox_file(mailbox[..until]))
+  })
+}
+
+// The first line of each email is on the right base, so that figures often change.
+fn busy(drawn: Mailbox) -> List<Stored> {
+  var mailbox = store(all_in_use(drawn))
+  for at in 0..mailbox.size {
+    [:own(line), ..] = mailbox[at].email.lines else continue
+    base = latest(apply(mailbox[..at]).accepted, line.work)?.line.revision else 0
+    revision = Revision.of(base + 1) else continue
+    mailbox[at].email.lines[0] = :own(Line { ..line, revision, base })
+  }
+
+  mailbox
+}
+
+type Pennies = Int where 0 <= it <= 20_000
+
+// Each kind of work has its own rate in each unit, apart from the one that's `missing`.
+data Rates { pennies: Pennies, missing: Unit? }
+
+fn Rates.of(self, work: Work, unit: Unit) -> Int? {
+  if unit == @missing { none } else { @pennies + 5 * Int(work) + 50 * Int(unit) }
+}
+
+fn pounds(pennies: Int) -> Text {
+  sign = if pennies < 0 { "-" } else { "" }
+  "{sign}{pennies.abs() / 100}.{(pennies.abs() % 100).zero_pad(2)}"
+}
+
+fn Rates.file(self) -> Text {
+  var file = "Code,Description,Unit,Rate\n"
+  for work in Work.all {
+    for unit in Unit.all {
+      rate = @of(work, unit) else continue
+      file.add("{work.code},{work.name},{unit.name},{pounds(rate)}\n")
+    }
+  }
+
+  file
+}
+
+fn amounts(previous: Int, current: Int) -> Text {
+  "{pounds(previous)},{pounds(current)},{pounds(current - previous)}"
+}
+
+fn remeasure_note(work: Work, outcome: Outcome) -> Text? {
+  earliest = try outcome.conflicts.first_where(
+    conflict => conflict.sent.line.work == work
+      and not outcome.accepted[conflict.accepted_before..].any(
+        later => later.line.work == work and later.line.revision > conflict.sent.line.base
+      )
+  )
+  "re-measure (email {earliest.email_number})"
+}
+
+// Returns the unit and the two quantities of each of the item's rows.
+fn rows(before: Line?, now: Line?) -> List<(Unit, Int, Int)> {
+  match (before, now) {
+    (_, none) => []
+    (none, some(new)) => [(new.unit, 0, new.parts)]
+    (some(was), some(new)) if was.unit == new.unit => [(new.unit, was.parts, new.parts)]
+    (some(was), some(new)) => [(was.unit, was.parts, 0), (new.unit, 0, new.parts)]
+  }
+}
+
+// Returns the valuation's lines below the first, and the exit code.
+fn expected_valuation(mailbox: [Stored], rates: Rates, since: Int, until: Int) -> (Text, Int) {
+  before = apply(mailbox[..since])
+  now = apply(mailbox[..until])
+  var lines = List<Text>(), job = (0, 0), no_rate = 0
+  for trade in ["A", "B"] {
+    var total = (0, 0)
+    lines_above = lines.size
+    for work in Work.all.filter(work => work.trade == trade) {
+      remeasure = remeasure_note(work, now)
+      item_rows = rows(latest(before.accepted, work)?.line, latest(now.accepted, work)?.line)
+      if item_rows.is_empty() and remeasure is some(note) {
+        lines.push("{work.code},,,,,,,,,{note}")
+      }
+
+      for at, (unit, previous, current) in item_rows {
+        note = if at + 1 == item_rows.size { remeasure else "" } else { "" }
+        figures = "{decimal(previous, unit)},{decimal(current, unit)}"
+        rate = rates.of(work, unit) else {
+          gap = if note == "" { "" } else { "; " }
+          lines.push("{work.code},,{unit.name},,{figures},,,,no rate{gap}{note}")
+          no_rate += 1
+          continue
+        }
+
+        was = (2 * previous * rate + unit.scale) / (2 * unit.scale)
+        amount = (2 * current * rate + unit.scale) / (2 * unit.scale)
+        total = (total.0 + was, total.1 + amount)
+        priced = "{work.code},{work.name},{unit.name},{pounds(rate)}"
+        lines.push("{priced},{figures},{amounts(was, amount)},{note}")
+      }
+    }
+
+    if lines.size > lines_above {
+      lines.push("Total {trade},,,,,,{amounts(total.0, total.1)},")
+    }
+
+    job = (job.0 + total.0, job.1 + total.1)
+  }
+
+  counts = "{now.refused.size} not used; {no_rate} with no rate"
+  lines.push(
+    "Total,,,,,,{amounts(job.0, job.1)},since email {since}; until email {until}; {counts}"
+  )
+  (lines.join("\n") + "\n", if now.refused.is_empty() and no_rate == 0 { 0 } else { 1 })
+}
+
+fn below_first_line(text: Str) -> Str? { text.cut('\n').1 }
+
+fn with_rates(rates: Rates, scene: fn()) {
+  scenarios.run(boq.main, autostart: false, files: [("r", rates.file())], scene)
+}
+
+test "a valuation matches the model, whatever mail comes after --until" (
+  drawn: Mailbox,
+  rates: Rates,
+  picks: (u8, u8),
+) with scenarios {
+  mailbox = each(store(drawn), busy(drawn))
+  until = mailbox.size - Int(picks.0) % (mailbox.size + 1)
+  since = Int(picks.1) % (until + 1)
+  (rows_text, exit_code) = expected_valuation(mailbox, rates, since, until)
+  with_rates(rates, () => {
+    options = "--rates r --since {since} --until {until}"
+    at_the_time = run_command(options, input: mbox_file(mailbox[..until]))
+    expect below_first_line(at_the_time.stdout) == rows_text and at_the_time.exit_code == exit_code
+    expect run_command(options, input: mbox_file(mailbox)) == at_the_time
+  })
+}
+
+test "with no cut-offs, it matches the model whatever copies are at the end" (
+  drawn: Mailbox,
+  rates: Rates,
+  mark: Mark,
+) with scenarios {
+  mailbox = store(drawn)
+  marked = mailbox.map(stored => Stored { ..stored, mark })
+  (rows_text, exit_code) = expected_valuation(mailbox, rates, 0, apply(mailbox).last_email)
+  with_rates(rates, () => {
+    once = run_command("--rates r", input: mbox_file(mailbox))
+    expect below_first_line(once.stdout) == rows_text and once.exit_code == exit_code
+    expect run_command("--rates r", input: mbox_file(mailbox + marked + mailbox)) == once
+  })
+}
+
+// Adds a column's pennies to `sums`, by the code or the total that begins each row.
+fn add_column(edit sums: Map<Text, Int>, valuation: Str, column: Size) {
+  for line in valuation.lines()[1..] {
+    fields = line.split(',').list()
+    if fields[column] == "" { continue }
+    pennies = fields[column].replace(".", "").to_int() else panic("that's money")
+    sums.get_or_insert(fields[0], 0) += pennies
+  }
+}
+
+test "the printed changes of back-to-back valuations add up to the last one's amounts" (
+  drawn: Mailbox,
+  rates: Rates,
+  picks: (u8, u8),
+) with scenarios {
+  mailbox = busy(drawn)
+  cut_offs =
+    [0, Int(picks.0) % (mailbox.size + 1), Int(picks.1) % (mailbox.size + 1), mailbox.size].sorted()
+  with_rates(rates, () => {
+    var changes = Map<Text, Int>()
+    for at in 1..cut_offs.size {
+      options = "--rates r --since {cut_offs[at - 1]} --until {cut_offs[at]}"
+      valuation = run_command(options, input: mbox_file(mailbox)).stdout
+      var latest_amounts = Map<Text, Int>()
+      add_column(edit changes, valuation, 8)
+      add_column(edit latest_amounts, valuation, 7)
+      expect changes.all((name, change) => change == (latest_amounts.get(name) else 0))
+    }
   })
 }
