@@ -1,4 +1,5 @@
 // Compares the whole program with a plain model of the spec, which calls none of its code.
+import random
 import server/scenarios { run_command }
 import ./main as boq
 
@@ -284,14 +285,31 @@ test "--until gives the report on a mailbox that ends there" (drawn: Mailbox, pi
   })
 }
 
-// The first line of each email is on the right base, so that figures often change.
-fn busy(drawn: Mailbox) -> List<Stored> {
-  var mailbox = store(all_in_use(drawn))
-  for at in 0..mailbox.size {
-    [:own(line), ..] = mailbox[at].email.lines else continue
-    base = latest(apply(mailbox[..at]).accepted, line.work)?.line.revision else 0
-    revision = Revision.of(base + 1) else continue
-    mailbox[at].email.lines[0] = :own(Line { ..line, revision, base })
+// Drawn mailboxes are mostly short, and seldom revise an item. This one has eight emails, and half
+// of its lines are on the right base.
+fn busy(seed: u64) -> List<Stored> {
+  var rng = random.new(seed), mailbox = List<Stored>()
+  for id in 0..8 {
+    mailbox.push(Stored {
+      id,
+      email: Email { surveyor: :ann, lines: [], has_spreadsheet: false },
+      mark: none,
+    })
+
+    for _ in 0..=rng.below(2) {
+      work = Work.all[rng.below(3)]
+      right_base = latest(apply(mailbox).accepted, work)?.line.revision else 0
+      base = if rng.below(2) == 0 { right_base } else { rng.below(4) }
+      parts = rng.below(2000) * 25
+      unit = Unit.all[rng.below(4)]
+      mailbox[id].email.lines.push(:own(Line {
+        work,
+        parts,
+        unit,
+        revision: min(base + 1, 3),
+        base,
+      }))
+    }
   }
 
   mailbox
@@ -402,10 +420,11 @@ fn with_rates(rates: Rates, scene: fn()) {
 
 test "a valuation matches the model, whatever mail comes after --until" (
   drawn: Mailbox,
+  seed: u64,
   rates: Rates,
   picks: (u8, u8),
 ) with scenarios {
-  mailbox = each(store(drawn), busy(drawn))
+  mailbox = each(store(drawn), busy(seed))
   until = mailbox.size - Int(picks.0) % (mailbox.size + 1)
   since = Int(picks.1) % (until + 1)
   (rows_text, exit_code) = expected_valuation(mailbox, rates, since, until)
@@ -443,11 +462,11 @@ fn add_column(edit sums: Map<Text, Int>, valuation: Str, column: Size) {
 }
 
 test "the printed changes of back-to-back valuations add up to the last one's amounts" (
-  drawn: Mailbox,
+  seed: u64,
   rates: Rates,
   picks: (u8, u8),
 ) with scenarios {
-  mailbox = busy(drawn)
+  mailbox = busy(seed)
   cut_offs =
     [0, Int(picks.0) % (mailbox.size + 1), Int(picks.1) % (mailbox.size + 1), mailbox.size].sorted()
   with_rates(rates, () => {
