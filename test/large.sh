@@ -26,3 +26,17 @@ cat large.mbox large.mbox | "$PROGRAM" | cmp - out
 awk '{ print } /^Message-ID:/ { print "X-Gmail-Labels: Trash" }' large.mbox > trash.mbox
 cat large.mbox trash.mbox | "$PROGRAM" > with_trash
 cmp with_trash out
+
+# Each round is 4,000 emails. So each item goes from 2.001 to 5.001, and has an open conflict.
+awk 'BEGIN {
+  print "Code,Description,Unit,Rate"
+  for (item = 0; item < 20000; item++) printf "T%d-%d,\"Pad, no. %d\",m3,5\n", item % 20, item, item
+}' > rates.csv
+
+"$PROGRAM" --rates rates.csv --since 8000 large.mbox > valuation
+test "$(grep -c ',m3,5\.00,2\.001,5\.001,10\.01,25\.01,15\.00,re-measure (email 2....)$' valuation)" = 20000
+test "$(grep -c '^Total T[0-9]*,,,,,,10010\.00,25010\.00,15000\.00,$' valuation)" = 20
+test "$(tail -n 1 valuation)" = \
+  "Total,,,,,,200200.00,500200.00,300000.00,since email 8000; until email 24000; 0 not used; 0 with no rate"
+
+cat large.mbox trash.mbox | "$PROGRAM" --rates rates.csv --since 8000 | cmp - valuation
