@@ -28,8 +28,14 @@ pub type Outcome = accepted | conflict | not_newer
 // `superseded` has the item's earlier figures, oldest first.
 pub data Item { current: Figure, superseded: List<Figure> }
 
+pub spec fn latest_by(email_number: Int, history: [Figure]) -> Figure? {
+  history.last_where(figure => figure.source.email_number <= email_number)
+}
+
 // Returns the figure that the item had just after that email, or none if it had none yet.
 pub fn Item.figure_after(self, email_number: Int) -> Figure? {
+  claim result == latest_by(email_number, @superseded + [@current])
+
   if @current.source.email_number <= email_number { return @current }
   @superseded.last_where(figure => figure.source.email_number <= email_number)
 }

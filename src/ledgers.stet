@@ -33,6 +33,7 @@ pub fn Ledger.new() -> Ledger { Ledger {} }
 // Whether it has been given just these emails, in this order, each with its place as its number.
 pub spec fn Ledger.has_read(self, mailbox: [Email]) -> Bool {
   @entries == rules.entries_in(mailbox)
+    and @last_email == rules.last_email(mailbox)
     and every email: Email { @passes_over(email) == rules.is_passed_over(email, mailbox) }
 }
 
@@ -97,7 +98,7 @@ pub fn Ledger.add(edit self, email: Email, email_number: Int) {
 
   // A new email's lines are all given to the rules, in order, in its own sender's name.
   claim if not (old self).passes_over(email) {
-    @entries == old @entries + rules.entries_of(email, email_number)
+    @entries == old @entries + rules.entries_of(email, email_number) and @last_email == email_number
   }
 
   // Only a copy is passed over.

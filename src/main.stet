@@ -99,6 +99,8 @@ fn report_error(exit_code: u8, message: Str) -> u8 {
 }
 
 fn print_bill(path: Path?, until: CutOff?) -> u8 {
+  claim before read_mailbox(_, cut_off) { cut_off == until }
+
   // What's printed is the report on that ledger, and 0 means that all of it was used.
   claim before io.write_stdout(bytes) {
     last read_mailbox returned ledger and bytes == report.write(ledger).bytes
@@ -119,6 +121,31 @@ fn print_bill(path: Path?, until: CutOff?) -> u8 {
 }
 
 fn print_valuation(path: Path?, rates_path: Path, since: CutOff, until: CutOff?) -> u8 {
+  claim before read_mailbox(_, cut_off) { cut_off == until }
+
+  // What's printed is the valuation of that ledger, by those rates, between those cut-offs.
+  claim before valuations.value(valued, by_rates, from, to) {
+    last read_mailbox returned ledger
+      and last rates.read returned prices
+      and identical(valued, ledger)
+      and identical(by_rates, prices)
+      and from == since
+      and to == (until else ledger.last_email)
+      and from <= to
+  }
+
+  claim before io.write_stdout(bytes) {
+    last valuations.value returned valuation and bytes == sheet.write(valuation).bytes
+  }
+
+  // 0 means that all was used, priced and written, and 2 that nothing was printed.
+  claim every valuations.value returned valuation {
+    result != 0 or (valuation.unused_count == 0 and valuation.unpriced_count == 0)
+  }
+
+  claim if result == 0 { io.write_stdout called and io.write_stdout never failed }
+  claim (result == 2) == (io.write_stdout never called)
+
   prices = rates.read(io.read(rates_path)) catch e { return report_error(2, "{e}") }
   ledger = read_mailbox(path, until) catch e { return report_error(2, "{e}") }
 
@@ -139,6 +166,22 @@ fn print_valuation(path: Path?, rates_path: Path, since: CutOff, until: CutOff?)
 }
 
 fn main() -> u8 {
+  // The command line chooses what's printed, and that gives the exit code.
+  claim print_bill called or print_valuation called or cli.read<Options> failed _
+  claim io.write_stdout.calls.size <= 1
+  claim every print_bill returned exit_code { result == exit_code }
+  claim every print_valuation returned exit_code { result == exit_code }
+  claim before print_bill(_, until) {
+    last cli.read<Options> returned options and options.rates is none and until == options.until
+  }
+
+  claim before print_valuation(_, _, since, until) {
+    last cli.read<Options> returned options
+      and options.rates is not none
+      and since == (options.since else 0)
+      and until == options.until
+  }
+
   options = cli.read<Options>("boq") catch e { return cli.report(e) }
   path = if options.mailbox is some(mailbox) { mailbox.path() } else { none }
   match options.rates {

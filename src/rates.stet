@@ -1,11 +1,11 @@
 // Reads the rates, from CSV as a spreadsheet saves it.
 import csv
 import ./codes { Code }
-import ./money { Money }
+import ./money { Price }
 import ./quantities { Unit }
 
 // `price` is for one whole unit.
-pub data Rate { description: Text, price: Money }
+pub data Rate { description: Text, price: Price }
 
 // A rate prices only its code in its unit.
 pub type Rates = Map<(Code, Unit), Rate>

@@ -37,6 +37,15 @@ pub spec fn is_passed_over(email: Email, earlier: [Email]) -> Bool {
   if email.mark is none { earlier.has(email) } else { earlier.any(other => is_copy(email, other)) }
 }
 
+// The number of the last email that isn't passed over, or 0.
+pub spec fn last_email(mailbox: [Email]) -> Int {
+  claim 0 <= result <= mailbox.size
+
+  email = mailbox.last() else return 0
+  earlier = mailbox[..mailbox.size - 1]
+  if is_passed_over(email, earlier) { last_email(earlier) } else { mailbox.size }
+}
+
 // Everything in the mailbox, in order, apart from second copies of an email.
 pub spec fn entries_in(mailbox: [Email]) -> [Entry] {
   email = mailbox.last() else return []

@@ -1,5 +1,7 @@
 // Prices a bill, beside what it came to at the previous cut-off.
-import ./bills { Bill, Measurement }
+part valuation_rules, proofs/valuations
+
+import ./bills { Bill, Figure, Measurement, latest_by }
 import ./codes { Code }
 import ./ledgers { Ledger }
 import ./money { Money }
@@ -30,13 +32,20 @@ pub data Valuation {
   unpriced_count: Int,
 }
 
-pub fn Amounts.change(self) -> Money { @current.minus(@previous) }
+pub fn Amounts.change(self) -> Money {
+  claim result.value() == @current.value() - @previous.value()
+
+  @current.minus(@previous)
+}
 
 fn Amounts.plus(self, other: Amounts) -> Amounts {
   Amounts { previous: @previous.plus(other.previous), current: @current.plus(other.current) }
 }
 
 fn priced_row(code: Code, unit: Unit, previous: Quantity, current: Quantity, prices: Rates) -> Row {
+  claim result.unit == unit and result.previous == previous and result.current == current
+  claim is_priced(result, code, prices)
+
   rate = prices.get((code, unit)) else return Row { unit, previous, current, pricing: none }
   amounts = Amounts {
     previous: money.price(previous, unit, rate.price),
@@ -58,11 +67,15 @@ fn rows_for(before: Measurement?, now: Measurement, prices: Rates) -> List<Row> 
 }
 
 fn rows_of(code: Code, bill: Bill, prices: Rates, since: Int) -> List<Row> {
+  claim are_right(result, code, bill, prices, since)
+
   item = bill.items.get(code) else return []
   rows_for(item.figure_after(since)?.measurement, item.current.measurement, prices)
 }
 
 fn total_of(items: [Item]) -> Amounts {
+  claim adds_up(result, items)
+
   var total = Amounts { previous: Money.zero(), current: Money.zero() }
   for item in items {
     for row in item.rows {
@@ -75,8 +88,13 @@ fn total_of(items: [Item]) -> Amounts {
 
 // Returns the trades and their items in the bill's order.
 fn group(items: [Item]) -> List<Trade> {
+  claim is_grouping(result, items)
+
   var trades = List<Trade>()
-  for name, members in items.group_by(item => item.code.trade) {
+  by_trade = items.group_by(item => item.code.trade)
+  for name, members in by_trade {
+    invariant every trade in trades { not _rest.has(trade.name) }
+
     sorted = members.sorted_by(item => item.code.sort_key())
     trades.push(Trade { name, total: total_of(sorted), items: sorted })
   }
@@ -85,21 +103,46 @@ fn group(items: [Item]) -> List<Trade> {
   trades
 }
 
-// `ledger` has read the mailbox as far as `until`.
-pub fn value(ledger: Ledger, prices: Rates, since: Int, until: Int) -> Valuation {
-  bill = ledger.bill
+fn value_items(bill: Bill, prices: Rates, since: Int) -> List<Item> {
+  claim are_valued(result, bill, prices, since)
+  claim every code, _ in bill.items { result.any(item => item.code == code) }
+
   open_conflicts = bill.open_conflicts()
-  unmeasured = open_conflicts.keys().filter(code => not bill.items.has(code))
-  items = (bill.items.keys() + unmeasured).map(code => Item {
+  listed = Set.of(bill.items.keys() + open_conflicts.keys())
+  listed.keys().map(code => Item {
     code,
     rows: rows_of(code, bill, prices, since),
     open_conflict: open_conflicts.get(code),
   })
+}
 
+// `ledger` has read the mailbox as far as `until`.
+pub fn value(ledger: Ledger, prices: Rates, since: Int, until: Int) -> Valuation {
+  claim result.since == since and result.until == until
+  claim lists_the_bill(result.trades, ledger.bill, prices, since)
+
+  // Each total is exactly the sum of its rows.
+  claim every trade in result.trades { adds_up(trade.total, trade.items) }
+  claim every column: Column {
+    result.total.in_column(column)
+      == result.trades.sum(trade => trade.items.sum(item => item.amount(column)))
+  }
+
+  claim result.unused_count == ledger.unused.size
+  claim result.unpriced_count == result.trades.sum(
+    trade => trade.items.sum(item => item.rows.count(row => row.pricing is none))
+  )
+
+  items = value_items(ledger.bill, prices, since)
+  trades = group(items)
+  proof grouping_lists_the_bill(trades, items, ledger.bill, prices, since)
+  proof sum_by_trades(trades, items, item => item.amount(:previous))
+  proof sum_by_trades(trades, items, item => item.amount(:current))
+  proof sum_by_trades(trades, items, item => item.rows.count(row => row.pricing is none))
   Valuation {
     since,
     until,
-    trades: group(items),
+    trades,
     total: total_of(items),
     unused_count: ledger.unused.size,
     unpriced_count: items.sum(item => item.rows.count(row => row.pricing is none)),
