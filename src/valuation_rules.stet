@@ -51,7 +51,7 @@ pub spec fn shows(rows: [Row], before: Figure?, now: Figure?) -> Bool {
     }
 }
 
-spec fn are_right(rows: [Row], code: Code, bill: Bill, prices: Rates, since: Int) -> Bool {
+pub spec fn are_right(rows: [Row], code: Code, bill: Bill, prices: Rates, since: Int) -> Bool {
   history = bill.history_of(code)
   shows(rows, latest_by(since, history), history.last())
     and every row in rows { is_priced(row, code, prices) }

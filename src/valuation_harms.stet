@@ -1,0 +1,119 @@
+// What must never happen to someone who's paid by one valuation after another.
+part proofs/valuation_harms
+
+import ./bills { Bill, Figure, latest_by }
+import ./codes { Code }
+import ./emails { Email }
+import ./ledgers { Ledger }
+import ./money
+import ./rates { Rates }
+import ./rules { Entry }
+import ./valuations { Column, Item, Row, Trade, Valuation }
+
+// The rows that are to be added up.
+pub type Scope = item(Code) | trade(Text) | job
+
+spec fn Scope.covers(self, code: Code) -> Bool {
+  match self {
+    :item(own) => code == own
+    :trade(name) => code.trade == name
+    :job => true
+  }
+}
+
+spec fn sum_of(items: [Item], column: Column, scope: Scope) -> Int {
+  items.sum(item => if scope.covers(item.code) { item.amount(column) } else { 0 })
+}
+
+spec fn amount(valuation: Valuation, column: Column, scope: Scope) -> Int {
+  valuation.trades.sum(trade => sum_of(trade.items, column, scope))
+}
+
+spec fn change(valuation: Valuation, scope: Scope) -> Int {
+  amount(valuation, :current, scope) - amount(valuation, :previous, scope)
+}
+
+// A valuation's previous quantities are those of the bill that was made when the mailbox ended at
+// its `since`, whatever has come after.
+pub proof fn quantities_are_the_bills(
+  before: Ledger,
+  after: Ledger,
+  mailbox: [Email],
+  more: [Email],
+  prices: Rates,
+  until: Int,
+) {
+  require before.has_read(mailbox), after.has_read(mailbox + more)
+  claim every trade in valuations.value(after, prices, mailbox.size, until).trades {
+    every item in trade.items {
+      valuations.shows(
+        item.rows,
+        before.bill.history_of(item.code).last(),
+        after.bill.history_of(item.code).last(),
+      )
+    }
+  }
+
+  prove every code: Code {
+    latest_by(mailbox.size, after.bill.history_of(code)) == before.bill.history_of(code).last()
+  } by {
+    looking_back(mailbox, more, code)
+  }
+}
+
+// Nothing is taken as paid for before the first valuation.
+pub proof fn the_first_change_is_the_whole_amount(
+  ledger: Ledger,
+  mailbox: [Email],
+  prices: Rates,
+  first: Valuation,
+  scope: Scope,
+) {
+  require ledger.has_read(mailbox), valuations.lists_the_bill(first.trades, ledger.bill, prices, 0)
+  claim change(first, scope) == amount(first, :current, scope)
+
+  prove every code: Code { latest_by(0, ledger.bill.history_of(code)) is none } by {
+    looking_back([], mailbox, code)
+  }
+
+  prove every trade in first.trades { sum_of(trade.items, :previous, scope) == 0 } by {
+    prove every item in trade.items { item.amount(:previous) == 0 } by {
+      rows_come_to_their_figures(item, ledger.bill, prices, 0)
+    }
+  }
+}
+
+// Not a penny is paid twice or lost between one valuation and the next. So with the claim above,
+// the changes of any number of them add up to the last one's amount.
+pub proof fn each_change_takes_up_from_the_last_amount(
+  before: Ledger,
+  after: Ledger,
+  mailbox: [Email],
+  more: [Email],
+  prices: Rates,
+  earlier: Valuation,
+  later: Valuation,
+  scope: Scope,
+) {
+  require before.has_read(mailbox), after.has_read(mailbox + more)
+  require valuations.lists_the_bill(earlier.trades, before.bill, prices, earlier.since)
+  require valuations.lists_the_bill(later.trades, after.bill, prices, mailbox.size)
+  claim amount(earlier, :current, scope) + change(later, scope) == amount(later, :current, scope)
+
+  prove every code: Code {
+    latest_by(mailbox.size, after.bill.history_of(code)) == before.bill.history_of(code).last()
+  } by {
+    looking_back(mailbox, more, code)
+  }
+
+  column_is_worth(earlier.trades, :current, scope, before.bill, earlier.since, before.bill, prices)
+  column_is_worth(later.trades, :previous, scope, after.bill, mailbox.size, before.bill, prices)
+}
+
+// The default --until leaves out only copies, so all of the above holds for it too.
+pub proof fn the_default_cut_off_loses_nothing(ledger: Ledger, mailbox: [Email]) {
+  require ledger.has_read(mailbox)
+  claim ledger.has_read(mailbox[..ledger.last_email])
+
+  only_copies_follow(mailbox)
+}
