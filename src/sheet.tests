@@ -1,5 +1,5 @@
 // These tests run the real main on a simulated machine, for valuations.
-import server/scenarios { CommandResult, run_command, start_command }
+import server/scenarios { CommandResult, run_command, start_command, write_file }
 import ./helpers { mail }
 import ./main as boq
 
@@ -284,5 +284,35 @@ test "a reader that goes away gives 3" with scenarios {
     process = start_command("--rates r m")
     process.close_output()
     expect process.wait_for_exit(1m) == 3
+  })
+}
+
+fn until_first(mailbox: Str) -> CommandResult {
+  write_file("r", "{rates_header}A-1,Door,nr,1\n")
+  run_command("--rates r --until 1", input: mailbox)
+}
+
+test "new mail changes nothing with --until, even if it's damaged or has no empty line above it"
+    with scenarios {
+  mailbox = each(one_item, one_item.trim_suffix("\n"))
+  next = mail("bob", 5, "A-1 3 nr rev 2 base 1")
+  more = each(next, next.trim_end(), "{next.trim_end()}{next}", "From 10:30 on 4 Jan 2027\n")
+  scenarios.run(boq.main, autostart: false, () => {
+    expect until_first(mailbox).exit_code == 0
+    expect until_first(mailbox + more) == until_first(mailbox)
+  })
+}
+
+// See the open question in NOTES.md.
+test "if what's added moves the end of an old email, one of the two valuations gives 1"
+    with scenarios {
+  next = mail("bob", 5, "Hello.")
+  text = "A-1 2 nr rev 1 base 0"
+  too_long = mail("ann", 4, text, "Content-Length: {text.size + 2 + next.size}\n")
+  scenarios.run(boq.main, autostart: false, () => {
+    expect until_first(one_item.trim_end()).exit_code == 1
+    expect until_first(one_item + next).exit_code == 0
+    expect until_first(too_long).exit_code == 0
+    expect until_first(too_long + next).exit_code == 1
   })
 }
