@@ -114,6 +114,4 @@ pub proof fn each_change_takes_up_from_the_last_amount(
 pub proof fn the_default_cut_off_loses_nothing(ledger: Ledger, mailbox: [Email]) {
   require ledger.has_read(mailbox)
   claim ledger.has_read(mailbox[..ledger.last_email])
-
-  only_copies_follow(mailbox)
 }

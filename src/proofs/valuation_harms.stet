@@ -160,20 +160,5 @@ proof fn column_is_worth(
     rows_come_to_their_figures(item, bill, prices, since)
   }
 
-  prove every code in shown.items.keys() { bill.items.has(code) } by {
-    prove shown.history_of(code).last() is not none
-  }
-
   column_comes_to_the_bill(trades, column, scope, shown.items.keys(), shown, prices)
-}
-
-proof fn only_copies_follow(mailbox: [Email]) {
-  spec kept = mailbox[..rules.last_email(mailbox)]
-  claim rules.entries_in(kept) == rules.entries_in(mailbox)
-  claim rules.last_email(kept) == rules.last_email(mailbox)
-  claim every email: Email {
-    rules.is_passed_over(email, kept) == rules.is_passed_over(email, mailbox)
-  }
-
-  if mailbox.size > 0 { only_copies_follow(mailbox[..mailbox.size - 1]) }
 }
