@@ -6,7 +6,10 @@
    was cut in the middle of a line and is then completed, or if an email's wrong Content-Length
    happens to end just where a later email does. The ordinary bill changes then too, and the
    valuation follows it (rule 10). Either the earlier valuation or the later one counts that email
-   as not used, and gives 1. Is that enough, or should a valuation refuse a damaged email?
+   as not used, and gives 1. Is that enough, or should a valuation refuse a mailbox that's cut?
+2. Rules 5 and 8 are taken to be about cut-offs that the mailbox has. A copy has a number, so adding
+   one to three emails turns `--until 4` from a mistake into a cut-off. Should it stay a mistake
+   until new mail follows?
 
 ## Rules that must always hold
 
@@ -39,7 +42,8 @@
 - A revision may change an item's unit, if its base matches. The history shows both.
 - A revision that arrives before its base is a conflict, and stays one. It can be sent again.
 - A revision of an item that has no figure, on a base other than 0, is a conflict with one surveyor.
-- A revision on the right base whose own number isn't higher is listed as not used. Numbers may skip.
+- A revision on the right base whose own number isn't higher is listed as not used. Numbers may
+  skip.
 - An email is a copy if its Message-ID, Date, sender and item lines match an earlier one's, and the
   same parts of it are unreadable. If some are, and it has no Message-ID, its body has to match too.
 - Marks don't count in telling a copy. A marked copy of any earlier email is passed over. If the
@@ -47,8 +51,8 @@
   item lines, that one is passed over too.
 - The same line in a new email is a new revision, so it conflicts with its own first sending if that
   was taken.
-- A quoted line is never applied. That's one after `>`, or below the start of a forwarded or original
-  message. It's listed as not used unless an earlier email has it.
+- A quoted line is never applied. That's one after `>`, or below the start of a forwarded or
+  original message. It's listed as not used unless an earlier email has it.
 - Such a message starts at a title like "Original Message", at "On ... wrote:" unless `>` follows,
   or at a `From:` line with an address, with `Date:` next, or with `Sent:` or `Subject:` soon after.
 - Only English headings mark an earlier email.
@@ -88,7 +92,7 @@
   in which a mail program keeps its own data (X-IMAP) needs no From field. It isn't counted, unless
   it has something to use or to list.
 - A copy has a number as any email does, so a cut-off may name one, even at the end of the mailbox.
-  The default `--until` stops short of copies at the end, and `--since` can't be above that either.
+  The default `--until` stops short of copies at the end, and `--since` can't then be above it.
 - Nothing after email `--until` is decoded, listed or counted.
 - In the rates, rows with only empty fields are skipped even above the first row. That row has to be
   spelled exactly, and every other has exactly four fields.

@@ -2,7 +2,7 @@
 
 Builds a bill of quantities from a mailbox of surveyors' measurement emails. A revision replaces an
 item's figure only if it was measured against that figure. Otherwise it's listed as a conflict, with
-both surveyors, so that someone can re-measure.
+both surveyors, so that someone can re-measure. Given rates, it prices the bill for a valuation.
 
     stet build
     tmp/main examples/site.mbox
@@ -35,12 +35,61 @@ An email that's *marked* as deleted, spam or a draft isn't used. That's by the m
 or by Gmail's label Trash, Bin, Spam, Draft or Drafts. It's listed if it has item lines, unless it's
 a copy of an earlier email.
 
+`--until N` reads the mailbox as if it ended after email N. Emails are numbered by their place in
+the mailbox, as the bill shows, whatever their dates.
+
 | Exit code | Meaning |
 |-|-|
-| 0 | The bill is printed, with any conflicts |
-| 1 | The bill is printed, but something wasn't used, so figures may be missing |
-| 2 | The command line is wrong, or the mailbox can't be read |
-| 3 | The bill couldn't be written in full |
+| 0 | The bill or the valuation is printed, with any conflicts |
+| 1 | It's printed, but something wasn't used or has no rate, so figures may be missing |
+| 2 | Nothing is printed: the command line or the rates are wrong, or a file can't be read |
+| 3 | It couldn't be written in full |
+
+## A valuation
+
+    tmp/main --rates examples/rates.csv --since 1 examples/site.mbox
+
+That prints CSV for a spreadsheet, in place of the bill:
+
+    Code,Description,Unit,Rate,Previous quantity,Quantity,Previous amount,Amount,Change,Note
+    CONC-010,Slab,m3,142.50,12.500,13.125,1781.25,1870.31,89.06,re-measure (email 3)
+    CONC-020,"Pads, grid A",m3,150.00,4.250,4.250,637.50,637.50,0.00,
+    CONC-030,Rebar,kg,1.15,860.000,860.000,989.00,989.00,0.00,
+    Total CONC,,,,,,3407.75,3496.81,89.06,
+    JOIN-100,Door,nr,310.00,14,16,4340.00,4960.00,620.00,
+    Total JOIN,,,,,,4340.00,4960.00,620.00,
+    Total,,,,,,7747.75,8456.81,709.06,since email 1; until email 3; 0 not used; 0 with no rate
+
+`--since` is the previous valuation's cut-off, or else 0. `--until` is this one's, or else the last
+email that isn't passed over as a copy. The last row gives both, so next month's is `--since 3`.
+Neither can be above the mailbox's count of emails, and `--since` can't be above `--until`.
+
+**Earlier valuations aren't stored.** They're worked out again from today's rates and mailbox. So
+changing a rate, or removing, reordering or marking old mail, changes earlier valuations, and
+"Previous amount" may no longer be what was paid. Keep the files that you've issued.
+
+- Every item has a row. Previous quantity is its figure after email `--since`, or zero. If its unit
+  has changed since then, it has a row for the old unit and then one for the new.
+- Each amount is quantity times rate, rounded to the nearest penny, half up. Totals add up those
+  rounded amounts, and money has no limit.
+- A row with no rate is noted "no rate", and adds nothing to the totals.
+- A conflict is *open* until a later line is accepted for its item with a rev above the conflict's
+  base. The item is still priced, and its last row is noted "re-measure", with the email of the
+  earliest. If it has no figure, its row has just its code and that note.
+- The last row counts the rows with no rate, and the bill's "Not used" entries. To see those, run
+  it again with the same `--until`, and no `--rates` or `--since`.
+
+The rates are UTF-8 CSV, as a spreadsheet saves it:
+
+    Code,Description,Unit,Rate
+    CONC-010,Slab,m3,142.5
+    CONC-020,"Pads, grid A",m3,150
+    CONC-030,Rebar,kg,1.15
+    JOIN-100,Door,nr,310.00
+
+Codes and units are written as in item lines, and a rate is digits with up to two decimal places. It
+prices only that code in that unit. Empty rows and unneeded rates are ignored. A bad row, or a
+second for one code and unit, gives exit code 2, and its line is named.
 
 ## What surveyors write
 
@@ -50,8 +99,9 @@ Attachments aren't read.
     CONC-010 13.125 m3 rev 2 base 1
 
 - The code is a trade, a hyphen and a number, such as `CONC-010` or `E10-2.1A`.
-- The quantity has no sign and no commas. `m`, `m2`, `m3`, `l`, `kg` and `t` take up to three decimal
-  places, `hr` takes two, and `nr` and `item` take none. A finer one is refused, and isn't rounded.
+- The quantity has no sign and no commas. `m`, `m2`, `m3`, `l`, `kg` and `t` take up to three
+  decimal places, `hr` takes two, and `nr` and `item` take none. A finer one is refused, and isn't
+  rounded.
 - `rev` is this revision's number, and `base` is the one that it was measured against. An item's
   first figure has `base 0`.
 
@@ -70,6 +120,8 @@ Attachments aren't read.
 - A line of text such as "From 10:30 on 4 Jan 2027 ..." is taken for the start of a new email,
   unless the mail program escaped it. That's listed as an email from an unknown sender, so look for
   the figure in the email before it.
+- New mail at the end doesn't change a valuation with `--until`, unless it moves the end of an old
+  email. That takes a mailbox that was cut in the middle of a line, or a wrong Content-Length field.
 
 ## What's proved, and what's tested
 
@@ -79,9 +131,10 @@ The proofs are about runs that finish. They don't rule out a panic, or running o
 found in each email. src/rules.stet states what the bill has to be, and src/harms.stet what must
 never happen.
 
-- Every message that the mbox reader gives is taken once, in order. The only ones passed over are a
-  copy of an earlier email, and a mail program's own data in which nothing was found. The first
-  unmarked copy of an email with item lines is never passed over.
+- Every message that the mbox reader gives is taken once, in order, to the end or for exactly
+  `--until` emails. The only ones passed over are a copy of an earlier email, and a mail program's
+  own data in which nothing was found. The first unmarked copy of an email with item lines is never
+  passed over.
 - A revision replaces a figure exactly when its base is that figure's revision and its own number is
   higher. The old figure stays in the history, and no other item changes.
 - With any other base, the figure stays, and a conflict is recorded with both figures and their
@@ -105,9 +158,27 @@ never happen.
 
 - A quantity that's read from an item line is exactly the number that was written. A number in the
   right form is refused only if it's finer than its unit allows, or too large.
-- The text that's made for a quantity or a total is exactly its value, with all of its unit's places.
+- The text that's made for a quantity or a total is exactly its value, with all of its unit's
+  places.
 - Each item is under its own trade, once. A trade has one total for each unit that its items have,
   and no other, and that total is exactly the sum of their current figures in that unit.
+
+**Proved of a valuation,** starting from the rates that were read. src/valuation_rules.stet states
+what it has to be, and src/valuation_harms.stet what must never happen.
+
+- Each item of the bill is under its own trade, once, with a row for each unit that it has at the
+  two cut-offs. Its quantities are exactly those of the bills that end at those emails.
+- A row is priced just when there's a rate for its code and unit. Each amount is quantity times that
+  rate, to the nearest penny, half up.
+- Each total is exactly the sum of its rows. The two counts are of the entries in "Not used", and of
+  the rows that aren't priced.
+- With the same rates, a valuation from email 0 has no previous amount, and each later one's is
+  exactly the amount of the one before. That's so for each item, each trade and the job, so their
+  changes add up to the last one's amounts.
+- No email after `--until` goes into it. The default `--until` is the last email that isn't passed
+  over, and stopping there gives the same bill.
+- The exit code is 0 only if both counts are zero and it was written, and 2 only if nothing was
+  printed.
 
 **Only tested:**
 
@@ -115,15 +186,19 @@ never happen.
   date. Also noticing that it's cut short, that two emails have run together, or that a line of text
   was taken for the start of an email.
 - Finding an email's mark in its flags and labels.
-- Finding the item lines, telling them from prose and from quotes, and accepting each one that's well
-  written. Also reading codes and units, and how many places each unit has.
+- Finding the item lines, telling them from prose and from quotes, and accepting each one that's
+  well written. Also reading codes and units, and how many places each unit has.
 - Noticing what wasn't read, such as an attachment. So it's proved that nothing goes missing once
   it's found, and only tested that it's found. NOTES.md says what's passed over on purpose.
 - That two copies of an email are read as the same, whatever their marks, and two different emails
   aren't.
 - The report's wording, order and layout, including that each figure and total is printed in its own
   row.
+- That new mail at the end leaves the earlier emails as they were.
+- Reading the rates, and which conflicts are noted as open.
+- A valuation's CSV: its order, its notes, how money is written, and that each number is in its own
+  row and column.
 
-The whole report is compared with a plain model on generated mailboxes, generated emails nest their
-parts in many ways, generated mailboxes are cut, run together or given false separators, and a
-script runs 120,000 item lines through the built program.
+The whole report and the whole valuation are compared with a plain model on generated mailboxes,
+generated emails nest their parts in many ways, generated mailboxes are cut, run together or given
+false separators, and a script runs 120,000 item lines and 20,000 rates through the built program.
