@@ -2,14 +2,13 @@
 
 ## Open questions about the spec
 
-1. Rule 11 can't hold if what's added changes where an old email ends. That happens if the mailbox
-   was cut in the middle of a line and is then completed, or if an email's wrong Content-Length
-   happens to end just where a later email does. The ordinary bill changes then too, and the
-   valuation follows it (rule 10). Either the earlier valuation or the later one counts that email
-   as not used, and gives 1. Is that enough, or should a valuation refuse a mailbox that's cut?
-2. Rules 5 and 8 are taken to be about cut-offs that the mailbox has. A copy has a number, so adding
-   one to three emails turns `--until 4` from a mistake into a cut-off. Should it stay a mistake
-   until new mail follows?
+1. The ticket for `--undisputed` doesn't say what Previous amount is. If it were for the whole
+   figure, a sum that was held back one month would count as paid the next, against rule 9. So it's
+   the undisputed amount at `--since`, and can be less than Previous quantity times the rate, with
+   no note. Should a note say what it was priced at?
+2. Rule 9 can't hold across a switch between the two kinds of valuation, if a lower conflict is open
+   at that cut-off. Nothing tells the program which kind was issued last, so it takes it to be the
+   same kind. Is README.md's warning enough, or should an option say which it was?
 
 ## Rules that must always hold
 
@@ -25,10 +24,13 @@
 8. Adding a marked copy of any email at the end of the mailbox changes nothing in the report or the
    exit code.
 9. With the same rates, the changes in back-to-back valuations from email 0 add up exactly to the
-   last one's amounts, for each item, each trade and the job.
+   last one's amounts, for each item, each trade and the job, if all or none are `--undisputed`.
 10. A valuation's quantities are exactly the bill's at each cut-off, and each total is exactly the
     sum of its rows.
-11. New mail at the end never changes a valuation that was made with `--until`.
+11. New mail at the end never changes a valuation that was made with `--until`, unless it moves the
+    end of an old email, as README.md's limits say.
+12. With `--undisputed`, an item's Amount is never for more than its figure, or for more than any of
+    its open conflicts in that unit.
 
 ## Other rules that a user would notice
 
@@ -92,7 +94,9 @@
   in which a mail program keeps its own data (X-IMAP) needs no From field. It isn't counted, unless
   it has something to use or to list.
 - A copy has a number as any email does, so a cut-off may name one, even at the end of the mailbox.
-  The default `--until` stops short of copies at the end, and `--since` can't then be above it.
+  So rules 5 and 8 are about cut-offs that the mailbox already has. The default `--until` stops
+  short of copies at the end, and `--since` can't then be above it.
+- A mailbox that's cut is still valued. Its damaged last email counts as not used.
 - Nothing after email `--until` is decoded, listed or counted.
 - In the rates, rows with only empty fields are skipped even above the first row. That row has to be
   spelled exactly, and every other has exactly four fields.
@@ -107,3 +111,8 @@
 - A later line in the same email can close a conflict. A figure that was there before it never does.
 - The row of an item that has a conflict and no figure is in order of code with the rest. It doesn't
   count as a row with no rate, and its trade has a total even if it has no other row.
+- With `--undisputed`, Previous amount is the Amount that such a valuation gave at `--since`: by the
+  figure then, its unit then and the conflicts that were open then. That goes for an old unit's row
+  too. "priced at" is only about Amount.
+- "priced at" depends on the quantity, so it's noted even if the Amount is the same, as at a rate of
+  0.

@@ -303,7 +303,7 @@ test "new mail changes nothing with --until, even if it's damaged or has no empt
   })
 }
 
-// See the open question in NOTES.md.
+// This is the exception to rule 11 in NOTES.md.
 test "if what's added moves the end of an old email, one of the two valuations gives 1"
     with scenarios {
   next = mail("bob", 5, "Hello.")
