@@ -130,11 +130,28 @@ pub fn Bill.revise(edit self, figure: Figure) -> Outcome {
 }
 
 // A conflict is open until a later figure is accepted with a revision above the conflict's base.
-// Revisions only grow, so if there are later figures, the current one has the highest.
+// Revisions only grow, so if there are later figures, the item's `latest` has the highest.
+fn Conflict.is_open(self, latest: Figure) -> Bool {
+  latest == @standing or latest.measurement.revision <= @rejected.measurement.base
+}
+
 fn Bill.is_open(self, conflict: Conflict) -> Bool {
   item = @items.get(conflict.rejected.measurement.code) else return true
-  item.current == conflict.standing
-    or item.current.measurement.revision <= conflict.rejected.measurement.base
+  conflict.is_open(item.current)
+}
+
+// Returns the lowest of this quantity and those of the open conflicts in its unit. `conflicts` are
+// the ones that its item had at some time when this was the current figure.
+pub fn Figure.undisputed_quantity(self, conflicts: [Conflict]) -> Quantity {
+  var lowest = @measurement.quantity
+  for conflict in conflicts {
+    rival = conflict.rejected.measurement
+    if rival.unit == @measurement.unit and conflict.is_open(self) {
+      lowest = min(lowest, rival.quantity)
+    }
+  }
+
+  lowest
 }
 
 // Returns, for each item that has an open conflict, the number of the email with the earliest.

@@ -124,7 +124,7 @@ fn print_valuation(path: Path?, rates_path: Path, since: CutOff, until: CutOff?)
   claim before read_mailbox(_, cut_off) { cut_off == until }
 
   // What's printed is the valuation of that ledger, by those rates, between those cut-offs.
-  claim before valuations.value(valued, by_rates, from, to) {
+  claim before valuations.value(valued, by_rates, _, from, to) {
     last read_mailbox returned ledger
       and last rates.read returned prices
       and identical(valued, ledger)
@@ -155,7 +155,7 @@ fn print_valuation(path: Path?, rates_path: Path, since: CutOff, until: CutOff?)
     return report_error(2, "--since is above --until, which is {last_email}")
   }
 
-  valuation = valuations.value(ledger, prices, since, last_email)
+  valuation = valuations.value(ledger, prices, :ordinary, since, last_email)
   io.write_stdout(sheet.write(valuation)) catch e {
     return report_error(3, "the valuation is incomplete: {e}")
   }

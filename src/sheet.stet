@@ -32,8 +32,8 @@ fn row_line(item: Item, row: Row, remeasure: Text?) -> Text {
     row.pricing?.rate.description else "",
     row.unit.name,
     row.pricing.map(pricing => "{pricing.rate.price}") else "",
-    quantities.format(row.previous, row.unit),
-    quantities.format(row.current, row.unit),
+    quantities.format(row.previous.measured, row.unit),
+    quantities.format(row.current.measured, row.unit),
   ]
 
   line(fields + amount_fields(row.pricing?.amounts) + [notes.join("; ")])

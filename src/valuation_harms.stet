@@ -8,7 +8,7 @@ import ./ledgers { Ledger }
 import ./money
 import ./rates { Rates }
 import ./rules { Entry }
-import ./valuations { Column, Item, Row, Trade, Valuation }
+import ./valuations { Column, Item, Kind, Row, Trade, Valuation }
 
 // The rows that are to be added up.
 pub type Scope = item(Code) | trade(Text) | job
@@ -41,10 +41,11 @@ pub proof fn quantities_are_the_bills(
   mailbox: [Email],
   more: [Email],
   prices: Rates,
+  kind: Kind,
   until: Int,
 ) {
   require before.has_read(mailbox), after.has_read(mailbox + more)
-  claim every trade in valuations.value(after, prices, mailbox.size, until).trades {
+  claim every trade in valuations.value(after, prices, kind, mailbox.size, until).trades {
     every item in trade.items {
       valuations.shows(
         item.rows,

@@ -26,8 +26,8 @@ spec fn is_priced(row: Row, code: Code, prices: Rates) -> Bool {
   rate = prices.get((code, row.unit)) else return row.pricing is none
   row.pricing is some(pricing)
     and pricing.rate == rate
-    and row.amount(:previous) == money.pennies_for(row.previous, row.unit, rate.price)
-    and row.amount(:current) == money.pennies_for(row.current, row.unit, rate.price)
+    and row.amount(:previous) == money.pennies_for(row.previous.payable, row.unit, rate.price)
+    and row.amount(:current) == money.pennies_for(row.current.payable, row.unit, rate.price)
 }
 
 spec fn quantity_in(unit: Unit, figure: Figure?) -> Int {
@@ -47,7 +47,8 @@ pub spec fn shows(rows: [Row], before: Figure?, now: Figure?) -> Bool {
     and rows[0].unit == first_unit
     and rows[rows.size - 1].unit == last_unit
     and every row in rows {
-      row.previous == quantity_in(row.unit, before) and row.current == quantity_in(row.unit, now)
+      row.previous.measured == quantity_in(row.unit, before)
+        and row.current.measured == quantity_in(row.unit, now)
     }
 }
 

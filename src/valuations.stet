@@ -1,12 +1,18 @@
 // Prices a bill, beside what it came to at the previous cut-off.
 part valuation_rules, proofs/valuations
 
-import ./bills { Bill, Figure, Measurement, latest_by }
+import ./bills { Bill, Conflict, Figure, latest_by }
 import ./codes { Code }
 import ./ledgers { Ledger }
 import ./money { Money }
 import ./quantities { Quantity, Unit }
 import ./rates { Rate, Rates }
+
+// Whether a valuation pays for each whole figure, or only for as much of it as is undisputed.
+pub type Kind = ordinary | undisputed
+
+// An item's quantity in the bill at one cut-off, and how much of that is paid for.
+pub data Work { measured: Quantity, payable: Quantity }
 
 // What something comes to at the previous cut-off, and at this one.
 pub data Amounts { previous: Money, current: Money }
@@ -14,7 +20,7 @@ pub data Amounts { previous: Money, current: Money }
 pub data Pricing { rate: Rate, amounts: Amounts }
 
 // An item's quantities in one unit. `pricing` is none if there's no rate for that.
-pub data Row { unit: Unit, previous: Quantity, current: Quantity, pricing: Pricing? }
+pub data Row { unit: Unit, previous: Work, current: Work, pricing: Pricing? }
 
 // It has two rows if its unit differs at the two cut-offs, and none if it has no figure.
 // `open_conflict` is the number of the email with the earliest conflict that's still open.
@@ -24,6 +30,7 @@ pub data Trade { name: Text, items: List<Item>, total: Amounts }
 
 // `since` and `until` are the numbers of the last email at each cut-off.
 pub data Valuation {
+  kind: Kind,
   since: Int,
   until: Int,
   trades: List<Trade>,
@@ -42,35 +49,48 @@ fn Amounts.plus(self, other: Amounts) -> Amounts {
   Amounts { previous: @previous.plus(other.previous), current: @current.plus(other.current) }
 }
 
-fn priced_row(code: Code, unit: Unit, previous: Quantity, current: Quantity, prices: Rates) -> Row {
+fn priced_row(code: Code, unit: Unit, previous: Work, current: Work, prices: Rates) -> Row {
   claim result.unit == unit and result.previous == previous and result.current == current
   claim is_priced(result, code, prices)
 
   rate = prices.get((code, unit)) else return Row { unit, previous, current, pricing: none }
   amounts = Amounts {
-    previous: money.price(previous, unit, rate.price),
-    current: money.price(current, unit, rate.price),
+    previous: money.price(previous.payable, unit, rate.price),
+    current: money.price(current.payable, unit, rate.price),
   }
 
   Row { unit, previous, current, pricing: Pricing { rate, amounts } }
 }
 
-fn rows_for(before: Measurement?, now: Measurement, prices: Rates) -> List<Row> {
-  if before is some(then) and then.unit != now.unit {
-    return [
-      priced_row(now.code, then.unit, then.quantity, 0, prices),
-      priced_row(now.code, now.unit, 0, now.quantity, prices),
-    ]
+fn work_in(unit: Unit, figure: Figure?, disputes: [Conflict]) -> Work {
+  if figure is some(known) and known.measurement.unit == unit {
+    Work { measured: known.measurement.quantity, payable: known.undisputed_quantity(disputes) }
+  } else {
+    Work { measured: 0, payable: 0 }
   }
-
-  [priced_row(now.code, now.unit, before?.quantity else 0, now.quantity, prices)]
 }
 
-fn rows_of(code: Code, bill: Bill, prices: Rates, since: Int) -> List<Row> {
+// `disputes` are those of the item's conflicts that may lower what's paid for.
+fn rows_of(code: Code, bill: Bill, disputes: [Conflict], prices: Rates, since: Int) -> List<Row> {
   claim are_right(result, code, bill, prices, since)
 
   item = bill.items.get(code) else return []
-  rows_for(item.figure_after(since)?.measurement, item.current.measurement, prices)
+  before = item.figure_after(since)
+  last_unit = item.current.measurement.unit
+  first_unit = before?.measurement.unit else last_unit
+  units: List<Unit> = if first_unit == last_unit { [last_unit] } else { [first_unit, last_unit] }
+
+  // What was held back at the previous cut-off hasn't been paid, even if it's settled by now.
+  earlier_disputes = disputes.filter(conflict => conflict.rejected.source.email_number <= since)
+  units.map(
+    unit => priced_row(
+      code,
+      unit,
+      work_in(unit, before, earlier_disputes),
+      work_in(unit, item.current, disputes),
+      prices,
+    )
+  )
 }
 
 fn total_of(items: [Item]) -> Amounts {
@@ -103,22 +123,27 @@ fn group(items: [Item]) -> List<Trade> {
   trades
 }
 
-fn value_items(bill: Bill, prices: Rates, since: Int) -> List<Item> {
+fn value_items(bill: Bill, prices: Rates, kind: Kind, since: Int) -> List<Item> {
   claim are_valued(result, bill, prices, since)
   claim every code, _ in bill.items { result.any(item => item.code == code) }
+
+  disputes = match kind {
+    :ordinary => Map<Code, List<Conflict>>()
+    :undisputed => bill.conflicts.group_by(conflict => conflict.rejected.measurement.code)
+  }
 
   open_conflicts = bill.open_conflicts()
   listed = Set.of(bill.items.keys() + open_conflicts.keys())
   listed.keys().map(code => Item {
     code,
-    rows: rows_of(code, bill, prices, since),
+    rows: rows_of(code, bill, disputes.get(code) else [], prices, since),
     open_conflict: open_conflicts.get(code),
   })
 }
 
 // `ledger` has read the mailbox as far as `until`.
-pub fn value(ledger: Ledger, prices: Rates, since: Int, until: Int) -> Valuation {
-  claim result.since == since and result.until == until
+pub fn value(ledger: Ledger, prices: Rates, kind: Kind, since: Int, until: Int) -> Valuation {
+  claim result.kind == kind and result.since == since and result.until == until
   claim lists_the_bill(result.trades, ledger.bill, prices, since)
 
   // Each total is exactly the sum of its rows.
@@ -133,13 +158,14 @@ pub fn value(ledger: Ledger, prices: Rates, since: Int, until: Int) -> Valuation
     trade => trade.items.sum(item => item.rows.count(row => row.pricing is none))
   )
 
-  items = value_items(ledger.bill, prices, since)
+  items = value_items(ledger.bill, prices, kind, since)
   trades = group(items)
   proof grouping_lists_the_bill(trades, items, ledger.bill, prices, since)
   proof sum_by_trades(trades, items, item => item.amount(:previous))
   proof sum_by_trades(trades, items, item => item.amount(:current))
   proof sum_by_trades(trades, items, item => item.rows.count(row => row.pricing is none))
   Valuation {
+    kind,
     since,
     until,
     trades,

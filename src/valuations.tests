@@ -2,22 +2,26 @@ import ./emails { Email }
 import ./item_lines
 
 // Each text is an email of its own.
-fn valuation_of(texts: [Str], rate_rows: Str, since: Int) -> Valuation {
+fn valuation_of(texts: [Str], rate_rows: Str, since: Int, kind: Kind = :ordinary) -> Valuation {
   var ledger = Ledger.new()
   for at, text in texts {
     lines = item_lines.find(text)
     ledger.add(Email { message_id: [], sent: "{at}", surveyor: "ann", lines, flaws: [] }, at + 1)
   }
 
-  value(ledger, rates.read("Code,Description,Unit,Rate\n{rate_rows}"), since, texts.size)
+  value(ledger, rates.read("Code,Description,Unit,Rate\n{rate_rows}"), kind, since, texts.size)
 }
 
 fn Amounts.listed(self) -> Text { "{@previous} + {@change()} = {@current}" }
 
+fn Work.listed(self) -> Text {
+  if @payable == @measured { "{@measured}" } else { "{@payable} of {@measured}" }
+}
+
 fn Valuation.listed(self) -> List<Text> {
   @trades.flat_map(trade => trade.items).flat_map(item => item.rows.map(row => {
     amounts = row.pricing?.amounts.listed() else "no rate"
-    "{item.code} {row.previous} to {row.current} {row.unit.name}: {amounts}"
+    "{item.code} {row.previous.listed()} to {row.current.listed()} {row.unit.name}: {amounts}"
   }))
 }
 
@@ -102,4 +106,60 @@ test "an item with a conflict and no figure is in order with the rest, and needs
     item => ("{item.code}", Int(item.rows.size), item.open_conflict)
   ) == [("B-1", 1, none), ("B-2", 0, 2), ("B-3", 1, none)]
   expect valuation.unpriced_count == 2
+}
+
+fn undisputed(texts: [Str], since: Int = 0) -> List<Text> {
+  valuation_of(texts, "A-1,,nr,1\nA-1,,item,10", since, :undisputed).listed()
+}
+
+test "the lowest open conflict is paid for, wherever it comes, but not in an ordinary valuation" {
+  rivals = each([7, 8, 12], [12, 7, 8], [8, 12, 7], [7, 10, 7])
+  mailbox = [10, rivals[0], rivals[1], rivals[2]].map(count => "A-1 {count} nr rev 1 base 0")
+  texts = mailbox.map(text => text[..])
+  expect undisputed(texts) == ["A-1 0 to 7 of 10 nr: 0.00 + 7.00 = 7.00"]
+  expect valuation_of(texts, "A-1,,nr,1", 0).listed() == ["A-1 0 to 10 nr: 0.00 + 10.00 = 10.00"]
+}
+
+test "a conflict lowers nothing if it's no lower, closed, in another unit or for another item" {
+  other = each(
+    "A-1 10 nr rev 6 base 5",
+    "A-1 11 nr rev 6 base 5",
+    "A-1 1 nr rev 1 base 0",
+    "A-1 1 item rev 6 base 5",
+    "A-2 1 nr rev 6 base 5",
+  )
+
+  expect undisputed(["A-1 9 nr rev 1 base 0", other, "A-1 10 nr rev 2 base 1"])
+    == ["A-1 0 to 10 nr: 0.00 + 10.00 = 10.00"]
+}
+
+test "a conflict that came before the figure counts while it's open, by the figure's unit" {
+  mailbox = ["A-1 4 nr rev 4 base 3", "A-1 5 item rev 1 base 0", "A-1 6 nr rev 3 base 1"]
+  expect undisputed(mailbox, 1) == ["A-1 0 to 4 of 6 nr: 0.00 + 4.00 = 4.00"]
+  expect undisputed(mailbox, 2)
+    == ["A-1 5 to 0 item: 50.00 + -50.00 = 0.00", "A-1 0 to 4 of 6 nr: 0.00 + 4.00 = 4.00"]
+}
+
+test "the previous amount is what was undisputed then, so what was held back is paid once" {
+  mailbox = [
+    "A-1 10 nr rev 1 base 0",
+    "A-1 8 nr rev 1 base 0",
+    "A-1 6 nr rev 1 base 0",
+    "A-1 9 nr rev 2 base 1",
+  ]
+
+  expect [1, 2, 3, 4].flat_map(since => undisputed(mailbox, since)) == [
+    "A-1 10 to 9 nr: 10.00 + -1.00 = 9.00",
+    "A-1 8 of 10 to 9 nr: 8.00 + 1.00 = 9.00",
+    "A-1 6 of 10 to 9 nr: 6.00 + 3.00 = 9.00",
+    "A-1 9 to 9 nr: 9.00 + 0.00 = 9.00",
+  ]
+
+  expect undisputed(mailbox[..3], 3) == ["A-1 6 of 10 to 6 of 10 nr: 6.00 + 0.00 = 6.00"]
+}
+
+test "an old unit's row takes back only what was paid for" {
+  mailbox = ["A-1 10 nr rev 1 base 0", "A-1 8 nr rev 1 base 0", "A-1 2 item rev 2 base 1"]
+  expect undisputed(mailbox, 2)
+    == ["A-1 8 of 10 to 0 nr: 8.00 + -8.00 = 0.00", "A-1 0 to 2 item: 0.00 + 20.00 = 20.00"]
 }
