@@ -1,4 +1,4 @@
-// boq [--rates FILE [--since N]] [--until N] [MAILBOX]
+// boq [--rates FILE [--since N] [--undisputed]] [--until N] [MAILBOX]
 //
 // Reads the named mbox file, or standard input if there's none, and prints the bill of quantities,
 // or with --rates a valuation of it.
@@ -12,7 +12,7 @@ import ./rates
 import ./report
 import ./separators
 import ./sheet
-import ./valuations
+import ./valuations { Kind }
 
 // An email's number, or 0 for the start of the mailbox.
 type CutOff = Int where it >= 0
@@ -33,7 +33,10 @@ data Options {
   rates: cli.File?,  // print a valuation as CSV, from these rates: Code,Description,Unit,Rate
   since: CutOff?,  // the previous valuation ended after email N, or else 0
   until: CutOff?,  // read the mailbox as if it ended after email N
-} where since is none or rates is not none, "--since needs --rates"
+  undisputed: Bool,  // price each item at the lowest of its figure and its open conflicts
+}
+  where since is none or rates is not none, "--since needs --rates",
+    not undisputed or rates is not none, "--undisputed needs --rates"
 
 Options is cli.Cli {
   mailbox as "MAILBOX", rates as "--rates FILE", since as "--since N", until as "--until N"
@@ -120,15 +123,16 @@ fn print_bill(path: Path?, until: CutOff?) -> u8 {
   report_error(1, "some figures may be missing: see \"Not used\" at the end of the bill")
 }
 
-fn print_valuation(path: Path?, rates_path: Path, since: CutOff, until: CutOff?) -> u8 {
+fn print_valuation(path: Path?, rates_path: Path, kind: Kind, since: CutOff, until: CutOff?) -> u8 {
   claim before read_mailbox(_, cut_off) { cut_off == until }
 
   // What's printed is the valuation of that ledger, by those rates, between those cut-offs.
-  claim before valuations.value(valued, by_rates, _, from, to) {
+  claim before valuations.value(valued, by_rates, of_kind, from, to) {
     last read_mailbox returned ledger
       and last rates.read returned prices
       and identical(valued, ledger)
       and identical(by_rates, prices)
+      and of_kind == kind
       and from == since
       and to == (until else ledger.last_email)
       and from <= to
@@ -155,7 +159,7 @@ fn print_valuation(path: Path?, rates_path: Path, since: CutOff, until: CutOff?)
     return report_error(2, "--since is above --until, which is {last_email}")
   }
 
-  valuation = valuations.value(ledger, prices, :ordinary, since, last_email)
+  valuation = valuations.value(ledger, prices, kind, since, last_email)
   io.write_stdout(sheet.write(valuation)) catch e {
     return report_error(3, "the valuation is incomplete: {e}")
   }
@@ -175,17 +179,19 @@ fn main() -> u8 {
     last cli.read<Options> returned options and options.rates is none and until == options.until
   }
 
-  claim before print_valuation(_, _, since, until) {
+  claim before print_valuation(_, _, kind, since, until) {
     last cli.read<Options> returned options
       and options.rates is not none
+      and (kind == :undisputed) == options.undisputed
       and since == (options.since else 0)
       and until == options.until
   }
 
   options = cli.read<Options>("boq") catch e { return cli.report(e) }
   path = if options.mailbox is some(mailbox) { mailbox.path() } else { none }
+  kind: Kind = if options.undisputed { :undisputed } else { :ordinary }
   match options.rates {
-    some(file) => print_valuation(path, file.path(), options.since else 0, options.until)
+    some(file) => print_valuation(path, file.path(), kind, options.since else 0, options.until)
     none => print_bill(path, options.until)
   }
 }

@@ -27,6 +27,10 @@ fn row_line(item: Item, row: Row, remeasure: Text?) -> Text {
   var notes = List<Text>()
   if row.pricing is none { notes.push("no rate") }
   if remeasure is some(note) { notes.push(note) }
+  if row.pricing is not none and row.current.payable < row.current.measured {
+    notes.push("priced at {quantities.format(row.current.payable, row.unit)}")
+  }
+
   fields: List<Text> = [
     "{item.code}",
     row.pricing?.rate.description else "",
@@ -62,5 +66,6 @@ pub fn write(valuation: Valuation) -> Text {
 
   cut_offs = "since email {valuation.since}; until email {valuation.until}"
   counts = "{valuation.unused_count} not used; {valuation.unpriced_count} with no rate"
-  text + summary_line("Total", valuation.total, "{cut_offs}; {counts}")
+  kind = if valuation.kind == :undisputed { "; undisputed only" } else { "" }
+  text + summary_line("Total", valuation.total, "{cut_offs}; {counts}{kind}")
 }

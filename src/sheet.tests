@@ -316,3 +316,159 @@ test "if what's added moves the end of an old email, one of the two valuations g
     expect until_first(too_long + next).exit_code == 1
   })
 }
+
+const dispute_rates = """
+  Code,Description,Unit,Rate
+  CONC-010,Slab,m3,142.50
+  CONC-020,Pads,m3,150
+  CONC-030,Rebar,kg,1.15
+  CONC-030,Rebar,t,1100
+  JOIN-100,Door,nr,310
+
+  """
+
+test "--undisputed prices a lower conflict, and still shows the figure" with scenarios {
+  mailbox = mail("ann", 4, "CONC-010 12.5 m3 rev 1 base 0\nJOIN-100 14 nr rev 1 base 0")
+    + mail("bob", 5, "CONC-010 13.125 m3 rev 2 base 1")
+    + mail("cy", 6, "CONC-010 12.9 m3 rev 2 base 1\nJOIN-100 16 nr rev 2 base 1")
+
+  rows = """
+    CONC-010,Slab,m3,142.50,12.500,13.125,1781.25,1838.25,57.00,re-measure (email 3); priced at 12.900
+    Total CONC,,,,,,1781.25,1838.25,57.00,
+    JOIN-100,Door,nr,310.00,14,16,4340.00,4960.00,620.00,
+    Total JOIN,,,,,,4340.00,4960.00,620.00,
+    Total,,,,,,6121.25,6798.25,677.00,since email 1; until email 3; 0 not used; 0 with no rate; undisputed only
+    """
+
+  expect_run("--rates rates.csv --since 1 --undisputed", mailbox, dispute_rates, printed(rows))
+}
+
+test "--undisputed takes the lowest conflict, and names the earliest" with scenarios {
+  mailbox = mail(
+    "ann",
+    4,
+    "CONC-010 12.5 m3 rev 1 base 0\nCONC-020 4.25 m3 rev 1 base 0\nJOIN-100 14 nr rev 1 base 0",
+  )
+    + mail("bob", 5, "CONC-010 12.4 m3 rev 1 base 0\nCONC-020 5 m3 rev 1 base 0")
+    + mail("cy", 6, "CONC-010 12.002 m3 rev 1 base 0\nJOIN-100 14 nr rev 1 base 0")
+    + mail("di", 7, "CONC-010 12.3 m3 rev 1 base 0")
+
+  rows = """
+    CONC-010,Slab,m3,142.50,0.000,12.500,0.00,1710.29,1710.29,re-measure (email 2); priced at 12.002
+    CONC-020,Pads,m3,150.00,0.000,4.250,0.00,637.50,637.50,re-measure (email 2)
+    Total CONC,,,,,,0.00,2347.79,2347.79,
+    JOIN-100,Door,nr,310.00,0,14,0.00,4340.00,4340.00,re-measure (email 3)
+    Total JOIN,,,,,,0.00,4340.00,4340.00,
+    Total,,,,,,0.00,6687.79,6687.79,since email 0; until email 4; 0 not used; 0 with no rate; undisputed only
+    """
+
+  expect_run("--rates rates.csv --undisputed", mailbox, dispute_rates, printed(rows))
+}
+
+test "--undisputed leaves out conflicts that are closed" with scenarios {
+  mailbox = mail("ann", 4, "CONC-010 12.5 m3 rev 1 base 0\nJOIN-100 14 nr rev 1 base 0")
+    + mail("bob", 5, "CONC-010 10 m3 rev 1 base 0\nJOIN-100 0 nr rev 1 base 0")
+    + mail("ann", 6, "CONC-010 12 m3 rev 2 base 1\nJOIN-100 15 nr rev 2 base 1")
+    + mail("cy", 7, "CONC-010 11 m3 rev 2 base 1")
+
+  rows = """
+    CONC-010,Slab,m3,142.50,12.500,12.000,1781.25,1567.50,-213.75,re-measure (email 4); priced at 11.000
+    Total CONC,,,,,,1781.25,1567.50,-213.75,
+    JOIN-100,Door,nr,310.00,14,15,4340.00,4650.00,310.00,
+    Total JOIN,,,,,,4340.00,4650.00,310.00,
+    Total,,,,,,6121.25,6217.50,96.25,since email 1; until email 4; 0 not used; 0 with no rate; undisputed only
+    """
+
+  expect_run("--rates rates.csv --since 1 --undisputed", mailbox, dispute_rates, printed(rows))
+}
+
+test "--undisputed goes by the conflicts that are open at --until, even of 0" with scenarios {
+  mailbox = mail("ann", 4, "CONC-010 12.5 m3 rev 1 base 0\nJOIN-100 14 nr rev 1 base 0")
+    + mail("bob", 5, "CONC-010 10 m3 rev 1 base 0\nJOIN-100 0 nr rev 1 base 0")
+    + mail("ann", 6, "CONC-010 12 m3 rev 2 base 1\nJOIN-100 15 nr rev 2 base 1")
+    + mail("cy", 7, "CONC-010 11 m3 rev 2 base 1")
+
+  rows = """
+    CONC-010,Slab,m3,142.50,12.500,12.500,1781.25,1425.00,-356.25,re-measure (email 2); priced at 10.000
+    Total CONC,,,,,,1781.25,1425.00,-356.25,
+    JOIN-100,Door,nr,310.00,14,14,4340.00,0.00,-4340.00,re-measure (email 2); priced at 0
+    Total JOIN,,,,,,4340.00,0.00,-4340.00,
+    Total,,,,,,6121.25,1425.00,-4696.25,since email 1; until email 2; 0 not used; 0 with no rate; undisputed only
+    """
+
+  expect_run(
+    "--rates rates.csv --since 1 --until 2 --undisputed",
+    mailbox,
+    dispute_rates,
+    printed(rows),
+  )
+}
+
+test "--undisputed leaves out a conflict in another unit" with scenarios {
+  mailbox = mail("ann", 4, "CONC-030 860 kg rev 1 base 0")
+    + mail("bob", 5, "CONC-030 0.95 t rev 2 base 1")
+    + mail("cy", 6, "CONC-030 0.5 kg rev 2 base 1")
+    + mail("di", 7, "CONC-030 0.9 t rev 2 base 1")
+
+  rows = """
+    CONC-030,Rebar,kg,1.15,860.000,0.000,989.00,0.00,-989.00,
+    CONC-030,Rebar,t,1100.00,0.000,0.950,0.00,990.00,990.00,re-measure (email 3); priced at 0.900
+    Total CONC,,,,,,989.00,990.00,1.00,
+    Total,,,,,,989.00,990.00,1.00,since email 1; until email 4; 0 not used; 0 with no rate; undisputed only
+    """
+
+  expect_run("--rates rates.csv --since 1 --undisputed", mailbox, dispute_rates, printed(rows))
+}
+
+test "--undisputed leaves a marked email, and an item with no rate or no figure, as they were"
+    with scenarios {
+  mailbox = mail("ann", 4, "CONC-010 12.5 m3 rev 1 base 0\nCONC-040 30 m2 rev 1 base 0")
+    + mail("bob", 5, "CONC-040 28 m2 rev 1 base 0\nJOIN-100 9 nr rev 3 base 2")
+    + mail("cy", 6, "CONC-010 1 m3 rev 1 base 0", "X-Gmail-Labels: Trash\n")
+
+  rows = """
+    CONC-010,Slab,m3,142.50,0.000,12.500,0.00,1781.25,1781.25,
+    CONC-040,,m2,,0.000,30.000,,,,no rate; re-measure (email 2)
+    Total CONC,,,,,,0.00,1781.25,1781.25,
+    JOIN-100,,,,,,,,,re-measure (email 2)
+    Total JOIN,,,,,,0.00,0.00,0.00,
+    Total,,,,,,0.00,1781.25,1781.25,since email 0; until email 3; 1 not used; 1 with no rate; undisputed only
+    """
+
+  expect_run(
+    "--rates rates.csv --undisputed",
+    mailbox,
+    dispute_rates,
+    printed(rows, "1 not used, 1 with no rate"),
+  )
+}
+
+test "--undisputed gives 2 without --rates" with scenarios {
+  why = "--undisputed needs --rates (see --help)"
+  expect_run("--undisputed", one_item, dispute_rates, refused(why))
+}
+
+test "what --undisputed held back last time is in the change once it's settled" with scenarios {
+  mailbox = mail("ann", 4, "JOIN-100 14 nr rev 1 base 0")
+    + mail("bob", 5, "JOIN-100 10 nr rev 1 base 0")
+    + mail("ann", 6, "JOIN-100 14 nr rev 2 base 1")
+
+  rows = """
+    JOIN-100,Door,nr,310.00,14,14,3100.00,4340.00,1240.00,
+    Total JOIN,,,,,,3100.00,4340.00,1240.00,
+    Total,,,,,,3100.00,4340.00,1240.00,since email 2; until email 3; 0 not used; 0 with no rate; undisputed only
+    """
+
+  expect_run("--rates rates.csv --since 2 --undisputed", mailbox, dispute_rates, printed(rows))
+}
+
+test "a lower quantity is noted even if it comes to the same amount" with scenarios {
+  mailbox = one_item + mail("bob", 5, "A-1 1 nr rev 1 base 0")
+  rows = """
+    A-1,,nr,0.00,0,2,0.00,0.00,0.00,re-measure (email 2); priced at 1
+    Total A,,,,,,0.00,0.00,0.00,
+    Total,,,,,,0.00,0.00,0.00,since email 0; until email 2; 0 not used; 0 with no rate; undisputed only
+    """
+
+  expect_run("--rates rates.csv --undisputed", mailbox, "{rates_header}A-1,,nr,0\n", printed(rows))
+}
