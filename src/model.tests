@@ -286,8 +286,8 @@ test "--until gives the report on a mailbox that ends there" (drawn: Mailbox, pi
 }
 
 // Drawn mailboxes are mostly short, and seldom revise an item. This one has eight emails, and half
-// of its lines are on the right base.
-fn busy(seed: u64) -> List<Stored> {
+// of its lines are on the right base. With one unit, an item often has several rival quantities.
+fn busy(seed: u64, units: [Unit]) -> List<Stored> {
   var rng = random.new(seed), mailbox = List<Stored>()
   for id in 0..8 {
     mailbox.push(Stored {
@@ -301,7 +301,7 @@ fn busy(seed: u64) -> List<Stored> {
       right_base = latest(apply(mailbox).accepted, work)?.line.revision else 0
       base = if rng.below(2) == 0 { right_base } else { rng.below(4) }
       parts = rng.below(2000) * 25
-      unit = Unit.all[rng.below(4)]
+      unit = units[rng.below(units.size)]
       mailbox[id].email.lines.push(:own(Line {
         work,
         parts,
@@ -345,14 +345,29 @@ fn amounts(previous: Int, current: Int) -> Text {
   "{pounds(previous)},{pounds(current)},{pounds(current - previous)}"
 }
 
-fn remeasure_note(work: Work, outcome: Outcome) -> Text? {
-  earliest = try outcome.conflicts.first_where(
+fn open_conflicts(work: Work, outcome: Outcome) -> List<Conflict> {
+  outcome.conflicts.filter(
     conflict => conflict.sent.line.work == work
       and not outcome.accepted[conflict.accepted_before..].any(
         later => later.line.work == work and later.line.revision > conflict.sent.line.base
       )
   )
+}
+
+fn remeasure_note(work: Work, outcome: Outcome) -> Text? {
+  earliest = try open_conflicts(work, outcome).first()
   "re-measure (email {earliest.email_number})"
+}
+
+// Returns the lowest of `parts` and the quantities of the item's open conflicts in that unit.
+fn lowest(parts: Int, work: Work, unit: Unit, outcome: Outcome) -> Int {
+  rivals = open_conflicts(work, outcome).filter(conflict => conflict.sent.line.unit == unit)
+  min(parts, rivals.map(conflict => Int(conflict.sent.line.parts)).min() else parts)
+}
+
+table Kind   | option: Str     | note: Str {
+  ordinary   | ""              | ""
+  undisputed | " --undisputed" | "; undisputed only"
 }
 
 // Returns the unit and the two quantities of each of the item's rows.
@@ -366,7 +381,13 @@ fn rows(before: Line?, now: Line?) -> List<(Unit, Int, Int)> {
 }
 
 // Returns the valuation's lines below the first, and the exit code.
-fn expected_valuation(mailbox: [Stored], rates: Rates, since: Int, until: Int) -> (Text, Int) {
+fn expected_valuation(
+  mailbox: [Stored],
+  rates: Rates,
+  kind: Kind,
+  since: Int,
+  until: Int,
+) -> (Text, Int) {
   before = apply(mailbox[..since])
   now = apply(mailbox[..until])
   var lines = List<Text>(), job = (0, 0), no_rate = 0
@@ -390,11 +411,14 @@ fn expected_valuation(mailbox: [Stored], rates: Rates, since: Int, until: Int) -
           continue
         }
 
-        was = (2 * previous * rate + unit.scale) / (2 * unit.scale)
-        amount = (2 * current * rate + unit.scale) / (2 * unit.scale)
+        paid = if kind == :undisputed { lowest(previous, work, unit, before) } else { previous }
+        due = if kind == :undisputed { lowest(current, work, unit, now) } else { current }
+        priced_at = if due < current { "; priced at {decimal(due, unit)}" } else { "" }
+        was = (2 * paid * rate + unit.scale) / (2 * unit.scale)
+        amount = (2 * due * rate + unit.scale) / (2 * unit.scale)
         total = (total.0 + was, total.1 + amount)
         priced = "{work.code},{work.name},{unit.name},{pounds(rate)}"
-        lines.push("{priced},{figures},{amounts(was, amount)},{note}")
+        lines.push("{priced},{figures},{amounts(was, amount)},{note}{priced_at}")
       }
     }
 
@@ -407,7 +431,7 @@ fn expected_valuation(mailbox: [Stored], rates: Rates, since: Int, until: Int) -
 
   counts = "{now.refused.size} not used; {no_rate} with no rate"
   lines.push(
-    "Total,,,,,,{amounts(job.0, job.1)},since email {since}; until email {until}; {counts}"
+    "Total,,,,,,{amounts(job.0, job.1)},since email {since}; until email {until}; {counts}{kind.note}"
   )
   (lines.join("\n") + "\n", if now.refused.is_empty() and no_rate == 0 { 0 } else { 1 })
 }
@@ -424,12 +448,13 @@ test "a valuation matches the model, whatever mail comes after --until" (
   rates: Rates,
   picks: (u8, u8),
 ) with scenarios {
-  mailbox = each(store(drawn), busy(seed))
+  mailbox = each(store(drawn), busy(seed, Unit.all), busy(seed, [:m]))
   until = mailbox.size - Int(picks.0) % (mailbox.size + 1)
   since = Int(picks.1) % (until + 1)
-  (rows_text, exit_code) = expected_valuation(mailbox, rates, since, until)
+  kind = each(Kind.all)
+  (rows_text, exit_code) = expected_valuation(mailbox, rates, kind, since, until)
   with_rates(rates, () => {
-    options = "--rates r --since {since} --until {until}"
+    options = "--rates r --since {since} --until {until}{kind.option}"
     at_the_time = run_command(options, input: mbox_file(mailbox[..until]))
     expect below_first_line(at_the_time.stdout) == rows_text and at_the_time.exit_code == exit_code
     expect run_command(options, input: mbox_file(mailbox)) == at_the_time
@@ -443,11 +468,13 @@ test "with no cut-offs, it matches the model whatever copies are at the end" (
 ) with scenarios {
   mailbox = store(drawn)
   marked = mailbox.map(stored => Stored { ..stored, mark })
-  (rows_text, exit_code) = expected_valuation(mailbox, rates, 0, apply(mailbox).last_email)
+  kind = each(Kind.all)
+  (rows_text, exit_code) = expected_valuation(mailbox, rates, kind, 0, apply(mailbox).last_email)
   with_rates(rates, () => {
-    once = run_command("--rates r", input: mbox_file(mailbox))
+    options = "--rates r{kind.option}"
+    once = run_command(options, input: mbox_file(mailbox))
     expect below_first_line(once.stdout) == rows_text and once.exit_code == exit_code
-    expect run_command("--rates r", input: mbox_file(mailbox + marked + mailbox)) == once
+    expect run_command(options, input: mbox_file(mailbox + marked + mailbox)) == once
   })
 }
 
@@ -466,13 +493,14 @@ test "the printed changes of back-to-back valuations add up to the last one's am
   rates: Rates,
   picks: (u8, u8),
 ) with scenarios {
-  mailbox = busy(seed)
+  mailbox = each(busy(seed, Unit.all), busy(seed, [:m]))
+  kind = each(Kind.all)
   cut_offs =
     [0, Int(picks.0) % (mailbox.size + 1), Int(picks.1) % (mailbox.size + 1), mailbox.size].sorted()
   with_rates(rates, () => {
     var changes = Map<Text, Int>()
     for at in 1..cut_offs.size {
-      options = "--rates r --since {cut_offs[at - 1]} --until {cut_offs[at]}"
+      options = "--rates r --since {cut_offs[at - 1]} --until {cut_offs[at]}{kind.option}"
       valuation = run_command(options, input: mbox_file(mailbox)).stdout
       var latest_amounts = Map<Text, Int>()
       add_column(edit changes, valuation, 8)
