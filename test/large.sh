@@ -40,3 +40,11 @@ test "$(tail -n 1 valuation)" = \
   "Total,,,,,,200200.00,500200.00,300000.00,since email 8000; until email 24000; 0 not used; 0 with no rate"
 
 cat large.mbox trash.mbox | "$PROGRAM" --rates rates.csv --since 8000 | cmp - valuation
+
+# Those conflicts are all higher than the figures. Here they're lower, and half came by --since.
+sed 's/ 6\.001 m3 / 4.001 m3 /' large.mbox > lower.mbox
+"$PROGRAM" --rates rates.csv --since 22000 --undisputed lower.mbox > valuation
+test "$(grep -c ',5\.001,5\.001,20\.01,20\.01,0\.00,re-measure (.*); priced at 4\.001$' valuation)" = 10000
+test "$(grep -c ',5\.001,5\.001,25\.01,20\.01,-5\.00,re-measure (.*); priced at 4\.001$' valuation)" = 10000
+test "$(tail -n 1 valuation)" = \
+  "Total,,,,,,450200.00,400200.00,-50000.00,since email 22000; until email 24000; 0 not used; 0 with no rate; undisputed only"

@@ -28,6 +28,9 @@ diff "$examples/site.txt" out
 expect_exit 0 "$PROGRAM" --rates "$examples/rates.csv" --since 1 "$examples/site.mbox"
 diff "$examples/valuation.csv" out
 
+expect_exit 0 "$PROGRAM" --rates "$examples/rates.csv" --since 1 --undisputed "$examples/site.mbox"
+diff "$examples/undisputed.csv" out
+
 expect_exit 2 "$PROGRAM" missing
 expect_text err 'no such file or folder'
 
