@@ -1,7 +1,7 @@
 // What must never happen to someone who's paid by one valuation after another.
 part proofs/valuation_harms
 
-import ./bills { Bill, Figure, latest_by }
+import ./bills { Bill, Conflict, Figure, latest_by }
 import ./codes { Code }
 import ./emails { Email }
 import ./ledgers { Ledger }
@@ -67,10 +67,12 @@ pub proof fn the_first_change_is_the_whole_amount(
   ledger: Ledger,
   mailbox: [Email],
   prices: Rates,
+  kind: Kind,
   first: Valuation,
   scope: Scope,
 ) {
-  require ledger.has_read(mailbox), valuations.lists_the_bill(first.trades, ledger.bill, prices, 0)
+  require ledger.has_read(mailbox),
+    valuations.lists_the_bill(first.trades, ledger.bill, prices, kind, 0)
   claim change(first, scope) == amount(first, :current, scope)
 
   prove every code: Code { latest_by(0, ledger.bill.history_of(code)) is none } by {
@@ -79,26 +81,27 @@ pub proof fn the_first_change_is_the_whole_amount(
 
   prove every trade in first.trades { sum_of(trade.items, :previous, scope) == 0 } by {
     prove every item in trade.items { item.amount(:previous) == 0 } by {
-      rows_come_to_their_figures(item, ledger.bill, prices, 0)
+      rows_come_to_their_figures(item, ledger.bill, prices, kind, 0)
     }
   }
 }
 
-// Not a penny is paid twice or lost between one valuation and the next. So with the claim above,
-// the changes of any number of them add up to the last one's amount.
+// Not a penny is paid twice or lost between one valuation and the next of its kind. So with the
+// claim above, the changes of any number of them add up to the last one's amount.
 pub proof fn each_change_takes_up_from_the_last_amount(
   before: Ledger,
   after: Ledger,
   mailbox: [Email],
   more: [Email],
   prices: Rates,
+  kind: Kind,
   earlier: Valuation,
   later: Valuation,
   scope: Scope,
 ) {
   require before.has_read(mailbox), after.has_read(mailbox + more)
-  require valuations.lists_the_bill(earlier.trades, before.bill, prices, earlier.since)
-  require valuations.lists_the_bill(later.trades, after.bill, prices, mailbox.size)
+  require valuations.lists_the_bill(earlier.trades, before.bill, prices, kind, earlier.since)
+  require valuations.lists_the_bill(later.trades, after.bill, prices, kind, mailbox.size)
   claim amount(earlier, :current, scope) + change(later, scope) == amount(later, :current, scope)
 
   prove every code: Code {
@@ -107,8 +110,19 @@ pub proof fn each_change_takes_up_from_the_last_amount(
     looking_back(mailbox, more, code)
   }
 
-  column_is_worth(earlier.trades, :current, scope, before.bill, earlier.since, before.bill, prices)
-  column_is_worth(later.trades, :previous, scope, after.bill, mailbox.size, before.bill, prices)
+  prove every code: Code {
+    valuations.raised_by(mailbox.size, valuations.disputes_of(code, after.bill, kind))
+      == valuations.disputes_of(code, before.bill, kind)
+  } by {
+    disputes_look_back(before, after, mailbox, more, code, kind)
+  }
+
+  column_is_worth(
+    earlier.trades, :current, scope, before.bill, earlier.since, before.bill, prices, kind,
+  )
+  column_is_worth(
+    later.trades, :previous, scope, after.bill, mailbox.size, before.bill, prices, kind,
+  )
 }
 
 // The default --until leaves out only copies, so all of the above holds for it too.

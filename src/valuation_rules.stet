@@ -52,10 +52,42 @@ pub spec fn shows(rows: [Row], before: Figure?, now: Figure?) -> Bool {
     }
 }
 
-pub spec fn are_right(rows: [Row], code: Code, bill: Bill, prices: Rates, since: Int) -> Bool {
-  history = bill.history_of(code)
-  shows(rows, latest_by(since, history), history.last())
-    and every row in rows { is_priced(row, code, prices) }
+// The conflicts that may lower what's paid for an item.
+pub spec fn disputes_of(code: Code, bill: Bill, kind: Kind) -> [Conflict] {
+  match kind {
+    :ordinary => []
+    :undisputed => bill.conflicts.filter(conflict => conflict.rejected.measurement.code == code)
+  }
+}
+
+pub spec fn raised_by(email_number: Int, conflicts: [Conflict]) -> [Conflict] {
+  conflicts.filter(conflict => conflict.rejected.source.email_number <= email_number)
+}
+
+spec fn payable_in(unit: Unit, figure: Figure?, disputes: [Conflict]) -> Int {
+  if figure is some(known) and known.measurement.unit == unit {
+    bills.lowest_of(known, disputes)
+  } else {
+    0
+  }
+}
+
+// Each column is paid for by the figure and the disputes that there were at its own cut-off.
+pub spec fn are_right(
+  rows: [Row],
+  code: Code,
+  bill: Bill,
+  disputes: [Conflict],
+  prices: Rates,
+  since: Int,
+) -> Bool {
+  before = latest_by(since, bill.history_of(code))
+  now = bill.history_of(code).last()
+  shows(rows, before, now) and every row in rows {
+    row.previous.payable == payable_in(row.unit, before, raised_by(since, disputes))
+      and row.current.payable == payable_in(row.unit, now, disputes)
+      and is_priced(row, code, prices)
+  }
 }
 
 // Each item is under its own trade, once, and each trade's total is the sum of its rows.
@@ -69,21 +101,27 @@ spec fn is_grouping(trades: [Trade], items: [Item]) -> Bool {
 }
 
 // No code is there twice, and each item has the right rows.
-spec fn are_valued(items: [Item], bill: Bill, prices: Rates, since: Int) -> Bool {
+spec fn are_valued(items: [Item], bill: Bill, prices: Rates, kind: Kind, since: Int) -> Bool {
   every item in items {
     items.count(other => other.code == item.code) == 1
-      and are_right(item.rows, item.code, bill, prices, since)
+      and are_right(item.rows, item.code, bill, disputes_of(item.code, bill, kind), prices, since)
   }
 }
 
 // Every item of the bill is under its own trade, once, with the right rows.
-pub spec fn lists_the_bill(trades: [Trade], bill: Bill, prices: Rates, since: Int) -> Bool {
+pub spec fn lists_the_bill(
+  trades: [Trade],
+  bill: Bill,
+  prices: Rates,
+  kind: Kind,
+  since: Int,
+) -> Bool {
   (every code, _ in bill.items {
     trades.any(trade => trade.items.any(item => item.code == code))
   })
     and every trade in trades {
       trades.count(other => other.name == trade.name) == 1
         and (every item in trade.items { item.code.trade == trade.name })
-        and are_valued(trade.items, bill, prices, since)
+        and are_valued(trade.items, bill, prices, kind, since)
     }
 }

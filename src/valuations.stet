@@ -72,7 +72,7 @@ fn work_in(unit: Unit, figure: Figure?, disputes: [Conflict]) -> Work {
 
 // `disputes` are those of the item's conflicts that may lower what's paid for.
 fn rows_of(code: Code, bill: Bill, disputes: [Conflict], prices: Rates, since: Int) -> List<Row> {
-  claim are_right(result, code, bill, prices, since)
+  claim are_right(result, code, bill, disputes, prices, since)
 
   item = bill.items.get(code) else return []
   before = item.figure_after(since)
@@ -124,7 +124,7 @@ fn group(items: [Item]) -> List<Trade> {
 }
 
 fn value_items(bill: Bill, prices: Rates, kind: Kind, since: Int) -> List<Item> {
-  claim are_valued(result, bill, prices, since)
+  claim are_valued(result, bill, prices, kind, since)
   claim every code, _ in bill.items { result.any(item => item.code == code) }
 
   disputes = match kind {
@@ -144,7 +144,7 @@ fn value_items(bill: Bill, prices: Rates, kind: Kind, since: Int) -> List<Item> 
 // `ledger` has read the mailbox as far as `until`.
 pub fn value(ledger: Ledger, prices: Rates, kind: Kind, since: Int, until: Int) -> Valuation {
   claim result.kind == kind and result.since == since and result.until == until
-  claim lists_the_bill(result.trades, ledger.bill, prices, since)
+  claim lists_the_bill(result.trades, ledger.bill, prices, kind, since)
 
   // Each total is exactly the sum of its rows.
   claim every trade in result.trades { adds_up(trade.total, trade.items) }
@@ -160,7 +160,7 @@ pub fn value(ledger: Ledger, prices: Rates, kind: Kind, since: Int, until: Int) 
 
   items = value_items(ledger.bill, prices, kind, since)
   trades = group(items)
-  proof grouping_lists_the_bill(trades, items, ledger.bill, prices, since)
+  proof grouping_lists_the_bill(trades, items, ledger.bill, prices, kind, since)
   proof sum_by_trades(trades, items, item => item.amount(:previous))
   proof sum_by_trades(trades, items, item => item.amount(:current))
   proof sum_by_trades(trades, items, item => item.rows.count(row => row.pricing is none))

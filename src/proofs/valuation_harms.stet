@@ -45,21 +45,73 @@ proof fn looking_back(mailbox: [Email], more: [Email], code: Code) {
   )
 }
 
-spec fn figure_worth(code: Code, figure: Figure?, prices: Rates) -> Int {
-  measurement = figure?.measurement else return 0
-  rate = prices.get((code, measurement.unit)) else return 0
-  money.pennies_for(measurement.quantity, measurement.unit, rate.price)
+proof fn conflicts_by_number(entries: [Entry], count: Int, number: Int) {
+  require 0 <= count <= entries.size
+  require every at in 0..entries.size {
+    (entries[at].source.email_number <= number) == (at < count)
+  }
+
+  claim valuations.raised_by(number, rules.conflicts(entries)) == rules.conflicts(entries[..count])
+
+  if entries.size > 0 {
+    conflicts_by_number(entries[..entries.size - 1], min(count, entries.size - 1), number)
+  }
 }
 
-spec fn worth(code: Code, bill: Bill, prices: Rates) -> Int {
-  figure_worth(code, bill.history_of(code).last(), prices)
+proof fn either_filter_first(conflicts: [Conflict], number: Int, code: Code) {
+  claim valuations.raised_by(
+    number,
+    conflicts.filter(conflict => conflict.rejected.measurement.code == code),
+  )
+    == valuations.raised_by(number, conflicts)
+      .filter(conflict => conflict.rejected.measurement.code == code)
+
+  if conflicts.size > 0 {
+    either_filter_first(conflicts[..conflicts.size - 1], number, code)
+  }
 }
 
-proof fn rows_come_to_their_figures(item: Item, bill: Bill, prices: Rates, since: Int) {
-  require valuations.are_right(item.rows, item.code, bill, prices, since)
-  claim item.amount(:current) == worth(item.code, bill, prices)
-  claim item.amount(:previous)
-    == figure_worth(item.code, latest_by(since, bill.history_of(item.code)), prices)
+// Looking back through the conflicts by email number finds those that there were then.
+proof fn disputes_look_back(
+  before: Ledger,
+  after: Ledger,
+  mailbox: [Email],
+  more: [Email],
+  code: Code,
+  kind: Kind,
+) {
+  require before.has_read(mailbox), after.has_read(mailbox + more)
+  claim valuations.raised_by(mailbox.size, valuations.disputes_of(code, after.bill, kind))
+    == valuations.disputes_of(code, before.bill, kind)
+
+  numbers_are_in_range(mailbox)
+  later_numbers_are_higher(mailbox, more)
+  conflicts_by_number(after.entries, before.entries.size, mailbox.size)
+  either_filter_first(after.bill.conflicts, mailbox.size, code)
+}
+
+spec fn figure_worth(code: Code, figure: Figure?, disputes: [Conflict], prices: Rates) -> Int {
+  known = figure else return 0
+  rate = prices.get((code, known.measurement.unit)) else return 0
+  money.pennies_for(bills.lowest_of(known, disputes), known.measurement.unit, rate.price)
+}
+
+spec fn worth(code: Code, bill: Bill, prices: Rates, kind: Kind) -> Int {
+  figure_worth(code, bill.history_of(code).last(), valuations.disputes_of(code, bill, kind), prices)
+}
+
+proof fn rows_come_to_their_figures(item: Item, bill: Bill, prices: Rates, kind: Kind, since: Int) {
+  spec disputes = valuations.disputes_of(item.code, bill, kind)
+
+  require valuations.are_right(item.rows, item.code, bill, disputes, prices, since)
+
+  claim item.amount(:current) == worth(item.code, bill, prices, kind)
+  claim item.amount(:previous) == figure_worth(
+    item.code,
+    latest_by(since, bill.history_of(item.code)),
+    valuations.raised_by(since, disputes),
+    prices,
+  )
 }
 
 proof fn items_come_to_their_codes(items: [Item], codes: [Code], amount_for: fn(Code) -> Int) {
@@ -97,6 +149,7 @@ proof fn column_comes_to_the_bill(
   due: [Code],
   bill: Bill,
   prices: Rates,
+  kind: Kind,
 ) {
   require every code in due {
     due.count_of(code) == 1 and trades.any(trade => trade.items.any(item => item.code == code))
@@ -106,20 +159,20 @@ proof fn column_comes_to_the_bill(
     trades.count(other => other.name == trade.name) == 1 and every item in trade.items {
       item.code.trade == trade.name
         and trade.items.count(other => other.code == item.code) == 1
-        and item.amount(column) == worth(item.code, bill, prices)
+        and item.amount(column) == worth(item.code, bill, prices, kind)
         and (due.has(item.code) or item.amount(column) == 0)
     }
   }
 
   claim trades.sum(trade => sum_of(trade.items, column, scope))
-    == due.sum(code => if scope.covers(code) { worth(code, bill, prices) } else { 0 })
+    == due.sum(code => if scope.covers(code) { worth(code, bill, prices, kind) } else { 0 })
   decreases trades.size
 
   if trades.last() is some(last) {
     items_come_to_their_codes(
       last.items,
       due.filter(code => code.trade == last.name),
-      code => if scope.covers(code) { worth(code, bill, prices) } else { 0 },
+      code => if scope.covers(code) { worth(code, bill, prices, kind) } else { 0 },
     )
     column_comes_to_the_bill(
       trades[..trades.size - 1],
@@ -128,11 +181,13 @@ proof fn column_comes_to_the_bill(
       due.filter(code => code.trade != last.name),
       bill,
       prices,
+      kind,
     )
   }
 }
 
-// A column of a valuation of `bill` comes to what `shown` is worth, if it has that one's figures.
+// A column of a valuation of `bill` comes to what `shown` is worth, if it has that one's figures
+// and disputes.
 proof fn column_is_worth(
   trades: [Trade],
   column: Column,
@@ -141,8 +196,9 @@ proof fn column_is_worth(
   since: Int,
   shown: Bill,
   prices: Rates,
+  kind: Kind,
 ) {
-  require valuations.lists_the_bill(trades, bill, prices, since)
+  require valuations.lists_the_bill(trades, bill, prices, kind, since)
   require every code: Code {
     shown.history_of(code).last() == match column {
       :previous => latest_by(since, bill.history_of(code))
@@ -150,15 +206,22 @@ proof fn column_is_worth(
     }
   }
 
-  claim trades.sum(trade => sum_of(trade.items, column, scope))
-    == shown.items.keys()
-      .sum(code => if scope.covers(code) { worth(code, shown, prices) } else { 0 })
-
-  prove every trade in trades {
-    every item in trade.items { item.amount(column) == worth(item.code, shown, prices) }
-  } by {
-    rows_come_to_their_figures(item, bill, prices, since)
+  require every code: Code {
+    valuations.disputes_of(code, shown, kind) == match column {
+      :previous => valuations.raised_by(since, valuations.disputes_of(code, bill, kind))
+      :current => valuations.disputes_of(code, bill, kind)
+    }
   }
 
-  column_comes_to_the_bill(trades, column, scope, shown.items.keys(), shown, prices)
+  claim trades.sum(trade => sum_of(trade.items, column, scope))
+    == shown.items.keys()
+      .sum(code => if scope.covers(code) { worth(code, shown, prices, kind) } else { 0 })
+
+  prove every trade in trades {
+    every item in trade.items { item.amount(column) == worth(item.code, shown, prices, kind) }
+  } by {
+    rows_come_to_their_figures(item, bill, prices, kind, since)
+  }
+
+  column_comes_to_the_bill(trades, column, scope, shown.items.keys(), shown, prices, kind)
 }

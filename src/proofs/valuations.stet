@@ -21,20 +21,21 @@ proof fn grouping_lists_the_bill(
   items: [Item],
   bill: Bill,
   prices: Rates,
+  kind: Kind,
   since: Int,
 ) {
-  require is_grouping(trades, items), are_valued(items, bill, prices, since)
+  require is_grouping(trades, items), are_valued(items, bill, prices, kind, since)
   require every code, _ in bill.items { items.any(item => item.code == code) }
-  claim lists_the_bill(trades, bill, prices, since)
+  claim lists_the_bill(trades, bill, prices, kind, since)
 
   prove every trade in trades {
-    are_valued(trade.items, bill, prices, since)
+    are_valued(trade.items, bill, prices, kind, since)
       and (every item in trade.items { item.code.trade == trade.name })
       and every item in items {
         if item.code.trade == trade.name { trade.items.has(item) }
       }
   } by {
-    trade_is_valued(trade.items, trade.name, items, bill, prices, since)
+    trade_is_valued(trade.items, trade.name, items, bill, prices, kind, since)
   }
 }
 
@@ -44,14 +45,15 @@ proof fn trade_is_valued(
   items: [Item],
   bill: Bill,
   prices: Rates,
+  kind: Kind,
   since: Int,
 ) {
   require is_permutation(members, items.filter(item => item.code.trade == name))
-  require are_valued(items, bill, prices, since)
+  require are_valued(items, bill, prices, kind, since)
   claim every item in members { item.code.trade == name and items.has(item) }
   claim every item in items {
     if item.code.trade == name { members.has(item) }
   }
 
-  claim are_valued(members, bill, prices, since)
+  claim are_valued(members, bill, prices, kind, since)
 }
