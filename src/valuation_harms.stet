@@ -1,11 +1,12 @@
 // What must never happen to someone who's paid by one valuation after another.
 part proofs/valuation_harms
 
-import ./bills { Bill, Conflict, Figure, latest_by }
+import ./bills { Bill, Conflict, Figure, follows, latest_by, revision_of }
 import ./codes { Code }
 import ./emails { Email }
 import ./ledgers { Ledger }
 import ./money
+import ./quantities { Quantity }
 import ./rates { Rates }
 import ./rules { Entry }
 import ./valuations { Column, Item, Kind, Row, Trade, Valuation }
@@ -129,4 +130,86 @@ pub proof fn each_change_takes_up_from_the_last_amount(
 pub proof fn the_default_cut_off_loses_nothing(ledger: Ledger, mailbox: [Email]) {
   require ledger.has_read(mailbox)
   claim ledger.has_read(mailbox[..ledger.last_email])
+}
+
+// Whether `entry`, coming after `earlier`, is a line that's accepted for the conflict's item with a
+// rev above the conflict's base.
+spec fn closes(conflict: Conflict, entry: Entry, earlier: [Entry]) -> Bool {
+  rules.figure_in(entry) is some(figure)
+    and figure.measurement.code == conflict.rejected.measurement.code
+    and follows(figure, rules.history(earlier, figure.measurement.code).last())
+    and figure.measurement.revision > conflict.rejected.measurement.base
+}
+
+spec fn open_conflicts(entries: [Entry]) -> [Conflict] {
+  entry = entries.last() else return []
+  earlier = entries[..entries.size - 1]
+  open_conflicts(earlier).filter(conflict => not closes(conflict, entry, earlier))
+    + if rules.conflict_for(entry, earlier) is some(conflict) { [conflict] } else { [] }
+}
+
+spec fn is_about(conflict: Conflict, item: Item, row: Row) -> Bool {
+  conflict.rejected.measurement.code == item.code and conflict.rejected.measurement.unit == row.unit
+}
+
+spec fn is_paid_at_most(row: Row, quantity: Quantity) -> Bool {
+  pricing = row.pricing else return true
+  row.amount(:current) <= money.pennies_for(quantity, row.unit, pricing.rate.price)
+}
+
+// An undisputed amount is never for more than the figure, or than any open conflict in its unit.
+pub proof fn nothing_in_dispute_is_paid_for(
+  ledger: Ledger,
+  prices: Rates,
+  valuation: Valuation,
+  trade: Trade,
+  item: Item,
+  row: Row,
+) {
+  require valuations.lists_the_bill(
+    valuation.trades, ledger.bill, prices, :undisputed, valuation.since,
+  )
+  require valuation.trades.has(trade), trade.items.has(item), item.rows.has(row)
+  claim is_paid_at_most(row, row.current.measured)
+  claim every conflict in open_conflicts(ledger.entries) {
+    if is_about(conflict, item, row) {
+      is_paid_at_most(row, conflict.rejected.measurement.quantity)
+    }
+  }
+
+  latest_figure_tells_what_is_open(ledger.entries, item.code)
+  prove every quantity: Quantity {
+    if row.current.payable <= quantity { is_paid_at_most(row, quantity) }
+  }
+}
+
+// Less than the figure is only paid for if that was asked for, and someone's open conflict says so.
+pub proof fn nothing_else_is_held_back(
+  ledger: Ledger,
+  prices: Rates,
+  valuation: Valuation,
+  trade: Trade,
+  item: Item,
+  row: Row,
+) {
+  require valuations.lists_the_bill(
+    valuation.trades, ledger.bill, prices, valuation.kind, valuation.since,
+  )
+  require valuation.trades.has(trade), trade.items.has(item), item.rows.has(row)
+  claim if valuation.kind == :ordinary {
+    row.previous.payable == row.previous.measured and row.current.payable == row.current.measured
+  }
+
+  claim row.current.payable == row.current.measured
+    or any conflict in open_conflicts(ledger.entries) {
+      is_about(conflict, item, row)
+        and row.current.payable == conflict.rejected.measurement.quantity
+    }
+
+  latest_figure_tells_what_is_open(ledger.entries, item.code)
+  if ledger.bill.history_of(item.code).last() is some(figure) {
+    prove every conflict in valuations.disputes_of(item.code, ledger.bill, valuation.kind) {
+      if bills.is_rival(conflict, figure) { open_conflicts(ledger.entries).has(conflict) }
+    }
+  }
 }

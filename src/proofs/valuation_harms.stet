@@ -225,3 +225,20 @@ proof fn column_is_worth(
 
   column_comes_to_the_bill(trades, column, scope, shown.items.keys(), shown, prices, kind)
 }
+
+proof fn latest_figure_tells_what_is_open(entries: [Entry], code: Code) {
+  spec latest = rules.history(entries, code).last()
+  claim every conflict in open_conflicts(entries) { rules.conflicts(entries).has(conflict) }
+  claim every conflict in rules.conflicts(entries) {
+    if conflict.rejected.measurement.code == code {
+      revision_of(conflict.standing) <= revision_of(latest)
+        and open_conflicts(entries).has(conflict)
+          == (conflict.standing == latest
+            or revision_of(latest) <= conflict.rejected.measurement.base)
+    }
+  }
+
+  if entries.size > 0 {
+    latest_figure_tells_what_is_open(entries[..entries.size - 1], code)
+  }
+}
