@@ -91,6 +91,32 @@ Codes and units are written as in item lines, and a rate is digits with up to tw
 prices only that code in that unit. Empty rows and unneeded rates are ignored. A bad row, or a
 second for one code and unit, gives exit code 2, and its line is named.
 
+## Paying only what's undisputed
+
+    tmp/main --rates examples/rates.csv --since 1 --undisputed examples/site.mbox
+
+That prices an item that's noted "re-measure" at the lowest of its figure and the quantities in its
+open conflicts. Only conflicts in the same unit as its figure count.
+
+    Code,Description,Unit,Rate,Previous quantity,Quantity,Previous amount,Amount,Change,Note
+    CONC-010,Slab,m3,142.50,12.500,13.125,1781.25,1838.25,57.00,re-measure (email 3); priced at 12.900
+    CONC-020,"Pads, grid A",m3,150.00,4.250,4.250,637.50,637.50,0.00,
+    CONC-030,Rebar,kg,1.15,860.000,860.000,989.00,989.00,0.00,
+    Total CONC,,,,,,3407.75,3464.75,57.00,
+    JOIN-100,Door,nr,310.00,14,16,4340.00,4960.00,620.00,
+    Total JOIN,,,,,,4340.00,4960.00,620.00,
+    Total,,,,,,7747.75,8424.75,677.00,since email 1; until email 3; 0 not used; 0 with no rate; undisputed only
+
+- Quantity is still the bill's figure. If the item is priced at less, its note ends "priced at",
+  with that quantity. The email that it names is still the earliest open conflict's.
+- Previous amount is what was undisputed after email `--since`, so it can be less than Previous
+  quantity times the rate. What was held back then comes into Change once it's settled.
+- The last row's note always ends "undisputed only". The option needs `--rates`.
+
+**Keep to one kind of valuation.** Previous amount is worked out as if the previous one was of the
+same kind. So when you start or stop using `--undisputed`, it may not be what was paid. For that
+month, take the Amount that you last issued from the new Amount, in place of using Change.
+
 ## What surveyors write
 
 One line for each item, in the plain text of an email, in any case. Other text can go around them.
@@ -168,13 +194,16 @@ what it has to be, and src/valuation_harms.stet what must never happen.
 
 - Each item of the bill is under its own trade, once, with a row for each unit that it has at the
   two cut-offs. Its quantities are exactly those of the bills that end at those emails.
-- A row is priced just when there's a rate for its code and unit. Each amount is quantity times that
-  rate, to the nearest penny, half up.
+- A row is priced just when there's a rate for its code and unit. Each amount is the quantity that's
+  paid for times that rate, to the nearest penny, half up. Without `--undisputed`, that quantity is
+  the whole figure.
+- With `--undisputed`, an item's Amount is never for more than its figure, or for more than any of
+  its open conflicts in that unit. It's for the figure, or else for one of those conflicts.
 - Each total is exactly the sum of its rows. The two counts are of the entries in "Not used", and of
   the rows that aren't priced.
 - With the same rates, a valuation from email 0 has no previous amount, and each later one's is
-  exactly the amount of the one before. That's so for each item, each trade and the job, so their
-  changes add up to the last one's amounts.
+  exactly the amount of the one before, if both or neither are `--undisputed`. That's so for each
+  item, each trade and the job, so their changes add up to the last one's amounts.
 - No email after `--until` goes into it. The default `--until` is the last email that isn't passed
   over, and stopping there gives the same bill.
 - The exit code is 0 only if both counts are zero and it was written, and 2 only if nothing was
@@ -195,10 +224,10 @@ what it has to be, and src/valuation_harms.stet what must never happen.
 - The report's wording, order and layout, including that each figure and total is printed in its own
   row.
 - That new mail at the end leaves the earlier emails as they were.
-- Reading the rates, and which conflicts are noted as open.
+- Reading the rates, and which items are noted "re-measure", and with which email.
 - A valuation's CSV: its order, its notes, how money is written, and that each number is in its own
   row and column.
 
-The whole report and the whole valuation are compared with a plain model on generated mailboxes,
+The whole report and both kinds of valuation are compared with a plain model on generated mailboxes,
 generated emails nest their parts in many ways, generated mailboxes are cut, run together or given
 false separators, and a script runs 120,000 item lines and 20,000 rates through the built program.
