@@ -31,9 +31,9 @@ That prints:
 The mailbox is an mbox file, which is only read. With no file, or `-`, it's standard input. Anything
 that can't be used is listed at the end under "Not used", with the reason.
 
-An email that's *marked* as deleted, spam or a draft isn't used. That's by the mailbox's own flags,
-or by Gmail's label Trash, Bin, Spam, Draft or Drafts. It's listed if it has item lines, unless it's
-a copy of an earlier email.
+An email that's *marked* as deleted, spam or a draft isn't used. That's by the mailbox's own flag
+for deleted or draft, or by Gmail's label Trash, Bin, Spam, Draft or Drafts. A junk flag doesn't
+count. A marked email is listed if it has item lines, unless it's a copy of an earlier email.
 
 `--until N` reads the mailbox as if it ended after email N. Emails are numbered by their place in
 the mailbox, as the bill shows, whatever their dates.
@@ -151,59 +151,60 @@ Attachments aren't read.
 
 ## What's proved, and what's tested
 
-The proofs are about runs that finish. They don't rule out a panic, or running out of memory.
+The proofs cover the middle of the job. They start from what was found in each email and in the
+rates, and stop before the results are laid out as text. **Reading and printing are only tested.**
+So it's proved that no item line goes missing once it's found, but not that it's found. Nor do the
+proofs rule out a crash, or running out of memory.
 
-**Proved of the whole mailbox,** starting from the sender, the mark and the item lines that were
-found in each email. src/rules.stet states what the bill has to be, and src/harms.stet what must
-never happen.
+**Proved of the bill.** src/rules.stet states what it has to be, and src/harms.stet what must never
+happen.
 
-- Every message that the mbox reader gives is taken once, in order, to the end or for exactly
-  `--until` emails. The only ones passed over are a copy of an earlier email, and a mail program's
-  own data in which nothing was found. The first unmarked copy of an email with item lines is never
-  passed over.
+- Emails are taken once each, in order, to the end or to `--until`. One is passed over only if it's
+  a copy of an earlier one, or is a mail program's own data with nothing found in it. The first
+  unmarked copy of an email with item lines is never passed over.
 - A revision replaces a figure exactly when its base is that figure's revision and its own number is
   higher. The old figure stays in the history, and no other item changes.
 - With any other base, the figure stays, and a conflict is recorded with both figures and their
   senders.
-- Each figure in a history or a conflict is an unquoted line of the email that it names, with the
-  same quantity, unit and revision, and with that email's sender.
-- Each unquoted line of an unmarked email with a sender is in a history, a conflict or "Not used". A
-  valid, unquoted line is only in "Not used" if its rev isn't above its base.
-- An email that's marked, or has no sender, never changes a figure or causes a conflict. If it has
-  item lines, it or a copy of it is in "Not used" as a whole, or else an unmarked copy is used.
-- Each part that was flagged as unread is in "Not used".
-- A marked copy of any email, at the end of the mailbox, changes no history, conflict or entry in
-  "Not used".
-- More mail never lowers an item's revision number, or takes anything out of a history or a list.
-- Going through the same emails a second time changes nothing, and nor does a quoted line change a
-  figure or cause a conflict.
-- Once a mailbox has been read, the exit code is 0 only if "Not used" is empty and the report was
-  written.
+- No figure is made up. Each one in a history or a conflict is an unquoted item line of the email
+  that it names, with that line's quantity, unit and revision, and that email's sender.
+- Each unquoted item line of an unmarked email with a sender goes into a history, a conflict or "Not
+  used". A well-written one is only "Not used" if its rev isn't above its base.
+- A quoted line, a marked email and an email with no sender never change a figure or cause a
+  conflict.
+- If an email with item lines is marked or has no sender, it or a copy of it goes into "Not used",
+  or else an unmarked copy is used.
+- Anything that the program notices it can't read, such as an attachment, goes into "Not used".
+- Going through the same emails a second time changes nothing. Nor does a marked copy of any email
+  at the end of the mailbox.
+- More emails never lower an item's revision number, or take anything out of a history, the
+  conflicts or "Not used".
+- A bill's exit code is 0 only if "Not used" is empty and the bill was written.
 
 **Proved of quantities and totals:**
 
 - A quantity that's read from an item line is exactly the number that was written. A number in the
   right form is refused only if it's finer than its unit allows, or too large.
-- The text that's made for a quantity or a total is exactly its value, with all of its unit's
-  places.
+- A quantity, or a total of quantities, is turned into text exactly, with all of its unit's places.
 - Each item is under its own trade, once. A trade has one total for each unit that its items have,
-  and no other, and that total is exactly the sum of their current figures in that unit.
+  and no other. That total is exactly the sum of their current figures in that unit.
 
-**Proved of a valuation,** starting from the rates that were read. src/valuation_rules.stet states
-what it has to be, and src/valuation_harms.stet what must never happen.
+**Proved of a valuation.** src/valuation_rules.stet states what it has to be, and
+src/valuation_harms.stet what must never happen.
 
 - Each item of the bill is under its own trade, once, with a row for each unit that it has at the
   two cut-offs. Its quantities are exactly those of the bills that end at those emails.
-- A row is priced just when there's a rate for its code and unit. Each amount is the quantity that's
-  paid for times that rate, to the nearest penny, half up. Without `--undisputed`, that quantity is
+- A row is priced if there's a rate for its code and unit, and not otherwise. Each amount is a
+  quantity times that rate, to the nearest penny, half up. Without `--undisputed`, that quantity is
   the whole figure.
-- With `--undisputed`, an item's Amount is never for more than its figure, or for more than any of
-  its open conflicts in that unit. It's for the figure, or else for one of those conflicts.
-- Each total is exactly the sum of its rows. The two counts are of the entries in "Not used", and of
-  the rows that aren't priced.
-- With the same rates, a valuation from email 0 has no previous amount, and each later one's is
-  exactly the amount of the one before, if both or neither are `--undisputed`. That's so for each
-  item, each trade and the job, so their changes add up to the last one's amounts.
+- With `--undisputed`, an item's Amount is for the lowest of its figure and its open conflicts in
+  that unit.
+- Each total is exactly the sum of its rows. The last row's two counts are exactly the number of
+  entries in "Not used", and of rows with no rate.
+- Back-to-back valuations add up, for each item, each trade and the job. From email 0, Previous
+  amount is zero. After that, it's exactly the Amount of the valuation that ended at `--since`. This
+  holds only if the rates and the old emails haven't changed, and both or neither are
+  `--undisputed`. The program can't check any of those.
 - No email after `--until` goes into it. The default `--until` is the last email that isn't passed
   over, and stopping there gives the same bill.
 - The exit code is 0 only if both counts are zero and it was written, and 2 only if nothing was
@@ -211,22 +212,22 @@ what it has to be, and src/valuation_harms.stet what must never happen.
 
 **Only tested:**
 
-- Opening the mailbox, splitting it into emails, decoding them, and finding each one's sender and
-  date. Also noticing that it's cut short, that two emails have run together, or that a line of text
-  was taken for the start of an email.
-- Finding an email's mark in its flags and labels.
-- Finding the item lines, telling them from prose and from quotes, and accepting each one that's
-  well written. Also reading codes and units, and how many places each unit has.
-- Noticing what wasn't read, such as an attachment. So it's proved that nothing goes missing once
-  it's found, and only tested that it's found. NOTES.md says what's passed over on purpose.
+- Opening the mailbox, splitting it into emails, decoding them, and finding each one's sender, date
+  and mark.
+- Noticing that it's cut short, that two emails have run together, or that a line of text was taken
+  for the start of an email. Some emails that run together are missed (REVIEWS.md, bug 1).
+- Finding the item lines, accepting each one that's well written, and telling them from prose and
+  from quotes. Some quotes are missed (REVIEWS.md, bug 2).
+- Reading codes and units, and how many places each unit has.
+- Noticing what wasn't read, such as an attachment. NOTES.md says what's passed over on purpose.
 - That two copies of an email are read as the same, whatever their marks, and two different emails
   aren't.
-- The report's wording, order and layout, including that each figure and total is printed in its own
-  row.
 - That new mail at the end leaves the earlier emails as they were.
-- Reading the rates, and which items are noted "re-measure", and with which email.
-- A valuation's CSV: its order, its notes, how money is written, and that each number is in its own
-  row and column.
+- Reading the rates.
+- Which items are noted "re-measure", and with which email, and that an item with a conflict and no
+  figure gets a row.
+- Printing the bill and the CSV: that every figure, conflict, "Not used" entry and row is printed,
+  with each number in its place. Also their order, wording and notes, and how money is written.
 
 The whole report and both kinds of valuation are compared with a plain model on generated mailboxes,
 generated emails nest their parts in many ways, generated mailboxes are cut, run together or given
