@@ -325,6 +325,62 @@ test "however the parts are nested, each one's measurement is read or flagged" (
   }
 }
 
+// `listed` is the file's name in the report, which has its type if the name can't be shown.
+table Naming | ending: Str                                         | listed: Str? {
+  by_type    | "; name=trial"                                      | "trial"
+  as_inline  | "\nContent-Disposition: inline; FileName=\"trial\"" | "trial"
+  as_file    | "\nContent-Disposition: attachment; filename=trial" | "trial"
+  encoded    | "\nContent-Disposition: inline; filename*=utf-8''t%C3%A9" | "té"
+  unreadable | "; name*=unheard-of''trial"                         | none
+  unsafe     | "; name=\"..\""                                     | none
+  nameless   | "\nContent-Disposition: attachment"                 | none
+}
+
+table File | kind: Str         | parameters: Str        | body: Str {
+  text     | "text/plain"      | ""                     | "B-1 2 m3 rev 1 base 0"
+  garbled  | "text/plain"      | "; charset=unheard-of" | "B-1 2 m3 rev 1 base 0"
+  page     | "text/html"       | ""                     | "<p>B-1 2 m3 rev 1 base 0</p>"
+  folder   | "multipart/mixed" | "; boundary=f"         | "--f\n\nB-1 2 m3 rev 1 base 0\n--f--"
+}
+
+fn File.written(self, naming: Naming) -> Text {
+  "Content-Type: {@kind}{@parameters}{naming.ending}\n\n{@body}"
+}
+
+test "wherever a file is attached, it's listed, and the email's own lines are all that's read" (
+  grouping: Grouping,
+  file: File,
+  naming: Naming,
+) {
+  part = file.written(naming)
+  nested = "Content-Type: multipart/{grouping.name}; boundary=c\n\n--c\n{part}\n--c--"
+  (message, text) = each(
+    (from_ann + part, ""),
+    (multipart(grouping.name, [part]), ""),
+    (multipart(grouping.name, [part, plain_part]), item_line),
+    (multipart(grouping.name, [plain_part, part]), item_line),
+    (multipart("mixed", [nested, plain_part]), item_line),
+    (multipart("alternative", [plain_part, nested]), item_line),
+  )
+
+  email = email_of(message)
+  expect email.lines == item_lines.find(text)
+  expect email.flaws == [:attachment(naming.listed else file.kind)]
+}
+
+test "however the parts are nested, no named one is read, and each is listed" (
+  outermost: Grouping,
+  pieces: Pieces,
+) {
+  email = email_of(nested_message(outermost, pieces))
+  for at, piece in pieces {
+    if piece is not :leaf(_, true) { continue }
+    measurement = figure("A-{at}", 1000, unit: :m).measurement
+    expect not email.lines.any(line => line.reading == :valid(measurement))
+    expect email.flaws.count(flaw => flaw == :attachment("{at}")) == 1
+  }
+}
+
 test "nested parts with a line left out don't crash the reader" (
   outermost: Grouping,
   pieces: Pieces,
