@@ -31,6 +31,7 @@
     end of an old email, as README.md's limits say.
 12. With `--undisputed`, an item's Amount is never for more than its figure, or for more than any of
     its open conflicts in that unit.
+13. An attachment never changes a figure or causes a conflict.
 
 ## Other rules that a user would notice
 
@@ -69,6 +70,8 @@
   a `rev` number and a `base` number in the next 15 words. Anything looser isn't noticed.
 - Attachments aren't read. Each is listed, except for a picture or a digital signature in an email
   that has item lines of its own. That goes for a photographed dimension sheet too.
+- A part with a file name is an attachment wherever it comes, even alone, and so is all that's
+  inside it. An empty name doesn't count. One that can't be shown does, and its type is listed.
 - None of an email is used if it's damaged, is marked, or hasn't exactly one From address. The
   address is taken on trust.
 - Whatever is taken for an email and has no From field is listed even with no item lines, since it

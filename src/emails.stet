@@ -7,6 +7,7 @@ import extra/mbox
 import extra/mime
 import ./item_lines { ItemLine, Reading }
 import ./marks { Mark }
+import ./parts { Contents }
 import ./separators
 
 // Why some or all of an email wasn't read.
@@ -57,9 +58,9 @@ fn read_surveyor(headers: mime.Headers) -> Text? {
 fn is_plain_text(part: mime.Part) -> Bool { part.headers.content_type() == "text/plain" }
 
 // The decoding is strict, because a digit that's lost would make another valid quantity.
-fn plain_text(parts: [mime.Part]) -> Text {
+fn plain_text(body: [mime.Part]) -> Text {
   var text = ""
-  for part in parts {
+  for part in body {
     if not is_plain_text(part) { continue }
     text += part.text_strict() catch e { fail Flaw.damaged("{e}") }
     text += "\n"
@@ -106,6 +107,8 @@ fn text_besides(covered: [mime.Part], part: mime.Part) -> Text {
     return if part.headers.content_type() == "text/html" { without_tags(text) } else { text }
   }
 
+  if covered.any(other => other.start == part.start) { return "" }
+
   var text = "", done = 0
   for inner in part.parts {
     text += part.body[done..inner.start - part.body_start].utf8_lossy()
@@ -119,8 +122,9 @@ fn text_besides(covered: [mime.Part], part: mime.Part) -> Text {
 // Returns the message's item lines, and the parts that were passed over but might have more.
 // `line_above` came just before the message.
 fn read_body(message: mime.Part, line_above: Str) -> (List<ItemLine>, List<Flaw>) {
-  body = message.body_parts("text/plain")
-  attachments = message.attachments()
+  contents = Contents.new(message)
+  body = contents.body()
+  attachments = contents.attachments()
   text = plain_text(body)
   besides = text_besides(body + attachments, message)
   if separators.has_another_email(text) or separators.has_another_email(besides) {
@@ -133,8 +137,7 @@ fn read_body(message: mime.Part, line_above: Str) -> (List<ItemLine>, List<Flaw>
 
   has_item_lines = lines.any(line => not line.is_quoted)
   for attachment in attachments {
-    was_read = body.any(part => part.start == attachment.start and is_plain_text(part))
-    if not was_read and may_hold_figures(attachment, has_item_lines) {
+    if may_hold_figures(attachment, has_item_lines) {
       flaws.push(:attachment(attachment.headers.file_name() else attachment.headers.content_type()))
     }
   }

@@ -368,6 +368,12 @@ test "wherever a file is attached, it's listed, and the email's own lines are al
   expect email.flaws == [:attachment(naming.listed else file.kind)]
 }
 
+test "an empty name isn't a file name" {
+  expect_only_the_item_line(
+    email_of("{from_ann}Content-Type: text/plain; name=\"\"\n\n{item_line}")
+  )
+}
+
 test "however the parts are nested, no named one is read, and each is listed" (
   outermost: Grouping,
   pieces: Pieces,
