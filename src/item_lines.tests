@@ -153,6 +153,43 @@ test "what someone wrote is quoted to the end, unless > marks it" {
   expect quoted_flags("On site today.\n> {intro.replace("\n", "\n> ")}\n{sample}") == [false]
 }
 
+table Sender | text: Str                               | has_address: Bool {
+  named      | "Ann Lee <ann@site.example>"            | true
+  bare       | "ann@site.example"                      | true
+  linked     | "\"Lee, Ann\" [mailto:ann+qs@3m.co.uk]" | true
+  accented   | "Zoé <zoé@bâtiment.example>"            | true
+  name_only  | "Ann Lee"                               | false
+  handle     | "@ann"                                  | false
+  place      | "Ann @ level 2"                         | false
+  spacing    | "Ann (T12@200)"                         | false
+}
+
+// What comes before and after the sender, on a line that names who wrote the earlier email.
+table Byline | before: Str                 | after: Str              | is_heading: Bool {
+  short      | ""                          | " wrote:"               | true
+  no_colon   | "At 09:00 on 4 Jan, "       | " wrote"                | true
+  spaced     | "  "                        | "\u{a0}wrote\u{a0}: "   | true
+  dashed     | "---- On Mon, 04 Jan 2027 " | " wrote ----"           | true
+  ruled      | "— "                        | " wrote: —"             | true
+  arrows     | ">>> "                      | " 04/01/2027 09:00 >>>" | true
+  tight      | ">>>"                       | ">>>"                   | true
+  sentence   | ""                          | " wrote to me:"         | false
+  other_verb | "The sheet that "           | " rewrote:"             | false
+  quoted     | "> "                        | " wrote:"               | false
+  deep_quote | ">>> "                      | " wrote:"               | false
+  pointer    | "Send it to "               | " >>>"                  | false
+}
+
+test "a byline with an address heads an earlier email, unless > marks where that ends" (
+  sender: Sender,
+  byline: Byline,
+) {
+  above = "{sample}\n{byline.before}{sender.text}{byline.after}{each("\n", "\n \n")}"
+  is_heading = sender.has_address and byline.is_heading
+  expect quoted_flags("{above}{sample}\n{sample}") == [false, is_heading, is_heading]
+  expect quoted_flags("{above}> {sample}\n{sample}") == [false, true, false]
+}
+
 test "prose that begins with From: doesn't start an earlier email" {
   expect quoted_flags("From: gridline A\nTo: gridline C\n{each("", "Date: 4 Jan\n")}{sample}")
     == [false]
