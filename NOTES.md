@@ -56,9 +56,10 @@
   was taken.
 - A quoted line is never applied. That's one after `>`, or below the start of a forwarded or
   original message. It's listed as not used unless an earlier email has it.
-- Such a message starts at a title like "Original Message", at "On ... wrote:" unless `>` follows,
-  or at a `From:` line with an address, with `Date:` next, or with `Sent:` or `Subject:` soon after.
-- Only English headings mark an earlier email.
+- Such a message starts at one of the headings that README.md lists. In those, "wrote" is a whole
+  word in small letters, and "soon after" is within six lines that aren't blank.
+- In a heading, an address has something on both sides of its @, and the last part of its domain
+  begins with a letter. So `A @ level 2` and `T12@200` aren't addresses.
 - Wrapped lines aren't joined, so a measurement that wrapping leaves alone on a line is applied.
 - A line in the wrong form is listed as not used if it begins with a code and a number, or has any
   two of a code, an amount with a unit, a `rev` number and a `base` number. Anything else is prose.

@@ -131,14 +131,27 @@ Attachments aren't read.
 - `rev` is this revision's number, and `base` is the one that it was measured against. An item's
   first figure has `base 0`.
 
+A reply or a forward may repeat an earlier email. Its lines aren't applied if they come after `>`,
+or below one of these headings:
+
+- "Original Message", "Forwarded message" or "Begin forwarded message", alone on a line.
+- A `From:` line with an email address, with `Date:` next, or with `Sent:` or `Subject:` soon after.
+- "On ... wrote:", on up to three lines.
+- A line with an email address that isn't quoted and ends in "wrote", apart from a colon, dashes and
+  spaces, such as `Ann Lee <ann@site.example> wrote:`.
+- A line with an email address that begins and ends with `>>>`.
+
+If `>` follows one of the last three, only the lines with `>` are quoted, and the sender may write
+more below.
+
 ## Limits
 
 - A base is only a number. If Ann and Bob both send rev 2, Ann's is taken and Bob's is a conflict.
   If Bob then sends rev 3 on base 2, it replaces Ann's figure, though he may have meant his own.
 - A picture beside item lines isn't listed, so a photographed dimension sheet that's sent with typed
   lines passes without a word.
-- Only English headings mark an earlier email in a reply. Below "Von: ... Gesendet: ...", with no
-  `>`, a repeated line counts as the replier's own.
+- Only the headings above mark an earlier email. Under any other, such as "Von: ... Gesendet: ...",
+  a repeated line with no `>` counts as the replier's own.
 - Wrapped lines aren't joined. If a sentence such as "don't use ..." wraps so that a whole
   measurement is alone on a line, it's applied.
 - A mailbox that's cut exactly at a line's end isn't noticed.
@@ -217,7 +230,7 @@ src/valuation_harms.stet what must never happen.
 - Noticing that it's cut short, that two emails have run together, or that a line of text was taken
   for the start of an email. Some emails that run together are missed (REVIEWS.md, bug 1).
 - Finding the item lines, accepting each one that's well written, and telling them from prose and
-  from quotes. Some quotes are missed (REVIEWS.md, bug 2).
+  from quotes.
 - Reading codes and units, and how many places each unit has.
 - Noticing what wasn't read, such as an attachment. NOTES.md says what's passed over on purpose.
 - That two copies of an email are read as the same, whatever their marks, and two different emails
