@@ -1,6 +1,8 @@
 // Damages a mailbox file. Whatever is then lost, nothing may be made up or go missing in silence.
 import codec
+import extra/mbox
 import server/scenarios { CommandResult, run_command }
+import ./emails
 import ./helpers { Attempt }
 import ./main as boq
 
@@ -96,6 +98,112 @@ test "if a mailbox is cut in the middle of an email's line, just that email is l
     expect outcome.exit_code == 1
     expect expect_true_figures(outcome, mailbox) == kept.count("From s") - 1
   })
+}
+
+// Each kind of separator that the mbox reader knows.
+table Separator | line: Str {
+  dated         | "From s@x Mon Jan  4 09:00:00 2027"
+  zoned         | "From 17@xxx Mon Jan 04 09:00:00 +0000 2027"
+  oddly_dated   | "From s@x Mon, 4 Jan 2027 09:00:00 +0000"
+  address       | "From s@x"
+  dash          | "From -"
+  bare          | "From "
+}
+
+// What comes with an email's item line, or in place of it.
+type Extra = nothing | encoding | page | photo | text_file | email | uuencoded | only_photo
+
+const photo = "Content-Type: image/png\nContent-Transfer-Encoding: base64\n\nAAEC+/8D\nBAU=\n"
+
+// The boundary is always the same, as it is when an email is delivered again. The mailbox's own
+// fields are there too, since those are taken out before the rest is read.
+fn delivered(separator: Separator, extra: Extra, at: Int) -> Text {
+  text = "Good morning.\n{item_line(at)}\n"
+  mixed = "Content-Type: multipart/mixed; boundary=\"b\"\n\n--b\n\n{text}--b\n"
+  header = "Received: by x\n\tfor qs\nStatus: RO\nFrom: s{at}@x\nMessage-ID: <{at}@x>\nX-UID: 12\n"
+  "{separator.line}\n{header}" + match extra {
+    :nothing => "\n{text}> Thanks\n"
+    :encoding => "Content-Transfer-Encoding: base64\n\n{codec.base64(text)}\n"
+    :page => "{mixed}Content-Type: text/html\n\n<p class=\"a\">Hello<!-- all --></p>\n--b--\n"
+    :photo => "{mixed}{photo}--b--\n"
+    :text_file => "{mixed}Content-Type: text/plain; name=a\n\nSome notes\n> and more\n--b--\n"
+    :email => "{mixed}Content-Type: message/rfc822\n\n>{separator.line}\nFrom: a\n\n> Hi\n--b--\n"
+    :uuencoded => "\n{text}begin 644 a\n#86)C\n`\nend\n"
+    :only_photo => photo
+  }
+}
+
+// Reads a mailbox that the reader takes for one email.
+fn only_email(file: Str) -> emails.Email {
+  [message] = mbox.parse(file) else panic("there's no other separator at the start of a line")
+  emails.read(message, file.cut('\n').0)
+}
+
+test "wherever a line is cut, an email that's added there is damaged along with the first" (
+  separator: Separator,
+  first: Extra,
+  second: Extra,
+  has_cr: Bool,
+) {
+  ending = if has_cr { "\r\n" } else { "\n" }
+  whole = delivered(separator, first, 0).replace("\n", ending)
+  added = delivered(separator, second, 1).replace("\n", ending)
+  expect only_email(whole).flaws is not [:damaged(_)]
+
+  // Above "From ", the file wouldn't be a mailbox.
+  for size in "From ".size..whole.size {
+    if whole[size - 1] == '\n' { continue }
+    email = only_email(whole[..size] + added)
+    expect email.lines.is_empty() and email.flaws is [:damaged(_)]
+  }
+}
+
+test "an email that's cut twice, with other mail added each time, is listed twice" (
+  separator: Separator,
+  first: Extra,
+  second: Extra,
+) with scenarios {
+  kept = delivered(separator, first, 0).first_bytes(each(110, 190)).trim_end()
+  file = kept + delivered(separator, :nothing, 1) + kept + delivered(separator, second, 2)
+  scenarios.run(boq.main, autostart: false, () => {
+    outcome = run_command("", input: file)
+    expect outcome.stdout.lines().first() == "Bill of quantities: 0 items, 0 conflicts, 2 not used"
+    expect run_command("", input: file.repeat(2)) == outcome
+  })
+}
+
+test "a field that only reads like a separator does no damage" {
+  field = each(
+    "Subject: From 10:30 on 4 Jan 2027",
+    "Subject: Figures From ann@x",
+    "Subject: From - and to",
+    "Subject: Figures From \n the east end",
+    "Received: From mx by x; 4 Jan 2027 09:00:00 +0000",
+    "X-Mailbox-Line: {Separator.dated.line}",
+  )
+
+  separator = each(Separator.dated, :bare)
+  email = only_email("{separator.line}\n{field}\nFrom: s@x\n\n{item_line(0)}\n")
+  expect email.lines.size == 1 and email.flaws.is_empty()
+}
+
+test "whatever an attached email has in it, it's just an attachment" (
+  separator: Separator,
+  inner: Extra,
+) {
+  // Its boundary differs, as it has to, but begins in the same way.
+  whole = delivered(separator, inner, 1).replace("--b", "--b2").replace("\"b\"", "b2")
+  contents = each(whole, whole + delivered(separator, :nothing, 2), "From: a\n\nCut sh{whole}")
+  kind = each("message/rfc822", "application/mbox", "text/plain")
+  part = "Content-Type: {kind}; name=old\n\n{contents}".replace("\nFrom ", "\n>From ")
+  text = "\n{item_line(0)}\n"
+  parts = each("--b\n{text}--b\n{part}", "--b\n{part}--b\n{text}")
+  header = "{separator.line}\nFrom: s@x\n"
+  email = only_email("{header}Content-Type: multipart/mixed; boundary=b\n\n{parts}--b--\n")
+  expect email.lines.size == 1 and email.flaws == [:attachment("old")]
+  if contents.starts_with("From ") {
+    expect only_email(header + part).flaws == [:attachment("old")]
+  }
 }
 
 // Ways to begin a line of text with From. The mbox reader takes all but the last for a separator.
