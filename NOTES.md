@@ -32,6 +32,7 @@
 12. With `--undisputed`, an item's Amount is never for more than its figure, or for more than any of
     its open conflicts in that unit.
 13. An attachment never changes a figure or causes a conflict.
+14. Emails that have run together are listed, and change no figure.
 
 ## Other rules that a user would notice
 
@@ -86,8 +87,17 @@
 - A marked email keeps its number. If it has item lines, it's listed once as "The whole email", as
   deleted (which covers Trash and Bin), or else as spam, or else as a draft, whatever its From
   field. Its attachments and other unread parts are listed as any email's are.
-- An email is damaged if its text has a mailbox's separator line and then a header, as when two
-  emails have run together. Neither is used, since it's unknown which lines are whose.
+- Two emails have run together if a line ends with a mailbox's separator, even just "From ", and a
+  header with a From field follows. They count as one damaged email, and neither is used, since it's
+  unknown which lines are whose. To be a copy of another, such an email's body has to match too.
+- The second needs no From field if its separator has a proper date and begins in mid-word.
+- A cut in a separator may leave a line that isn't one. Then the email above is part of the damage,
+  or if there's none, the file isn't a mailbox.
+- In a header, "From" with no proper date after it is the field's own words, as in "Subject: From
+  10:30 on 4 Jan 2027". That's unless it's in mid-word, has only a space after it or is like the
+  email's own separator, or there are two From fields. X-Mailbox-Line may hold any separator.
+- A separator in an attachment is only damage if the boundary that ends the attachment is declared
+  after it. If the file is the whole email, it's damage if it's in the middle of a line.
 - The last email is damaged if the mailbox ends in the middle of a line. A cut at the end of a line
   can't be told from a shorter mailbox.
 - CONC-10 and CONC-010 are different items. Codes are sorted as people count, so 9 comes before 10.

@@ -154,7 +154,9 @@ more below.
   a repeated line with no `>` counts as the replier's own.
 - Wrapped lines aren't joined. If a sentence such as "don't use ..." wraps so that a whole
   measurement is alone on a line, it's applied.
-- A mailbox that's cut exactly at a line's end isn't noticed.
+- A mailbox that's cut exactly at a line's end isn't noticed. If it's cut in the middle of a line
+  and more mail is added, the two emails are listed as one, and neither is used. That can be missed
+  if the second has no From field, or if just its separator lacks a proper date.
 - Loose wording, such as "A-1 is now 14", isn't noticed.
 - A line of text such as "From 10:30 on 4 Jan 2027 ..." is taken for the start of a new email,
   unless the mail program escaped it. That's listed as an email from an unknown sender, so look for
@@ -228,7 +230,7 @@ src/valuation_harms.stet what must never happen.
 - Opening the mailbox, splitting it into emails, decoding them, and finding each one's sender, date
   and mark.
 - Noticing that it's cut short, that two emails have run together, or that a line of text was taken
-  for the start of an email. Some emails that run together are missed (REVIEWS.md, bug 1).
+  for the start of an email.
 - Finding the item lines, accepting each one that's well written, and telling them from prose and
   from quotes.
 - Reading codes and units, and how many places each unit has.

@@ -150,10 +150,13 @@ test "wherever a line is cut, an email that's added there is damaged along with 
   added = delivered(separator, second, 1).replace("\n", ending)
   expect only_email(whole).flaws is not [:damaged(_)]
 
-  // Above "From ", the file wouldn't be a mailbox.
-  for size in "From ".size..whole.size {
+  above = delivered(separator, :nothing, 2).replace("\n", ending)
+  for size in 1..whole.size {
     if whole[size - 1] == '\n' { continue }
-    email = only_email(whole[..size] + added)
+    joined = whole[..size] + added
+
+    // If the reader doesn't know what's left of the separator, they join the email above too.
+    email = only_email(if mbox.parse(above + joined).size == 1 { above + joined } else { joined })
     expect email.lines.is_empty() and email.flaws is [:damaged(_)]
   }
 }
@@ -170,6 +173,12 @@ test "an email that's cut twice, with other mail added each time, is listed twic
     expect outcome.stdout.lines().first() == "Bill of quantities: 0 items, 0 conflicts, 2 not used"
     expect run_command("", input: file.repeat(2)) == outcome
   })
+}
+
+test "an email with no From field isn't taken for the rest of one that was cut" {
+  kept = delivered(:dated, :nothing, 0).cut_text(each("ssage-ID", "orning")).0
+  added = delivered(:dated, :nothing, 1).replace("From: s1@x\n", "")
+  expect only_email(kept + added).flaws is [:damaged(_)]
 }
 
 test "a field that only reads like a separator does no damage" {

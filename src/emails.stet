@@ -6,6 +6,7 @@ import zone
 import extra/mbox
 import extra/mime
 import ./item_lines { ItemLine, Reading }
+import ./joints
 import ./marks { Mark }
 import ./parts { Contents }
 import ./separators
@@ -33,6 +34,7 @@ pub data Email {
 }
 
 const unknown_sender = "unknown sender"
+const run_together = "another email begins inside it"
 
 // The day on the sender's own calendar.
 pub fn Email.date(self) -> time.Date? { zone.parse_email_date(@sent)?.local_time().date }
@@ -127,8 +129,10 @@ fn read_body(message: mime.Part, line_above: Str) -> (List<ItemLine>, List<Flaw>
   attachments = contents.attachments()
   text = plain_text(body)
   besides = text_besides(body + attachments, message)
-  if separators.has_another_email(text) or separators.has_another_email(besides) {
-    fail Flaw.damaged("another email begins inside it")
+  if joints.is_in_body(message, attachments)
+      or separators.has_another_email(text)
+      or separators.has_another_email(besides) {
+    fail Flaw.damaged(run_together)
   }
 
   lines = item_lines.find(text)
@@ -161,6 +165,9 @@ pub fn read(take stored: mbox.Message, separator: Str) -> Email {
   // Every line of an mbox file has an ending. What's left of one without may be another valid line.
   is_cut_short = stored.bytes.last() is some(byte) and byte != '\n'
   is_folder_data = stored.is_folder_data()
+
+  // This comes first, since the joint may be in a field that's taken out with the flags.
+  has_joint_in_header = joints.is_in_header(separator, stored.bytes)
   flags = stored.take_flags()
   (message, problems) = mime.parse(stored.bytes, mime.Limits {})
   surveyor = read_surveyor(message.headers)
@@ -175,6 +182,8 @@ pub fn read(take stored: mbox.Message, separator: Str) -> Email {
     ([], [Flaw.damaged("the mailbox ends in the middle of a line")])
   } else if problems.first() is some(problem) {
     ([], [Flaw.damaged("{problem}")])
+  } else if has_joint_in_header {
+    ([], [Flaw.damaged(run_together)])
   } else {
     read_body(message, line_above) catch flaw { ([], [flaw]) }
   }
@@ -184,9 +193,11 @@ pub fn read(take stored: mbox.Message, separator: Str) -> Email {
   is_damaged = flaws is [:damaged(_)]
   lacks_sender = surveyor is none and not is_damaged and (may_be_fragment or not lines.is_empty())
 
+  // If emails have run together, the first one's ID says nothing about the second.
+  has_joint = is_damaged and (has_joint_in_header or separators.has_another_email(message.body))
   var message_id = message.headers.get("message-id") else []
-  if message_id.is_empty() and (lacks_sender or not flaws.is_empty()) {
-    message_id = fingerprint(concat([own_line, message.body]))
+  if has_joint or (message_id.is_empty() and (lacks_sender or not flaws.is_empty())) {
+    message_id += fingerprint(concat([own_line, message.body]))
   }
 
   Email {
