@@ -421,6 +421,41 @@ test "a part that comes alone is billed only if it has no file name" with scenar
   })
 }
 
+test "a surveyor's own line is used below words that only begin like a heading" with scenarios {
+  second_line = "CONC-010 13 m3 rev 2 base 1"
+  input = mail("bob", 4, second_line)
+    + mail("ann", 5, "{first_line}\nCONC-020 4 m3 rev 1 base 0")
+    + mail("bob", 6, "From: gridline A @ level 2\nTo: gridline C\n{second_line}")
+    + mail("cy", 7, """
+      On site today I measured:
+      CONC-020 4.5 m3 rev 2 base 1
+
+      On Tue, 5 Jan 2027, Ann wrote:
+      CONC-020 4 m3 rev 1 base 0
+      """)
+
+  with_tool(() => {
+    expect run_command("", input: input) == CommandResult {
+      stdout: """
+        Bill of quantities: 2 items, 1 conflict, 0 not used
+
+        Trade CONC
+          CONC-010  13.000  m3  rev 2, from bob@site.example (email 3, 2027-01-06)
+                                was 12.500 m3 at rev 1, from ann@site.example (email 2, 2027-01-05)
+          CONC-020   4.500  m3  rev 2, from cy@site.example (email 4, 2027-01-07)
+                                was 4.000 m3 at rev 1, from ann@site.example (email 2, 2027-01-05)
+          Total     17.500  m3
+
+        Conflicts
+          CONC-010 13.000 m3 rev 2 base 1, from bob@site.example (email 1, 2027-01-04)
+            The item had no figure yet, so only base 0 would have matched.
+            The figure now is 13.000 m3 at rev 2, from bob@site.example (email 3, 2027-01-06).
+
+        """,
+    }
+  })
+}
+
 test "--until leaves out later mail, whatever its date" with scenarios {
   input = mail("ann", 20, first_line)
     + mail("bob", 21, "CONC-010 130 m3 rev 2 base 1", "X-Gmail-Labels: Trash\n")
