@@ -195,6 +195,50 @@ test "prose that begins with From: doesn't start an earlier email" {
     == [false]
 }
 
+// A sender's own words, which begin as a heading does.
+table Lead  | text: Str {
+  on_site   | "On site today I measured:"
+  gridlines | "From: gridline A\nTo: gridline C"
+  at_level  | "From: gridline A @ level 2"
+  bars      | "From: gridline A, T12@200"
+}
+
+// What may come below the sender's figure. `is_heading` is whether it's one with no line above it.
+table Trailer | text: Str                        | is_heading: Bool {
+  thanks      | "Thanks"                         | false
+  verb        | "That isn't what Ann wrote:"     | false
+  subject     | "Subject: the slab"              | false
+  sent        | "Sent: by hand"                  | false
+  intro       | "On Mon, 4 Jan 2027, Ann wrote:" | true
+  byline      | "Ann <ann@site.example> wrote:"  | true
+  header      | "From: Ann\nSent: Monday"        | true
+  titled      | "From: Ann\nSubject: {sample}"   | true
+}
+
+test "no heading runs across a figure, however that's written" (
+  lead: Lead,
+  attempt: Attempt,
+  trailer: Trailer,
+) {
+  own = each(attempt.words, "A1 12.5 m3 rev 2 base 1", attempt.words.replace("A-1", "A-1\n"))
+  above = lead.text + each("\n", " ") + own
+  flags = quoted_flags("{above}\n\n{trailer.text}\n{sample}")
+  expect flags.first() == false and flags.last() == trailer.is_heading
+}
+
+test "a line that gives a figure isn't a heading, though it ends as one does" (attempt: Attempt) {
+  line = each(
+    "{attempt.words}, not what ann@site.example wrote:",
+    "On site {attempt.words}, as Ann wrote:",
+  )
+  expect quoted_flags("{line}\n{sample}") == [false, false]
+}
+
+test "a heading may name an item" {
+  heading = each("On Monday, about A-1 rev 1, Ann wrote:", "About A-1 rev 1, ann@x wrote:")
+  expect quoted_flags("{heading}\n{sample}").last() == true
+}
+
 fn find_anywhere(other: Str) -> List<Reading> { find_only_in([other], "", []) }
 
 test "a figure is found anywhere in a text, and a part with no amount isn't" {
