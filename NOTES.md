@@ -61,6 +61,9 @@
   word in small letters, and "soon after" is within six lines that aren't blank.
 - In a heading, an address has something on both sides of its @, and the last part of its domain
   begins with a letter. So `A @ level 2` and `T12@200` aren't addresses.
+- An item line is never inside a heading, even if it's mistyped. But a line that ends in "wrote" or
+  `>>>` may name an item if it gives no figure, and a `From:` line with an address, or the `Date:`,
+  `Sent:` or `Subject:` that completes a heading, may say anything.
 - Wrapped lines aren't joined, so a measurement that wrapping leaves alone on a line is applied.
 - A line in the wrong form is listed as not used if it begins with a code and a number, or has any
   two of a code, an amount with a unit, a `rev` number and a `base` number. Anything else is prose.

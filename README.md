@@ -142,7 +142,7 @@ or below one of these headings:
 - A line with an email address that begins and ends with `>>>`.
 
 If `>` follows one of the last three, only the lines with `>` are quoted, and the sender may write
-more below.
+more below. A heading never runs across an item line.
 
 ## Limits
 

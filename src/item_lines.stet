@@ -84,7 +84,7 @@ pub fn find(text: Str) -> List<ItemLine> {
   var found = List<ItemLine>(), is_in_earlier_email = false
   var prose = List<Str>(), is_prose_quoted = false
   for at, line in lines {
-    if quotes.starts_earlier_email(line, lines[at + 1..]) { is_in_earlier_email = true }
+    if quotes.starts_earlier_email(lines[at..]) { is_in_earlier_email = true }
     (quote_marks, rest) = unicode.split_prefix_where(line, c => c == '>' or c.is_space())
     is_quoted = is_in_earlier_email or not quote_marks.is_empty()
     reading = read_line(rest)

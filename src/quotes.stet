@@ -1,5 +1,6 @@
 // Finds where a reply or a forward begins to repeat an earlier email with no > before its lines.
 import unicode
+import ./attempts
 
 // How far below From a mail program may put Sent or Subject, with other fields and wrapping.
 const max_header_lines = 6
@@ -29,34 +30,45 @@ fn has_address(line: Str) -> Bool {
       .any(is_address)
 }
 
+fn gives_figure(text: Str) -> Bool { not attempts.find_passages(text).is_empty() }
+
+// An item line is never inside a heading, even if it's mistyped or spread over several lines.
+fn has_item_line(lines: [Str]) -> Bool {
+  lines.any(attempts.looks_like_item_line) or gives_figure(lines.join("\n"))
+}
+
 fn is_title(line: Str) -> Bool {
   line.trim_chars(ascii_set("- :")).lower_ascii() is "original message" | "forwarded message"
     | "begin forwarded message"
 }
 
-// From alone isn't enough, since surveyors also write "From: gridline A" and "To: gridline C".
-fn starts_header(line: Str, below: [Str]) -> Bool {
-  if not is_field(line, "from") { return false }
-  if line.has('@') or (below.first() is some(next) and is_field(next, "date")) { return true }
+// From alone isn't enough, since surveyors also write "From: gridline A" and "To: gridline C". The
+// field that settles it may give a figure, as a subject often does.
+fn starts_header(lines: [Str]) -> Bool {
+  if not is_field(lines[0], "from") { return false }
+  if has_address(lines[0]) { return true }
 
-  for other in below.first_items(max_header_lines) {
-    if is_field(other, "from") { return false }
-    if is_field(other, "sent") or is_field(other, "subject") { return true }
+  for at in 1..min(lines.size, max_header_lines + 1) {
+    line = lines[at]
+    if is_field(line, "from") { return false }
+    if is_field(line, "sent") or is_field(line, "subject") or (at == 1 and is_field(line, "date")) {
+      return not has_item_line(lines[..at])
+    }
   }
 
   false
 }
 
 // Looks for "On Monday, Ann wrote:". If > follows it, that marks the quote, and the sender may
-// write more below.
-fn starts_unmarked_quote(line: Str, below: [Str]) -> Bool {
-  if not line.starts_with("On ") { return false }
+// write more below. Its last line may name an item, so long as it gives no figure.
+fn starts_unmarked_quote(lines: [Str]) -> Bool {
+  if not lines[0].starts_with("On ") { return false }
 
-  var last = line
-  for next in below.first_items(max_intro_lines) {
-    if next.starts_with(">") { return false }
-    if last.ends_with("wrote:") { return true }
-    last = next
+  for at in 0..min(lines.size - 1, max_intro_lines) {
+    if lines[at + 1].starts_with(">") { return false }
+    if lines[at].ends_with("wrote:") {
+      return not has_item_line(lines[..at]) and not gives_figure(lines[at])
+    }
   }
 
   false
@@ -69,20 +81,24 @@ fn ends_in_wrote(line: Str) -> Bool {
 
 // Looks for "Ann <ann@site.example> wrote:" or ">>> Ann <ann@site.example> 09:00 >>>". As with the
 // one above, the sender may write more below if > follows.
-fn is_unmarked_byline(line: Str, below: [Str]) -> Bool {
+fn starts_with_byline(lines: [Str]) -> Bool {
+  [line, next, ..] = lines else return false
   has_form = if line.starts_with(">") {
     line.starts_with(">>>") and line.ends_with(">>>")
   } else {
     ends_in_wrote(line)
   }
 
-  has_form and has_address(line) and below.first() is some(next) and not next.starts_with(">")
+  has_form and has_address(line) and not next.starts_with(">") and not gives_figure(line)
 }
 
-// `below` has the lines after `line`. All are trimmed, and the blank ones are left out.
-pub fn starts_earlier_email(line: Str, below: [Str]) -> Bool {
-  is_title(line)
-    or starts_header(line, below)
-    or starts_unmarked_quote(line, below)
-    or is_unmarked_byline(line, below)
+// Whether a heading begins at the first of `lines`, which go on to the end of the text. All are
+// trimmed, and the blank ones are left out.
+pub fn starts_earlier_email(lines: [Str]) -> Bool {
+  require not lines.is_empty()
+
+  is_title(lines[0])
+    or starts_header(lines)
+    or starts_unmarked_quote(lines)
+    or starts_with_byline(lines)
 }
