@@ -456,6 +456,19 @@ test "a surveyor's own line is used below words that only begin like a heading" 
   })
 }
 
+test "a quote of an earlier line isn't listed for having U+FEFF before it" with scenarios {
+  encoded = "Content-Type: text/plain; charset=utf-8\nContent-Transfer-Encoding: quoted-printable\n"
+  heading = "On 4 Jan 2027, at 09:00, Ann Lee <ann@site.example> wrote:"
+  input = mail("ann", 4, first_line)
+    + mail("bob", 5, "Agreed.\n\n> {heading}\n>\n> =EF=BB=BF{first_line}", encoded)
+    + mail("cy", 6, "Me too.\n\n> Agreed.\n>\n>> =EF=BB=BF{first_line}", encoded)
+  with_tool(() => {
+    expect run_command("", input: input) == CommandResult {
+      stdout: "Bill of quantities: 1 item, 0 conflicts, 0 not used\n\n{first_figure}\n",
+    }
+  })
+}
+
 test "--until leaves out later mail, whatever its date" with scenarios {
   input = mail("ann", 20, first_line)
     + mail("bob", 21, "CONC-010 130 m3 rev 2 base 1", "X-Gmail-Labels: Trash\n")
