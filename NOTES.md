@@ -57,6 +57,7 @@
   was taken.
 - A quoted line is never applied. That's one after `>`, or below the start of a forwarded or
   original message. It's listed as not used unless an earlier email has it.
+- Invisible characters, such as U+FEFF, are ignored at the ends of a line and around its `>` marks.
 - Such a message starts at one of the headings that README.md lists. In those, "wrote" is a whole
   word in small letters, and "soon after" is within six lines that aren't blank.
 - In a heading, an address has something on both sides of its @, and the last part of its domain

@@ -85,7 +85,7 @@ pub fn find(text: Str) -> List<ItemLine> {
   var prose = List<Str>(), is_prose_quoted = false
   for at, line in lines {
     if quotes.starts_earlier_email(lines[at..]) { is_in_earlier_email = true }
-    (quote_marks, rest) = unicode.split_prefix_where(line, c => c == '>' or c.is_space())
+    (quote_marks, rest) = unicode.split_prefix_where(line, c => c == '>' or is_invisible(c))
     is_quoted = is_in_earlier_email or not quote_marks.is_empty()
     reading = read_line(rest)
     if reading is not none or is_quoted != is_prose_quoted {
@@ -116,7 +116,7 @@ pub fn find_only_in(others: [Text], text: Str, lines: [ItemLine]) -> List<Readin
   if outside.is_empty() or outside == lines.map(line => line.reading) { return [] }
 
   inside = attempts.find_passages(text)
-  var known = Set.of(inside.map(read_passage))
+  var known = Set.of(inside.map(passage => read_passage(unicode.trim_where(passage, is_invisible))))
   beginnings = Set.of(inside.flat_map(attempts.beginnings))
   outside.filter(reading => match reading {
     :valid(_) => known.add(reading)
