@@ -2,13 +2,7 @@
 
 ## Open questions about the spec
 
-1. The ticket for `--undisputed` doesn't say what Previous amount is. If it were for the whole
-   figure, a sum that was held back one month would count as paid the next, against rule 9. So it's
-   the undisputed amount at `--since`, and can be less than Previous quantity times the rate, with
-   no note. Should a note say what it was priced at?
-2. Rule 9 can't hold across a switch between the two kinds of valuation, if a lower conflict is open
-   at that cut-off. Nothing tells the program which kind was issued last, so it takes it to be the
-   same kind. Is README.md's warning enough, or should an option say which it was?
+None.
 
 ## Rules that must always hold
 
@@ -57,7 +51,6 @@
   was taken.
 - A quoted line is never applied. That's one after `>`, or below the start of a forwarded or
   original message. It's listed as not used unless an earlier email has it.
-- Invisible characters, such as U+FEFF, are ignored at the ends of a line and around its `>` marks.
 - Such a message starts at one of the headings that README.md lists. In those, "wrote" is a whole
   word in small letters, and "soon after" is within six lines that aren't blank.
 - In a heading, an address has something on both sides of its @, and the last part of its domain
@@ -65,6 +58,7 @@
 - An item line is never inside a heading, even if it's mistyped. But a line that ends in "wrote" or
   `>>>` may name an item if it gives no figure, and a `From:` line with an address, or the `Date:`,
   `Sent:` or `Subject:` that completes a heading, may say anything.
+- Invisible characters, such as U+FEFF, are ignored at the ends of a line and around its `>` marks.
 - Wrapped lines aren't joined, so a measurement that wrapping leaves alone on a line is applied.
 - A line in the wrong form is listed as not used if it begins with a code and a number, or has any
   two of a code, an amount with a unit, a `rev` number and a `base` number. Anything else is prose.
@@ -104,7 +98,8 @@
   after it. If the file is the whole email, it's damage if it's in the middle of a line.
 - The last email is damaged if the mailbox ends in the middle of a line. A cut at the end of a line
   can't be told from a shorter mailbox.
-- CONC-10 and CONC-010 are different items. Codes are sorted as people count, so 9 comes before 10.
+- CONC-10 and CONC-010 are different items. A trade's items are sorted as people count, so 9 comes
+  before 10. Trades are in order of spelling, so E10 comes before E9.
 - A quantity may be 0, and its item stays in the bill.
 - A quantity's count of smallest parts, and a revision number, have to be below 2^63. Totals have no
   limit.
@@ -131,6 +126,8 @@
   count as a row with no rate, and its trade has a total even if it has no other row.
 - With `--undisputed`, Previous amount is the Amount that such a valuation gave at `--since`: by the
   figure then, its unit then and the conflicts that were open then. That goes for an old unit's row
-  too. "priced at" is only about Amount.
+  too. "priced at" is only about Amount: Previous amount has no note of its own.
+- The previous valuation is taken to be of the same kind, and no option says otherwise. README.md's
+  warning about switching kinds is enough.
 - "priced at" depends on the quantity, so it's noted even if the Amount is the same, as at a rate of
   0.

@@ -120,7 +120,7 @@ month, take the Amount that you last issued from the new Amount, in place of usi
 ## What surveyors write
 
 One line for each item, in the plain text of an email, in any case. Other text can go around them.
-Attachments aren't read.
+Attachments aren't read, and any part with a file name is one, even if it comes first or alone.
 
     CONC-010 13.125 m3 rev 2 base 1
 
@@ -135,7 +135,7 @@ A reply or a forward may repeat an earlier email. Its lines aren't applied if th
 or below one of these headings:
 
 - "Original Message", "Forwarded message" or "Begin forwarded message", alone on a line.
-- A `From:` line with an email address, with `Date:` next, or with `Sent:` or `Subject:` soon after.
+- A `From:` line that has an email address, or `Date:` next, or `Sent:` or `Subject:` soon after.
 - "On ... wrote:", on up to three lines.
 - A line with an email address that isn't quoted and ends in "wrote", apart from a colon, dashes and
   spaces, such as `Ann Lee <ann@site.example> wrote:`.
@@ -158,6 +158,11 @@ more below. A heading never runs across an item line.
   and more mail is added, the two emails are listed as one, and neither is used. That can be missed
   if the second has no From field, or if just its separator lacks a proper date.
 - Loose wording, such as "A-1 is now 14", isn't noticed.
+- A pasted table or a labelled list may go unnoticed.
+- Sent mail is billed, so leave your own out of the mailbox.
+- A copy with a respelled Date or sender counts twice.
+- The mailbox must be oldest first, with proper separators.
+- A mistyped high base stays open, as a conflict, until a rev above it is accepted.
 - A line of text such as "From 10:30 on 4 Jan 2027 ..." is taken for the start of a new email,
   unless the mail program escaped it. That's listed as an email from an unknown sender, so look for
   the figure in the email before it.
@@ -234,7 +239,8 @@ src/valuation_harms.stet what must never happen.
 - Finding the item lines, accepting each one that's well written, and telling them from prose and
   from quotes.
 - Reading codes and units, and how many places each unit has.
-- Noticing what wasn't read, such as an attachment. NOTES.md says what's passed over on purpose.
+- Telling an email's own text from its attachments, and noticing what wasn't read. NOTES.md says
+  what's passed over on purpose.
 - That two copies of an email are read as the same, whatever their marks, and two different emails
   aren't.
 - That new mail at the end leaves the earlier emails as they were.

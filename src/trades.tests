@@ -15,6 +15,11 @@ test "trades and their items are in order" {
   expect trades[1].items.map(item => "{item.current.measurement.code}") == ["B-9", "B-10"]
 }
 
+test "trades are in order of spelling" {
+  expect trades_of([figure("E9-1", 1), figure("E10-1", 1)]).map(trade => trade.name)
+    == ["E10", "E9"]
+}
+
 test "a total counts current figures, and not superseded or conflicting ones" {
   trades = trades_of([
     figure("A-1", 100),
