@@ -184,6 +184,7 @@ test "an email with no From field isn't taken for the rest of one that was cut" 
 test "a field that only reads like a separator does no damage" {
   field = each(
     "Subject: From 10:30 on 4 Jan 2027",
+    "Subject: “From 10:30 on 4 Jan 2027 onward”",
     "Subject: Figures From ann@x",
     "Subject: From - and to",
     "Subject: Figures From \n the east end",

@@ -1,25 +1,29 @@
 // Finds where two emails have run together, as when delivery stops in the middle of a line and
 // another email is added. It looks at the bytes as they're stored, since the joint may be anywhere.
 import extra/mime { Part }
-import ./separators { Missed }
+import ./separators { Form, Missed }
 
-// Fields come before a From field in any header, so one like "Subject: From 10:30 on 4 Jan 2027"
-// has to be told from a joint. `separator` began the email.
-fn may_be_own_words(missed: Missed, separator: Str, headers: mime.Headers) -> Bool {
+// Any field may have a From field below it, so one like "Subject: From 10:30 on 4 Jan 2027" has to
+// be told from a joint. `usual_form` is that of the separator that began the email.
+fn may_be_own_words(missed: Missed, usual_form: Form?, sender_count: Size) -> Bool {
   // Postfix keeps a separator that it was sent in this field.
   if missed.before == "X-Mailbox-Line: " { return true }
 
   missed.form is :loose_date | :no_date
-    and missed.form != separators.form_of(separator)
+    and missed.form != usual_form
     and not missed.is_mid_word()
-    and headers.get_all("from").size == 1
+    and sender_count == 1
 }
 
 // Whether there's a joint in the message's header, or in the `separator` above it.
 pub fn is_in_header(separator: Str, message: [u8]) -> Bool {
   headers = mime.Headers.parse(message)
-  separators.find_missed(concat([separator.trim_prefix("From "), "\n", headers.raw]))
-    .any(missed => not may_be_own_words(missed, separator, headers))
+  found = separators.find_missed(concat([separator.trim_prefix("From "), "\n", headers.raw]))
+  if found.is_empty() { return false }
+
+  usual_form = separators.form_of(separator)
+  sender_count = headers.get_all("from").size
+  not found.all(missed => may_be_own_words(missed, usual_form, sender_count))
 }
 
 fn declares_boundary(text: [u8], boundary: [u8]) -> Bool {

@@ -48,7 +48,7 @@ pub fn form_of(line: Str) -> Form? {
 pub data Missed { before: Text, form: Form, end: Int }
 
 pub fn Missed.is_mid_word(self) -> Bool {
-  @before.bytes.last() is some(byte) and (byte.is_letter() or byte.is_digit() or byte > 127)
+  @before.bytes.last() is some(byte) and (byte.is_letter() or byte.is_digit())
 }
 
 // Whether its line has nothing before it but the > that a mailbox escapes it with.
