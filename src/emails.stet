@@ -126,7 +126,7 @@ fn text_besides(covered: [mime.Part], part: mime.Part) -> Text {
 fn read_body(message: mime.Part, line_above: Str) -> (List<ItemLine>, List<Flaw>) {
   contents = Contents.new(message)
   body = contents.body()
-  attachments = contents.attachments()
+  attachments = contents.attachments(body)
   text = plain_text(body)
   besides = text_besides(body + attachments, message)
   if joints.is_in_body(message, attachments)

@@ -47,9 +47,8 @@ pub fn Contents.new(message: Part) -> Contents {
 
 pub fn Contents.body(self) -> List<Part> { @rest?.body_parts("text/plain") else [] }
 
-// Returns them in order. The reader also counts text whose name is empty, but that's in the body.
-pub fn Contents.attachments(self) -> List<Part> {
-  body = @body()
+// Returns them in order. The reader also counts text whose name is empty, but that's in `body`.
+pub fn Contents.attachments(self, body: [Part]) -> List<Part> {
   others = @rest?.attachments() else []
   files = @files + others.filter(file => not body.any(part => part.start == file.start))
   files.sorted_by(file => file.start)
