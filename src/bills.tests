@@ -1,4 +1,4 @@
-import ./helpers { code, figure }
+import ./helpers/values { code, figure }
 
 const first = figure("A-1", 100)
 const second = figure("A-1", 120, revision: 2, base: 1, surveyor: "bob")

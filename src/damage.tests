@@ -3,7 +3,7 @@ import codec
 import extra/mbox
 import server/scenarios { CommandResult, run_command }
 import ./emails
-import ./helpers { Attempt }
+import ./helpers/values { Attempt }
 import ./main as boq
 
 type Format = plain | base64 | multipart

@@ -1,5 +1,5 @@
 import codec
-import ./helpers { Attempt, figure }
+import ./helpers/values { Attempt, figure }
 
 const item_line = "A-1 2.5 m rev 1 base 0"
 const from_ann = "From: Ann Lee <ann@site.example>\n"

@@ -1,4 +1,4 @@
-import ./helpers { Attempt, code, figure }
+import ./helpers/values { Attempt, code, figure }
 import ./quantities { Quantity, Unit }
 
 const sample = "CONC-010 12.5 m3 rev 2 base 1"

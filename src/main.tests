@@ -1,7 +1,7 @@
 // These tests run the real main on a simulated machine.
 import tasks
 import server/scenarios { CommandResult, run_command, start_command }
-import ./helpers { mail, separator }
+import ./helpers/values { ledger_of, mail, separator }
 
 const site_mailbox: Str = embed "../examples/site.mbox"
 const site_bill: Str = embed "../examples/site.txt"
@@ -558,9 +558,7 @@ test "damaged input doesn't hang or crash the program" (position: u16, new_byte:
   index = Int(position) % input.size
   if new_byte is some(byte) { input[index] = byte } else { input.truncate(index) }
   _ = tasks.isolated(limits: tasks.Limits { cpu: :total(1s), memory: 1 << 28 }, () => {
-    var ledger = Ledger.new()
     messages = mbox.parse(input) catch _ { [] }
-    for at, message in messages { ledger.add(emails.read(message, separator), at + 1) }
-    report.write(ledger).size
+    report.write(ledger_of(messages.map(message => emails.read(message, separator)))).size
   })
 }

@@ -1,5 +1,5 @@
 import tasks
-import ./helpers { code }
+import ./helpers/values { code }
 
 const first_row = "Code,Description,Unit,Rate\n"
 

@@ -1,15 +1,7 @@
 import ./emails { Email }
-import ./helpers { figure }
+import ./helpers/values { email, figure, ledger_of }
 
-fn email(surveyor: Str, text: Str) -> Email {
-  Email { message_id: [], sent: "", surveyor, lines: item_lines.find(text), flaws: [] }
-}
-
-fn report_of(mailbox: [Email]) -> Text {
-  var ledger = Ledger.new()
-  for at, next in mailbox { ledger.add(next, at + 1) }
-  write(ledger)
-}
+fn report_of(mailbox: [Email]) -> Text { write(ledger_of(mailbox)) }
 
 test "an empty bill is one line" {
   expect report_of([]) == "Bill of quantities: 0 items, 0 conflicts, 0 not used\n"
@@ -17,9 +9,9 @@ test "an empty bill is one line" {
 
 test "each trade has its items, their histories and its totals" {
   expect report_of([
-    email("ann", "B-1 4 nr rev 1 base 0\nA-10 1 m rev 1 base 0\nA-9 2 nr rev 1 base 0"),
-    Email { ..email("bob", "A-10 2 m rev 2 base 1\nA-11 0.25 m rev 2 base 0"), sent: "5 Jan 2027" },
-    email("cy", "A-10 30 m rev 5 base 2"),
+    email("B-1 4 nr rev 1 base 0\nA-10 1 m rev 1 base 0\nA-9 2 nr rev 1 base 0", "ann"),
+    Email { ..email("A-10 2 m rev 2 base 1\nA-11 0.25 m rev 2 base 0", "bob"), sent: "5 Jan 2027" },
+    email("A-10 30 m rev 5 base 2", "cy"),
   ]) == """
     Bill of quantities: 4 items, 0 conflicts, 0 not used
 
@@ -41,10 +33,10 @@ test "each trade has its items, their histories and its totals" {
 
 test "a conflict names both surveyors, and any figure that has come since" {
   expect report_of([
-    email("ann", "A-1 1 nr rev 1 base 0"),
-    email("bob", "A-1 2 nr rev 1 base 0\nA-2 3 nr rev 2 base 1"),
-    email("cy", "A-1 4 nr rev 2 base 1"),
-    email("di", "A-1 5 nr rev 2 base 1"),
+    email("A-1 1 nr rev 1 base 0", "ann"),
+    email("A-1 2 nr rev 1 base 0\nA-2 3 nr rev 2 base 1", "bob"),
+    email("A-1 4 nr rev 2 base 1", "cy"),
+    email("A-1 5 nr rev 2 base 1", "di"),
   ])
     .ends_with("""
       Conflicts
@@ -61,9 +53,9 @@ test "a conflict names both surveyors, and any figure that has come since" {
 
 test "whatever isn't used is listed with its reason" {
   expect report_of([
-    email("ann", "A-1\t1 yd rev 1 base 0\nA-1 1 nr rev 0 base 0\n> A-2 1 nr rev 1 base 0\n> A-3 1"),
+    email("A-1\t1 yd rev 1 base 0\nA-1 1 nr rev 0 base 0\n> A-2 1 nr rev 1 base 0\n> A-3 1", "ann"),
     Email {
-      ..email("bob", ""),
+      ..email("", "bob"),
       flaws: [
         :damaged("why"),
         :html_only,
@@ -103,6 +95,6 @@ test "whatever isn't used is listed with its reason" {
 
 test "a sender can't put control characters or lines in the report" {
   text = "A-1 1 nr rev 1 base 0\nA-1 2 nr rev 1 base 0\nA-2 1 \u{1b}[2J"
-  report = report_of([email("\u{1b}[2J\nforged", text)])
+  report = report_of([email(text, "\u{1b}[2J\nforged")])
   expect not report.contains("\u{1b}") and not report.contains("\nforged")
 }

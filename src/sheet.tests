@@ -1,6 +1,6 @@
 // These tests run the real main on a simulated machine, for valuations.
 import server/scenarios { CommandResult, run_command, start_command, write_file }
-import ./helpers { mail, separator }
+import ./helpers/values { mail, separator }
 import ./main as boq
 
 const columns =

@@ -1,5 +1,5 @@
 import ./bills { Figure }
-import ./helpers { figure }
+import ./helpers/values { figure }
 
 fn trades_of(figures: [Figure]) -> List<Trade> {
   var bill = Bill.new()

@@ -1,14 +1,8 @@
-import ./emails { Email }
-import ./item_lines
+import ./helpers/values { email, ledger_of }
 
 // Each text is an email of its own.
 fn valuation_of(texts: [Str], rate_rows: Str, since: Int, kind: Kind = :ordinary) -> Valuation {
-  var ledger = Ledger.new()
-  for at, text in texts {
-    lines = item_lines.find(text)
-    ledger.add(Email { message_id: [], sent: "{at}", surveyor: "ann", lines, flaws: [] }, at + 1)
-  }
-
+  ledger = ledger_of(List.filled_by(texts.size, at => email(texts[at], id: at)))
   value(ledger, rates.read("Code,Description,Unit,Rate\n{rate_rows}"), kind, since, texts.size)
 }
 

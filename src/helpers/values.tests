@@ -1,7 +1,10 @@
 // Short ways for tests to make values.
-import ./bills { Figure, Measurement, Source }
-import ./codes { Code }
-import ./quantities { Quantity, Unit }
+import ../bills { Figure, Measurement, Source }
+import ../codes { Code }
+import ../emails { Email }
+import ../item_lines
+import ../ledgers { Ledger }
+import ../quantities { Quantity, Unit }
 
 pub fn code(word: Str) -> Code { codes.read(word) else panic("that's a code") }
 
@@ -32,6 +35,23 @@ pub fn figure(
     measurement: Measurement { code: code(word), quantity, unit, revision, base },
     source: Source { surveyor, email_number: 1, date: none },
   }
+}
+
+// An email as it is once it's been read. Two that are alike are copies, unless their `id`s differ.
+pub fn email(text: Str, surveyor: Str = "ann", id: Int = 0) -> Email {
+  Email {
+    message_id: concat(["{id}"]),
+    sent: "",
+    surveyor,
+    lines: item_lines.find(text),
+    flaws: [],
+  }
+}
+
+pub fn ledger_of(mailbox: [Email]) -> Ledger {
+  var ledger = Ledger.new()
+  for at, next in mailbox { ledger.add(next, at + 1) }
+  ledger
 }
 
 pub const separator = "From ann Mon Jan  4 09:00:00 2027\n"
