@@ -1,10 +1,10 @@
 // Damages a mailbox file. Whatever is then lost, nothing may be made up or go missing in silence.
 import codec
 import extra/mbox
-import server/scenarios { CommandResult, run_command }
+import server/scenarios { CommandResult }
 import ./emails
+import ./helpers/tool { bill_for }
 import ./helpers/values { Attempt }
-import ./main as boq
 
 type Format = plain | base64 | multipart
 
@@ -71,15 +71,13 @@ fn expect_true_figures(outcome: CommandResult, mailbox: Mailbox) -> Int {
 test "however emails run together, each figure is its sender's, or there's a warning" (
   mailbox: Mailbox,
 ) with scenarios {
-  scenarios.run(boq.main, autostart: false, () => {
-    outcome = run_command("", input: mbox_file(mailbox))
-    count = expect_true_figures(outcome, mailbox)
-    expect outcome.exit_code == if count == mailbox.size { 0 } else { 1 }
-    if mailbox[1..].all(email => email.joint == :whole) { expect count == mailbox.size }
+  outcome = bill_for(mbox_file(mailbox))
+  count = expect_true_figures(outcome, mailbox)
+  expect outcome.exit_code == if count == mailbox.size { 0 } else { 1 }
+  if mailbox[1..].all(email => email.joint == :whole) { expect count == mailbox.size }
 
-    // A quoted line isn't listed if it's been seen before, so that's no warning to rely on.
-    expect not outcome.stdout.contains("quoted or forwarded")
-  })
+  // A quoted line isn't listed if it's been seen before, so that's no warning to rely on.
+  expect not outcome.stdout.contains("quoted or forwarded")
 }
 
 test "if a mailbox is cut in the middle of an email's line, just that email is left out" (
@@ -93,11 +91,9 @@ test "if a mailbox is cut in the middle of an email's line, just that email is l
   last_line = kept.cut_last('\n').1 else kept
   if last_line.starts_with("From ") or "From ".starts_with(last_line) { return }
 
-  scenarios.run(boq.main, autostart: false, () => {
-    outcome = run_command("", input: kept)
-    expect outcome.exit_code == 1
-    expect expect_true_figures(outcome, mailbox) == kept.count("From s") - 1
-  })
+  outcome = bill_for(kept)
+  expect outcome.exit_code == 1
+  expect expect_true_figures(outcome, mailbox) == kept.count("From s") - 1
 }
 
 // Each kind of separator that the mbox reader knows.
@@ -168,11 +164,9 @@ test "an email that's cut twice, with other mail added each time, is listed twic
 ) with scenarios {
   kept = delivered(separator, first, 0).first_bytes(each(110, 190)).trim_end()
   file = kept + delivered(separator, :nothing, 1) + kept + delivered(separator, second, 2)
-  scenarios.run(boq.main, autostart: false, () => {
-    outcome = run_command("", input: file)
-    expect outcome.stdout.lines().first() == "Bill of quantities: 0 items, 0 conflicts, 2 not used"
-    expect run_command("", input: file.repeat(2)) == outcome
-  })
+  outcome = bill_for(file)
+  expect outcome.stdout.lines().first() == "Bill of quantities: 0 items, 0 conflicts, 2 not used"
+  expect bill_for(file.repeat(2)) == outcome
 }
 
 test "an email with no From field isn't taken for the rest of one that was cut" {
@@ -254,11 +248,9 @@ test "each figure on a line that begins with From is warned of once" (
     file += line.email(at).replace("\n", if has_cr { "\r\n" } else { "\n" })
   }
 
-  scenarios.run(boq.main, autostart: false, () => {
-    outcome = run_command("", input: file)
-    expect outcome.stdout.lines().first()
-      == "Bill of quantities: 0 items, 0 conflicts, {lines.size} not used"
-    expect outcome.exit_code == 1
-    expect run_command("", input: file.repeat(2)) == outcome
-  })
+  outcome = bill_for(file)
+  expect outcome.stdout.lines().first()
+    == "Bill of quantities: 0 items, 0 conflicts, {lines.size} not used"
+  expect outcome.exit_code == 1
+  expect bill_for(file.repeat(2)) == outcome
 }

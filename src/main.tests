@@ -1,43 +1,32 @@
 // These tests run the real main on a simulated machine.
 import tasks
-import server/scenarios { CommandResult, run_command, start_command }
+import server/scenarios { CommandResult, start_command }
+import ./helpers/tool { bill_for, on_machine, run }
 import ./helpers/values { ledger_of, mail, separator }
 
 const site_mailbox: Str = embed "../examples/site.mbox"
 const site_bill: Str = embed "../examples/site.txt"
 
-fn with_tool(scene: fn()) {
-  scenarios.run(main, autostart: false, files: [("site.mbox", site_mailbox)], scene)
-}
-
 test "the example, from a file or from standard input" with scenarios {
-  with_tool(() => {
-    expect run_command("site.mbox") == CommandResult { stdout: site_bill }
-    expect run_command("", input: site_mailbox) == CommandResult { stdout: site_bill }
-    expect run_command("-", input: site_mailbox) == CommandResult { stdout: site_bill }
-  })
+  expect run("site.mbox", mailbox: site_mailbox) == CommandResult { stdout: site_bill }
+  expect bill_for(site_mailbox) == CommandResult { stdout: site_bill }
+  expect run("-", input: site_mailbox) == CommandResult { stdout: site_bill }
 }
 
 test "the bill is the same if the emails are there twice, or have CR LF" with scenarios {
   input = each(site_mailbox.repeat(2), site_mailbox.replace("\n", "\r\n"))
-  with_tool(() => {
-    expect run_command("", input: input) == CommandResult { stdout: site_bill }
-  })
+  expect bill_for(input) == CommandResult { stdout: site_bill }
 }
 
 test "a mail program's own data isn't counted as an email" with scenarios {
   input = "{separator}X-IMAP: 1799000000 0000000003\n\nInternal data.\n\n{site_mailbox}"
-  with_tool(() => {
-    expect run_command("", input: input) == CommandResult { stdout: site_bill }
-  })
+  expect bill_for(input) == CommandResult { stdout: site_bill }
 }
 
 test "an email that's marked as such data is still used" with scenarios {
   field = each("Subject: First measure", "Subject: Slab and doors")
   input = site_mailbox.replace(field, "X-IMAP: 1799000000 0000000003\n{field}")
-  with_tool(() => {
-    expect run_command("", input: input) == CommandResult { stdout: site_bill }
-  })
+  expect bill_for(input) == CommandResult { stdout: site_bill }
 }
 
 test "a reply that repeats a figure with no > before it causes no conflict" with scenarios {
@@ -47,40 +36,34 @@ test "a reply that repeats a figure with no > before it causes no conflict" with
   )
 
   reply = "{separator}From: di\n\nThanks.\n\n{heading}\n\nCONC-020 4.25 m3 rev 1 base 0\n"
-  with_tool(() => {
-    expect run_command("", input: site_mailbox + reply) == CommandResult { stdout: site_bill }
-  })
+  expect bill_for(site_mailbox + reply) == CommandResult { stdout: site_bill }
 }
 
 test "an email whose Content-Length covers the next one doesn't get its figures" with scenarios {
   body = "Hello.\n\n{separator}From: bob\n\nB-1 1 nr rev 1 base 0\n"
-  with_tool(() => {
-    outcome = run_command("", input: "{separator}From: ann\nContent-Length: {body.size}\n\n{body}")
-    expect outcome.stdout == """
-      Bill of quantities: 0 items, 0 conflicts, 1 not used
+  outcome = bill_for("{separator}From: ann\nContent-Length: {body.size}\n\n{body}")
+  expect outcome.stdout == """
+    Bill of quantities: 0 items, 0 conflicts, 1 not used
 
-      Not used
-        The whole email, from ann (email 1)
-          Reason: it can't be read: another email begins inside it.
+    Not used
+      The whole email, from ann (email 1)
+        Reason: it can't be read: another email begins inside it.
 
-      """
-    expect outcome.exit_code == 1
-  })
+    """
+  expect outcome.exit_code == 1
 }
 
 test "a mailbox that's cut short in the middle of a number doesn't revise the item" with scenarios {
   whole = "{site_mailbox}{separator}From: di\n\nCONC-020 9 m3 rev 13 base 12\n"
-  with_tool(() => {
-    outcome = run_command("", input: whole.trim_suffix("2\n"))
-    expect outcome.stdout == site_bill.replace("0 not used", "1 not used") + """
+  outcome = bill_for(whole.trim_suffix("2\n"))
+  expect outcome.stdout == site_bill.replace("0 not used", "1 not used") + """
 
-      Not used
-        The whole email, from di (email 4)
-          Reason: it can't be read: the mailbox ends in the middle of a line.
+    Not used
+      The whole email, from di (email 4)
+        Reason: it can't be read: the mailbox ends in the middle of a line.
 
-      """
-    expect outcome.exit_code == 1
-  })
+    """
+  expect outcome.exit_code == 1
 }
 
 const first_line = "CONC-010 12.5 m3 rev 1 base 0"
@@ -94,50 +77,44 @@ const first_figure = """
 
 test "a line of text that's taken for the start of an email is listed" with scenarios {
   input = mail("ann", 4, first_line) + mail("bob", 5, "Morning.\n\n{lost_line}\n\nThanks")
-  with_tool(() => {
-    outcome = run_command("", input: input)
-    expect outcome.stdout == """
-      Bill of quantities: 1 item, 0 conflicts, 1 not used
+  outcome = bill_for(input)
+  expect outcome.stdout == """
+    Bill of quantities: 1 item, 0 conflicts, 1 not used
 
-      {first_figure}
+    {first_figure}
 
-      Not used
-        The whole email, from unknown sender (email 3)
-          Reason: its From field should have one address.
+    Not used
+      The whole email, from unknown sender (email 3)
+        Reason: its From field should have one address.
 
-      """
-    expect outcome.exit_code == 1
-  })
+    """
+  expect outcome.exit_code == 1
 }
 
 test "two such lines are both listed, though the same words follow each" with scenarios {
   other_line = "From 10:30 on 4 Jan 2027 CONC-020 4 m3 rev 1 base 0"
   input = mail("bob", 5, "{lost_line}\n\nThanks") + mail("bob", 6, "{other_line}\n\nThanks")
-  with_tool(() => {
-    expect run_command("", input: input).stdout == """
-      Bill of quantities: 0 items, 0 conflicts, 2 not used
+  expect bill_for(input).stdout == """
+    Bill of quantities: 0 items, 0 conflicts, 2 not used
 
-      Not used
-        The whole email, from unknown sender (email 2)
-          Reason: its From field should have one address.
-        The whole email, from unknown sender (email 4)
-          Reason: its From field should have one address.
+    Not used
+      The whole email, from unknown sender (email 2)
+        Reason: its From field should have one address.
+      The whole email, from unknown sender (email 4)
+        Reason: its From field should have one address.
 
-      """
-  })
+    """
 }
 
 test "such a line's figure is listed if the next line passes for a From field" with scenarios {
-  with_tool(() => {
-    expect run_command("", input: mail("bob", 5, "{lost_line}\nFrom: A\nTo: C")).stdout == """
-      Bill of quantities: 0 items, 0 conflicts, 1 not used
+  expect bill_for(mail("bob", 5, "{lost_line}\nFrom: A\nTo: C")).stdout == """
+    Bill of quantities: 0 items, 0 conflicts, 1 not used
 
-      Not used
-        CONC-010 13.000 m3 rev 2 base 1, from A (email 2)
-          Reason: it isn't in the email's plain text.
+    Not used
+      CONC-010 13.000 m3 rev 2 base 1, from A (email 2)
+        Reason: it isn't in the email's plain text.
 
-      """
-  })
+    """
 }
 
 const second_figure = """
@@ -153,20 +130,18 @@ test "a figure in the Trash doesn't get in the way of the right one" with scenar
   input = mail("ann", 4, first_line)
     + mail("bob", 5, "CONC-010 130 m3 rev 2 base 1", labels("Trash,Opened"))
     + mail("bob", 6, "CONC-010 13 m3 rev 2 base 1", labels("Inbox"))
-  with_tool(() => {
-    outcome = run_command("", input: input)
-    expect outcome.stdout == """
-      Bill of quantities: 1 item, 0 conflicts, 1 not used
+  outcome = bill_for(input)
+  expect outcome.stdout == """
+    Bill of quantities: 1 item, 0 conflicts, 1 not used
 
-      {second_figure}
+    {second_figure}
 
-      Not used
-        The whole email, from bob@site.example (email 2, 2027-01-05)
-          Reason: it's marked as deleted.
+    Not used
+      The whole email, from bob@site.example (email 2, 2027-01-05)
+        Reason: it's marked as deleted.
 
-      """
-    expect outcome.exit_code == 1
-  })
+    """
+  expect outcome.exit_code == 1
 }
 
 test "a marked email is listed with the first reason that fits" with scenarios {
@@ -175,37 +150,33 @@ test "a marked email is listed with the first reason that fits" with scenarios {
     + mail("qs", 6, "CONC-020 4 m3 rev 1 base 0", "X-Status: T\n")
     + mail("cy", 7, "CONC-010 15 m3 rev 1 base 0", labels("Draft, SPAM"))
     + mail("cy", 8, "CONC-010 16 m3 rev 2 base 1", labels("Spam,bin"))
-  with_tool(() => {
-    outcome = run_command("", input: input)
-    expect outcome.stdout == """
-      Bill of quantities: 1 item, 0 conflicts, 4 not used
+  outcome = bill_for(input)
+  expect outcome.stdout == """
+    Bill of quantities: 1 item, 0 conflicts, 4 not used
 
-      {first_figure}
+    {first_figure}
 
-      Not used
-        The whole email, from qs@site.example (email 2, 2027-01-05)
-          Reason: it's marked as a draft.
-        The whole email, from qs@site.example (email 3, 2027-01-06)
-          Reason: it's marked as a draft.
-        The whole email, from cy@site.example (email 4, 2027-01-07)
-          Reason: it's marked as spam.
-        The whole email, from cy@site.example (email 5, 2027-01-08)
-          Reason: it's marked as deleted.
+    Not used
+      The whole email, from qs@site.example (email 2, 2027-01-05)
+        Reason: it's marked as a draft.
+      The whole email, from qs@site.example (email 3, 2027-01-06)
+        Reason: it's marked as a draft.
+      The whole email, from cy@site.example (email 4, 2027-01-07)
+        Reason: it's marked as spam.
+      The whole email, from cy@site.example (email 5, 2027-01-08)
+        Reason: it's marked as deleted.
 
-      """
-    expect outcome.exit_code == 1
-  })
+    """
+  expect outcome.exit_code == 1
 }
 
 test "spam with no item lines keeps its number, and other labels aren't marks" with scenarios {
   input = mail("ann", 4, first_line)
     + mail("cy", 5, "Cheap scaffolding for hire.", labels("Spam"))
     + mail("bob", 6, "CONC-010 13 m3 rev 2 base 1", labels("Inbox,Site/Trash,Bin store"))
-  with_tool(() => {
-    expect run_command("", input: input) == CommandResult {
-      stdout: "Bill of quantities: 1 item, 0 conflicts, 0 not used\n\n{second_figure}\n",
-    }
-  })
+  expect bill_for(input) == CommandResult {
+    stdout: "Bill of quantities: 1 item, 0 conflicts, 0 not used\n\n{second_figure}\n",
+  }
 }
 
 test "a marked copy of an email that was used is passed over" with scenarios {
@@ -214,11 +185,8 @@ test "a marked copy of an email that was used is passed over" with scenarios {
     + mail("ann", 4, first_line, labels("Trash"))
     + mail("bob", 5, "CONC-010 13 m3 rev 2 base 1")
   trade = second_figure.replace("email 3, 2027-01-06", "email 4, 2027-01-05")
-  with_tool(() => {
-    expect run_command("", input: input) == CommandResult {
-      stdout: "Bill of quantities: 1 item, 0 conflicts, 0 not used\n\n{trade}\n",
-    }
-  })
+  expect bill_for(input)
+    == CommandResult { stdout: "Bill of quantities: 1 item, 0 conflicts, 0 not used\n\n{trade}\n" }
 }
 
 test "if a marked copy comes first, it's listed, and the first unmarked one is used"
@@ -226,102 +194,87 @@ test "if a marked copy comes first, it's listed, and the first unmarked one is u
   input = mail("ann", 4, first_line, labels("Spam"))
     + mail("ann", 4, first_line, labels("Trash"))
     + mail("ann", 4, first_line).repeat(2)
-  with_tool(() => {
-    outcome = run_command("", input: input)
-    expect outcome.stdout == """
-      Bill of quantities: 1 item, 0 conflicts, 1 not used
+  outcome = bill_for(input)
+  expect outcome.stdout == """
+    Bill of quantities: 1 item, 0 conflicts, 1 not used
 
-      {first_figure.replace("email 1", "email 3")}
+    {first_figure.replace("email 1", "email 3")}
 
-      Not used
-        The whole email, from ann@site.example (email 1, 2027-01-04)
-          Reason: it's marked as spam.
+    Not used
+      The whole email, from ann@site.example (email 1, 2027-01-04)
+        Reason: it's marked as spam.
 
-      """
-    expect outcome.exit_code == 1
-  })
+    """
+  expect outcome.exit_code == 1
 }
 
 test "a marked email with other item lines isn't a copy" with scenarios {
   input =
     mail("ann", 4, first_line) + mail("ann", 4, "CONC-010 12.6 m3 rev 1 base 0", labels("Trash"))
-  with_tool(() => {
-    outcome = run_command("", input: input)
-    expect outcome.stdout == """
-      Bill of quantities: 1 item, 0 conflicts, 1 not used
+  outcome = bill_for(input)
+  expect outcome.stdout == """
+    Bill of quantities: 1 item, 0 conflicts, 1 not used
 
-      {first_figure}
+    {first_figure}
 
-      Not used
-        The whole email, from ann@site.example (email 2, 2027-01-04)
-          Reason: it's marked as deleted.
+    Not used
+      The whole email, from ann@site.example (email 2, 2027-01-04)
+        Reason: it's marked as deleted.
 
-      """
-    expect outcome.exit_code == 1
-  })
+    """
+  expect outcome.exit_code == 1
 }
 
 test "an empty mailbox gives an empty bill" with scenarios {
-  with_tool(() => {
-    expect run_command("")
-      == CommandResult { stdout: "Bill of quantities: 0 items, 0 conflicts, 0 not used\n" }
-  })
+  expect bill_for("")
+    == CommandResult { stdout: "Bill of quantities: 0 items, 0 conflicts, 0 not used\n" }
 }
 
 test "a line that isn't used gives 1, and the rest of the bill" with scenarios {
-  with_tool(() => {
-    expect run_command(
-      "",
-      input: "{separator}From: ann\n\nA-1 1,5 m rev 1 base 0\nA-2 3 nr rev 1 base 0\n",
-    )
-      == CommandResult {
-        exit_code: 1,
-        stdout: """
-          Bill of quantities: 1 item, 0 conflicts, 1 not used
+  expect bill_for("{separator}From: ann\n\nA-1 1,5 m rev 1 base 0\nA-2 3 nr rev 1 base 0\n")
+    == CommandResult {
+      exit_code: 1,
+      stdout: """
+        Bill of quantities: 1 item, 0 conflicts, 1 not used
 
-          Trade A
-            A-2    3  nr  rev 1, from ann (email 1)
-            Total  3  nr
+        Trade A
+          A-2    3  nr  rev 1, from ann (email 1)
+          Total  3  nr
 
-          Not used
-            A-1 1,5 m rev 1 base 0, from ann (email 1)
-              Reason: the quantity should be digits with at most one point, as in 1250.5.
+        Not used
+          A-1 1,5 m rev 1 base 0, from ann (email 1)
+            Reason: the quantity should be digits with at most one point, as in 1250.5.
 
-          """,
-        stderr: "boq: some figures may be missing: see \"Not used\" at the end of the bill\n",
-      }
-  })
+        """,
+      stderr: "boq: some figures may be missing: see \"Not used\" at the end of the bill\n",
+    }
 }
 
 test "a table that comes with a cell on each line is listed, and gives 1" with scenarios {
-  with_tool(() => {
-    outcome = run_command("", input: "{separator}From: ann\n\nA-1\n\n12.5 m3\n\nrev 1\n\nbase 0\n")
-    expect outcome.stdout == """
-      Bill of quantities: 0 items, 0 conflicts, 1 not used
+  outcome = bill_for("{separator}From: ann\n\nA-1\n\n12.5 m3\n\nrev 1\n\nbase 0\n")
+  expect outcome.stdout == """
+    Bill of quantities: 0 items, 0 conflicts, 1 not used
 
-      Not used
-        A-1 12.5 m3 rev 1 base 0, from ann (email 1)
-          Reason: it should all be on one line.
+    Not used
+      A-1 12.5 m3 rev 1 base 0, from ann (email 1)
+        Reason: it should all be on one line.
 
-      """
-    expect outcome.exit_code == 1
-  })
+    """
+  expect outcome.exit_code == 1
 }
 
 test "a figure in the subject is listed, even with a full stop or a mistake" with scenarios {
   subject = each("A-1 12.5 m3 rev 1 base 0.", "A-1 12,5 m3 rev 1 base 0")
-  with_tool(() => {
-    outcome = run_command("", input: "{separator}From: ann\nSubject: {subject}\n\nThanks\n")
-    expect outcome.stdout == """
-      Bill of quantities: 0 items, 0 conflicts, 1 not used
+  outcome = bill_for("{separator}From: ann\nSubject: {subject}\n\nThanks\n")
+  expect outcome.stdout == """
+    Bill of quantities: 0 items, 0 conflicts, 1 not used
 
-      Not used
-        {subject}, from ann (email 1)
-          Reason: it isn't in the email's plain text.
+    Not used
+      {subject}, from ann (email 1)
+        Reason: it isn't in the email's plain text.
 
-      """
-    expect outcome.exit_code == 1
-  })
+    """
+  expect outcome.exit_code == 1
 }
 
 test "a spreadsheet beside an item line is listed, and gives 1" with scenarios {
@@ -341,24 +294,22 @@ test "a spreadsheet beside an item line is listed, and gives 1" with scenarios {
 
     """
 
-  with_tool(() => {
-    expect run_command("", input: separator + message) == CommandResult {
-      exit_code: 1,
-      stdout: """
-        Bill of quantities: 1 item, 0 conflicts, 1 not used
+  expect bill_for(separator + message) == CommandResult {
+    exit_code: 1,
+    stdout: """
+      Bill of quantities: 1 item, 0 conflicts, 1 not used
 
-        Trade A
-          A-1    3  nr  rev 1, from ann (email 1)
-          Total  3  nr
+      Trade A
+        A-1    3  nr  rev 1, from ann (email 1)
+        Total  3  nr
 
-        Not used
-          The attachment rest.xls, from ann (email 1)
-            Reason: attachments aren't read.
+      Not used
+        The attachment rest.xls, from ann (email 1)
+          Reason: attachments aren't read.
 
-        """,
-      stderr: "boq: some figures may be missing: see \"Not used\" at the end of the bill\n",
-    }
-  })
+      """,
+    stderr: "boq: some figures may be missing: see \"Not used\" at the end of the bill\n",
+  }
 }
 
 const mixed = "Content-Type: multipart/mixed; boundary=b\n"
@@ -384,18 +335,16 @@ test "a file that's attached above the text is listed, and the text is billed" w
     --b--
     """
 
-  with_tool(() => {
-    outcome = run_command("", input: mail("ann", 4, first_line) + mail("bob", 5, parts, mixed))
-    expect outcome.stdout == """
-      Bill of quantities: 1 item, 0 conflicts, 1 not used
+  outcome = bill_for(mail("ann", 4, first_line) + mail("bob", 5, parts, mixed))
+  expect outcome.stdout == """
+    Bill of quantities: 1 item, 0 conflicts, 1 not used
 
-      {second_figure.replace("email 3, 2027-01-06", "email 2, 2027-01-05")}
+    {second_figure.replace("email 3, 2027-01-06", "email 2, 2027-01-05")}
 
-      {trial_is_listed}
+    {trial_is_listed}
 
-      """
-    expect outcome.exit_code == 1
-  })
+    """
+  expect outcome.exit_code == 1
 }
 
 test "a part that comes alone is billed only if it has no file name" with scenarios {
@@ -404,21 +353,19 @@ test "a part that comes alone is billed only if it has no file name" with scenar
   input = mail("ann", 4, first_line)
     + mail("bob", 5, "--b\n{named}\n--b--", mixed)
     + mail("cy", 6, "--b\n{unnamed}\n--b--", mixed)
-  with_tool(() => {
-    outcome = run_command("", input: input)
-    expect outcome.stdout == """
-      Bill of quantities: 2 items, 0 conflicts, 1 not used
+  outcome = bill_for(input)
+  expect outcome.stdout == """
+    Bill of quantities: 2 items, 0 conflicts, 1 not used
 
-      Trade CONC
-        CONC-010  12.500  m3  rev 1, from ann@site.example (email 1, 2027-01-04)
-        CONC-020   4.000  m3  rev 1, from cy@site.example (email 3, 2027-01-06)
-        Total     16.500  m3
+    Trade CONC
+      CONC-010  12.500  m3  rev 1, from ann@site.example (email 1, 2027-01-04)
+      CONC-020   4.000  m3  rev 1, from cy@site.example (email 3, 2027-01-06)
+      Total     16.500  m3
 
-      {trial_is_listed}
+    {trial_is_listed}
 
-      """
-    expect outcome.exit_code == 1
-  })
+    """
+  expect outcome.exit_code == 1
 }
 
 test "a surveyor's own line is used below words that only begin like a heading" with scenarios {
@@ -434,26 +381,24 @@ test "a surveyor's own line is used below words that only begin like a heading" 
       CONC-020 4 m3 rev 1 base 0
       """)
 
-  with_tool(() => {
-    expect run_command("", input: input) == CommandResult {
-      stdout: """
-        Bill of quantities: 2 items, 1 conflict, 0 not used
+  expect bill_for(input) == CommandResult {
+    stdout: """
+      Bill of quantities: 2 items, 1 conflict, 0 not used
 
-        Trade CONC
-          CONC-010  13.000  m3  rev 2, from bob@site.example (email 3, 2027-01-06)
-                                was 12.500 m3 at rev 1, from ann@site.example (email 2, 2027-01-05)
-          CONC-020   4.500  m3  rev 2, from cy@site.example (email 4, 2027-01-07)
-                                was 4.000 m3 at rev 1, from ann@site.example (email 2, 2027-01-05)
-          Total     17.500  m3
+      Trade CONC
+        CONC-010  13.000  m3  rev 2, from bob@site.example (email 3, 2027-01-06)
+                              was 12.500 m3 at rev 1, from ann@site.example (email 2, 2027-01-05)
+        CONC-020   4.500  m3  rev 2, from cy@site.example (email 4, 2027-01-07)
+                              was 4.000 m3 at rev 1, from ann@site.example (email 2, 2027-01-05)
+        Total     17.500  m3
 
-        Conflicts
-          CONC-010 13.000 m3 rev 2 base 1, from bob@site.example (email 1, 2027-01-04)
-            The item had no figure yet, so only base 0 would have matched.
-            The figure now is 13.000 m3 at rev 2, from bob@site.example (email 3, 2027-01-06).
+      Conflicts
+        CONC-010 13.000 m3 rev 2 base 1, from bob@site.example (email 1, 2027-01-04)
+          The item had no figure yet, so only base 0 would have matched.
+          The figure now is 13.000 m3 at rev 2, from bob@site.example (email 3, 2027-01-06).
 
-        """,
-    }
-  })
+      """,
+  }
 }
 
 test "a quote of an earlier line isn't listed for having U+FEFF before it" with scenarios {
@@ -462,11 +407,9 @@ test "a quote of an earlier line isn't listed for having U+FEFF before it" with 
   input = mail("ann", 4, first_line)
     + mail("bob", 5, "Agreed.\n\n> {heading}\n>\n> =EF=BB=BF{first_line}", encoded)
     + mail("cy", 6, "Me too.\n\n> Agreed.\n>\n>> =EF=BB=BF{first_line}", encoded)
-  with_tool(() => {
-    expect run_command("", input: input) == CommandResult {
-      stdout: "Bill of quantities: 1 item, 0 conflicts, 0 not used\n\n{first_figure}\n",
-    }
-  })
+  expect bill_for(input) == CommandResult {
+    stdout: "Bill of quantities: 1 item, 0 conflicts, 0 not used\n\n{first_figure}\n",
+  }
 }
 
 test "--until leaves out later mail, whatever its date" with scenarios {
@@ -479,73 +422,58 @@ test "--until leaves out later mail, whatever its date" with scenarios {
       "CONC-010 13 m3 rev 2 base 1\nJOIN-100 2.5 nr rev 1 base 0\nDRN-1 4 m rev 1 base 0",
     )
 
-  with_tool(() => {
-    expect run_command("--until 1", input: input) == CommandResult {
-      stdout: """
-        Bill of quantities: 1 item, 0 conflicts, 0 not used
+  expect run("--until 1", input: input) == CommandResult {
+    stdout: """
+      Bill of quantities: 1 item, 0 conflicts, 0 not used
 
-        Trade CONC
-          CONC-010  12.500  m3  rev 1, from ann@site.example (email 1, 2027-01-20)
-          Total     12.500  m3
+      Trade CONC
+        CONC-010  12.500  m3  rev 1, from ann@site.example (email 1, 2027-01-20)
+        Total     12.500  m3
 
-        """,
-    }
-  })
+      """,
+  }
 }
 
 test "--until counts copies, and not a mail program's own data" with scenarios {
   input = "{separator}X-IMAP: 1799000000 0000000003\n\nInternal data.\n\n{site_mailbox.repeat(2)}"
-  with_tool(() => {
-    expect run_command("--until {each(3, 6)}", input: input) == CommandResult { stdout: site_bill }
-    expect run_command("--until 7", input: input) == CommandResult {
-      exit_code: 2,
-      stderr: "boq: --until is above the mailbox's count of emails, which is 6\n",
-    }
-  })
+  expect run("--until {each(3, 6)}", input: input) == CommandResult { stdout: site_bill }
+  expect run("--until 7", input: input) == CommandResult {
+    exit_code: 2,
+    stderr: "boq: --until is above the mailbox's count of emails, which is 6\n",
+  }
 }
 
 test "--until 0 gives an empty bill, so long as the file is a mailbox" with scenarios {
-  with_tool(() => {
-    expect run_command("--until 0", input: each("", site_mailbox))
-      == CommandResult { stdout: "Bill of quantities: 0 items, 0 conflicts, 0 not used\n" }
-    expect run_command("--until 0", input: "Hello.\n").exit_code == 2
-  })
+  expect run("--until 0", input: each("", site_mailbox))
+    == CommandResult { stdout: "Bill of quantities: 0 items, 0 conflicts, 0 not used\n" }
+  expect run("--until 0", input: "Hello.\n").exit_code == 2
 }
 
 test "a cut-off that isn't an email's number gives 2, and no bill" with scenarios {
   cut_off = each("-1", "4", "1.5", "1.0", "x", "''", "99999999999999999999")
-  with_tool(() => {
-    outcome = run_command("--until {cut_off} site.mbox")
-    expect outcome.exit_code == 2 and outcome.stdout == "" and outcome.stderr.contains("--until")
-  })
+  outcome = run("--until {cut_off} site.mbox", mailbox: site_mailbox)
+  expect outcome.exit_code == 2 and outcome.stdout == "" and outcome.stderr.contains("--until")
 }
 
 test "a mailbox that can't be read gives 2, and no bill" with scenarios {
-  with_tool(() => {
-    expect run_command("x")
-      == CommandResult { exit_code: 2, stderr: "boq: \"x\": no such file or folder\n" }
-    expect run_command("", input: "A-1 1 m rev 1 base 0\n") == CommandResult {
-      exit_code: 2,
-      stderr: "boq: the file isn't an mbox, because it doesn't begin with a From line that ends in LF or CR LF\n",
-    }
-  })
+  expect run("x") == CommandResult { exit_code: 2, stderr: "boq: \"x\": no such file or folder\n" }
+  expect bill_for("A-1 1 m rev 1 base 0\n") == CommandResult {
+    exit_code: 2,
+    stderr: "boq: the file isn't an mbox, because it doesn't begin with a From line that ends in LF or CR LF\n",
+  }
 }
 
 test "a wrong command line gives 2, and no bill" with scenarios {
-  with_tool(() => {
-    outcome = run_command(each("--nonsense", "site.mbox site.mbox"))
-    expect outcome.exit_code == 2 and outcome.stdout == ""
-  })
+  outcome = run(each("--nonsense", "site.mbox site.mbox"), mailbox: site_mailbox)
+  expect outcome.exit_code == 2 and outcome.stdout == ""
 }
 
 test "--help shows an item line" with scenarios {
-  with_tool(() => {
-    expect run_command("--help").stdout.contains("CONC-010 12.5 m3 rev 2 base 1")
-  })
+  expect run("--help").stdout.contains("CONC-010 12.5 m3 rev 2 base 1")
 }
 
 test "a reader that goes away gives 3" with scenarios {
-  with_tool(() => {
+  on_machine(site_mailbox, "", () => {
     process = start_command("site.mbox")
     process.close_output()
     expect process.wait_for_exit(1m) == 3
