@@ -1,7 +1,7 @@
 // Compares the whole program with a plain model of the spec, which calls none of its code.
 import random
-import server/scenarios { run_command }
-import ./main as boq
+import server/scenarios
+import ./helpers/tool { bill_for, run, valuation_for }
 
 // Few values, so that revisions often meet.
 type Surveyor = ann | bob
@@ -251,14 +251,12 @@ test "the report matches the model, for a mailbox and for two copies of it" (dra
     with scenarios {
   mailbox = store(each(drawn, all_in_use(drawn)))
   (lines, exit_code) = expected(mailbox)
-  scenarios.run(boq.main, autostart: false, () => {
-    once = run_command("", input: mbox_file(mailbox))
-    printed =
-      once.stdout.lines().filter(line => line != "").map(line => line.words().list().join(" "))
-    expect printed == lines
-    expect once.exit_code == exit_code
-    expect run_command("", input: mbox_file(mailbox).repeat(2)) == once
-  })
+  once = bill_for(mbox_file(mailbox))
+  printed =
+    once.stdout.lines().filter(line => line != "").map(line => line.words().list().join(" "))
+  expect printed == lines
+  expect once.exit_code == exit_code
+  expect bill_for(mbox_file(mailbox).repeat(2)) == once
 }
 
 test "marked copies at the end of the mailbox change nothing" (
@@ -269,20 +267,15 @@ test "marked copies at the end of the mailbox change nothing" (
   mailbox = store(drawn)
   marked = mailbox.map(stored => Stored { ..stored, mark })
   id_field = if has_ids { "Message-ID" } else { "X-Other" }
-  scenarios.run(boq.main, autostart: false, () => {
-    expect run_command("", input: mbox_file(mailbox + marked).replace("Message-ID", id_field))
-      == run_command("", input: mbox_file(mailbox).replace("Message-ID", id_field))
-  })
+  expect bill_for(mbox_file(mailbox + marked).replace("Message-ID", id_field))
+    == bill_for(mbox_file(mailbox).replace("Message-ID", id_field))
 }
 
 test "--until gives the report on a mailbox that ends there" (drawn: Mailbox, pick: u8)
     with scenarios {
   mailbox = store(drawn)
   until = Int(pick) % (mailbox.size + 1)
-  scenarios.run(boq.main, autostart: false, () => {
-    expect run_command("--until {until}", input: mbox_file(mailbox))
-      == run_command("", input: mbox_file(mailbox[..until]))
-  })
+  expect run("--until {until}", input: mbox_file(mailbox)) == bill_for(mbox_file(mailbox[..until]))
 }
 
 // Drawn mailboxes are mostly short, and seldom revise an item. This one has eight emails, and half
@@ -438,10 +431,6 @@ fn expected_valuation(
 
 fn below_first_line(text: Str) -> Str? { text.cut('\n').1 }
 
-fn with_rates(rates: Rates, scene: fn()) {
-  scenarios.run(boq.main, autostart: false, files: [("r", rates.file())], scene)
-}
-
 test "a valuation matches the model, whatever mail comes after --until" (
   drawn: Mailbox,
   seed: u64,
@@ -453,12 +442,10 @@ test "a valuation matches the model, whatever mail comes after --until" (
   since = Int(picks.1) % (until + 1)
   kind = each(Kind.all)
   (rows_text, exit_code) = expected_valuation(mailbox, rates, kind, since, until)
-  with_rates(rates, () => {
-    options = "--rates r --since {since} --until {until}{kind.option}"
-    at_the_time = run_command(options, input: mbox_file(mailbox[..until]))
-    expect below_first_line(at_the_time.stdout) == rows_text and at_the_time.exit_code == exit_code
-    expect run_command(options, input: mbox_file(mailbox)) == at_the_time
-  })
+  options = "--since {since} --until {until}{kind.option}"
+  at_the_time = valuation_for(options, mbox_file(mailbox[..until]), rates.file())
+  expect below_first_line(at_the_time.stdout) == rows_text and at_the_time.exit_code == exit_code
+  expect valuation_for(options, mbox_file(mailbox), rates.file()) == at_the_time
 }
 
 test "with no cut-offs, it matches the model whatever copies are at the end" (
@@ -470,12 +457,9 @@ test "with no cut-offs, it matches the model whatever copies are at the end" (
   marked = mailbox.map(stored => Stored { ..stored, mark })
   kind = each(Kind.all)
   (rows_text, exit_code) = expected_valuation(mailbox, rates, kind, 0, apply(mailbox).last_email)
-  with_rates(rates, () => {
-    options = "--rates r{kind.option}"
-    once = run_command(options, input: mbox_file(mailbox))
-    expect below_first_line(once.stdout) == rows_text and once.exit_code == exit_code
-    expect run_command(options, input: mbox_file(mailbox + marked + mailbox)) == once
-  })
+  once = valuation_for(kind.option, mbox_file(mailbox), rates.file())
+  expect below_first_line(once.stdout) == rows_text and once.exit_code == exit_code
+  expect valuation_for(kind.option, mbox_file(mailbox + marked + mailbox), rates.file()) == once
 }
 
 // Adds a column's pennies to `sums`, by the code or the total that begins each row.
@@ -497,15 +481,13 @@ test "the printed changes of back-to-back valuations add up to the last one's am
   kind = each(Kind.all)
   cut_offs =
     [0, Int(picks.0) % (mailbox.size + 1), Int(picks.1) % (mailbox.size + 1), mailbox.size].sorted()
-  with_rates(rates, () => {
-    var changes = Map<Text, Int>()
-    for at in 1..cut_offs.size {
-      options = "--rates r --since {cut_offs[at - 1]} --until {cut_offs[at]}{kind.option}"
-      valuation = run_command(options, input: mbox_file(mailbox)).stdout
-      var latest_amounts = Map<Text, Int>()
-      add_column(edit changes, valuation, 8)
-      add_column(edit latest_amounts, valuation, 7)
-      expect changes.all((name, change) => change == (latest_amounts.get(name) else 0))
-    }
-  })
+  var changes = Map<Text, Int>()
+  for at in 1..cut_offs.size {
+    options = "--since {cut_offs[at - 1]} --until {cut_offs[at]}{kind.option}"
+    valuation = valuation_for(options, mbox_file(mailbox), rates.file()).stdout
+    var latest_amounts = Map<Text, Int>()
+    add_column(edit changes, valuation, 8)
+    add_column(edit latest_amounts, valuation, 7)
+    expect changes.all((name, change) => change == (latest_amounts.get(name) else 0))
+  }
 }

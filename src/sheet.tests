@@ -1,10 +1,7 @@
 // These tests run the real main on a simulated machine, for valuations.
-import server/scenarios { CommandResult, run_command, start_command, write_file }
+import server/scenarios { CommandResult, start_command }
+import ./helpers/tool { on_machine, printed, refused, run, valuation_for }
 import ./helpers/values { mail, separator }
-import ./main as boq
-
-const columns =
-  "Code,Description,Unit,Rate,Previous quantity,Quantity,Previous amount,Amount,Change,Note"
 
 const rates_header = "Code,Description,Unit,Rate\n"
 
@@ -17,26 +14,6 @@ const site_rates = """
   ROOF-1,Felt,m2,22
 
   """
-
-fn expect_run(options: Str, mailbox: Str, rates: Str, expected: CommandResult) {
-  scenarios.run(
-    boq.main,
-    autostart: false,
-    files: [("site.mbox", mailbox), ("rates.csv", rates)],
-    () => { expect run_command("{options} site.mbox") == expected },
-  )
-}
-
-// `warning` has the counts, if either isn't zero.
-fn printed(rows: Str, warning: Str? = none) -> CommandResult {
-  stdout = "{columns}\n{rows}\n"
-  some(counts) = warning else return CommandResult { stdout }
-  CommandResult { exit_code: 1, stdout, stderr: "boq: some amounts may be missing: {counts}\n" }
-}
-
-fn refused(message: Str) -> CommandResult {
-  CommandResult { exit_code: 2, stderr: "boq: {message}\n" }
-}
 
 test "a month's valuation" with scenarios {
   mailbox = mail("ann", 4, """
@@ -57,7 +34,7 @@ test "a month's valuation" with scenarios {
     Total,,,,,,7730.25,7836.81,106.56,since email 1; until email 3; 0 not used; 0 with no rate
     """
 
-  expect_run("--rates rates.csv --since 1", mailbox, site_rates, printed(rows))
+  expect valuation_for("--since 1", mailbox, site_rates) == printed(rows)
 }
 
 test "half a penny is rounded up, and money has no limit" with scenarios {
@@ -86,7 +63,7 @@ test "half a penny is rounded up, and money has no limit" with scenarios {
     Total,,,,,,9223372036854775807023.17,9223372036854775807032.41,9.24,since email 1; until email 2; 0 not used; 0 with no rate
     """
 
-  expect_run("--rates rates.csv --since 1", mailbox, rates, printed(rows))
+  expect valuation_for("--since 1", mailbox, rates) == printed(rows)
 }
 
 test "a change of unit gives two rows, and a row with no rate gives 1" with scenarios {
@@ -117,12 +94,7 @@ test "a change of unit gives two rows, and a row with no rate gives 1" with scen
     Total,,,,,,4910.00,3200.00,-1710.00,since email 1; until email 3; 0 not used; 2 with no rate
     """
 
-  expect_run(
-    "--rates rates.csv --since 1",
-    mailbox,
-    rates,
-    printed(rows, "0 not used, 2 with no rate"),
-  )
+  expect valuation_for("--since 1", mailbox, rates) == printed(rows, "0 not used, 2 with no rate")
 }
 
 test "open conflicts are noted, even with no figure, and give 0" with scenarios {
@@ -162,7 +134,7 @@ test "open conflicts are noted, even with no figure, and give 0" with scenarios 
     Total,,,,,,60.00,64.00,4.00,since email 2; until email 3; 0 not used; 0 with no rate
     """
 
-  expect_run("--rates rates.csv --since 2", mailbox, rates, printed(rows))
+  expect valuation_for("--since 2", mailbox, rates) == printed(rows)
 }
 
 test "--until leaves out later figures, mistakes and answers to a conflict" with scenarios {
@@ -181,12 +153,8 @@ test "--until leaves out later figures, mistakes and answers to a conflict" with
     Total,,,,,,0.00,1781.25,1781.25,since email 0; until email 3; 1 not used; 0 with no rate
     """
 
-  expect_run(
-    "--rates rates.csv --until 3",
-    mailbox,
-    site_rates,
-    printed(rows, "1 not used, 0 with no rate"),
-  )
+  expect valuation_for("--until 3", mailbox, site_rates)
+    == printed(rows, "1 not used, 0 with no rate")
 }
 
 test "copies at the end of the mailbox aren't counted in the default --until" with scenarios {
@@ -218,7 +186,7 @@ test "copies at the end of the mailbox aren't counted in the default --until" wi
     Total,,,,,,8456.81,8456.81,0.00,since email 2; until email 2; 0 not used; 0 with no rate
     """
 
-  expect_run("--rates rates.csv --since 2", mailbox, site_rates, printed(rows))
+  expect valuation_for("--since 2", mailbox, site_rates) == printed(rows)
 }
 
 const one_item = mail("ann", 4, "A-1 2 nr rev 1 base 0")
@@ -226,13 +194,13 @@ const one_item = mail("ann", 4, "A-1 2 nr rev 1 base 0")
 test "a second rate for one code and unit gives 2, and names its line" with scenarios {
   rates = "{rates_header}CONC-010,Slab,m3,142.50\nJOIN-100,Door,nr,310\nconc-010,Slab,M3,142.50\n"
   why = "line 4 of the rates: CONC-010 already has a rate in m3"
-  expect_run("--rates rates.csv", one_item, rates, refused(why))
+  expect valuation_for("", one_item, rates) == refused(why)
 }
 
 test "rates or a mailbox that can't be read give 2" with scenarios {
-  expect_run("--rates x", one_item, site_rates, refused("\"x\": no such file or folder"))
+  expect run("--rates x site.mbox", mailbox: one_item) == refused("\"x\": no such file or folder")
   why = "the file isn't an mbox, because it doesn't begin with a From line that ends in LF or CR LF"
-  expect_run("--rates rates.csv", site_rates, site_rates, refused(why))
+  expect valuation_for("", site_rates, site_rates) == refused(why)
 }
 
 test "a cut-off that's too high gives 2" with scenarios {
@@ -243,21 +211,24 @@ test "a cut-off that's too high gives 2" with scenarios {
     ("--since 3 --until 3", "--until is above the mailbox's count of emails, which is 2"),
   )
 
-  expect_run("--rates rates.csv {cut_offs}", one_item.repeat(2), site_rates, refused(why))
+  expect valuation_for(cut_offs, one_item.repeat(2), site_rates) == refused(why)
 }
 
 test "--since gives 2 without --rates, or if it isn't a whole number from 0" with scenarios {
-  options =
-    each("--since 0", "--since 0 --until 0", "--rates r --since -1", "--rates r --since 0.0")
-  scenarios.run(boq.main, autostart: false, files: [("r", site_rates)], () => {
-    outcome = run_command(options)
-    expect outcome.exit_code == 2 and outcome.stdout == "" and outcome.stderr.contains("--since")
-  })
+  options = each(
+    "--since 0",
+    "--since 0 --until 0",
+    "--rates rates.csv --since -1",
+    "--rates rates.csv --since 0.0",
+  )
+
+  outcome = run(options, rates: site_rates)
+  expect outcome.exit_code == 2 and outcome.stdout == "" and outcome.stderr.contains("--since")
 }
 
 test "an empty mailbox has only the job's total" with scenarios {
   rows = "Total,,,,,,0.00,0.00,0.00,since email 0; until email 0; 0 not used; 0 with no rate"
-  expect_run("--rates rates.csv", "", site_rates, printed(rows))
+  expect valuation_for("", "", site_rates) == printed(rows)
 }
 
 test "a description is quoted only if it has a comma, a quote or a line break" with scenarios {
@@ -276,20 +247,19 @@ test "a description is quoted only if it has a comma, a quote or a line break" w
     Total,,,,,,0.00,0.00,0.00,since email 0; until email 1; 0 not used; 0 with no rate
     """
 
-  expect_run("--rates rates.csv", one_item, "{rates_header}A-1,{field},nr,0\n", printed(rows))
+  expect valuation_for("", one_item, "{rates_header}A-1,{field},nr,0\n") == printed(rows)
 }
 
 test "a reader that goes away gives 3" with scenarios {
-  scenarios.run(boq.main, autostart: false, files: [("m", one_item), ("r", site_rates)], () => {
-    process = start_command("--rates r m")
+  on_machine(one_item, site_rates, () => {
+    process = start_command("--rates rates.csv site.mbox")
     process.close_output()
     expect process.wait_for_exit(1m) == 3
   })
 }
 
 fn until_first(mailbox: Str) -> CommandResult {
-  write_file("r", "{rates_header}A-1,Door,nr,1\n")
-  run_command("--rates r --until 1", input: mailbox)
+  run("--rates rates.csv --until 1", input: mailbox, rates: "{rates_header}A-1,Door,nr,1\n")
 }
 
 test "new mail changes nothing with --until, even if it's damaged or has no empty line above it"
@@ -297,10 +267,8 @@ test "new mail changes nothing with --until, even if it's damaged or has no empt
   mailbox = each(one_item, one_item.trim_suffix("\n"))
   next = mail("bob", 5, "A-1 3 nr rev 2 base 1")
   more = each(next, next.trim_end(), "{next.trim_end()}{next}", "From 10:30 on 4 Jan 2027\n")
-  scenarios.run(boq.main, autostart: false, () => {
-    expect until_first(mailbox).exit_code == 0
-    expect until_first(mailbox + more) == until_first(mailbox)
-  })
+  expect until_first(mailbox).exit_code == 0
+  expect until_first(mailbox + more) == until_first(mailbox)
 }
 
 // This is the exception to rule 11 in NOTES.md.
@@ -309,12 +277,10 @@ test "if what's added moves the end of an old email, one of the two valuations g
   next = mail("bob", 5, "Hello.")
   text = "A-1 2 nr rev 1 base 0"
   too_long = mail("ann", 4, text, "Content-Length: {text.size + 2 + next.size}\n")
-  scenarios.run(boq.main, autostart: false, () => {
-    expect until_first(one_item.trim_end()).exit_code == 1
-    expect until_first(one_item + next).exit_code == 0
-    expect until_first(too_long).exit_code == 0
-    expect until_first(too_long + next).exit_code == 1
-  })
+  expect until_first(one_item.trim_end()).exit_code == 1
+  expect until_first(one_item + next).exit_code == 0
+  expect until_first(too_long).exit_code == 0
+  expect until_first(too_long + next).exit_code == 1
 }
 
 const dispute_rates = """
@@ -340,7 +306,7 @@ test "--undisputed prices a lower conflict, and still shows the figure" with sce
     Total,,,,,,6121.25,6798.25,677.00,since email 1; until email 3; 0 not used; 0 with no rate; undisputed only
     """
 
-  expect_run("--rates rates.csv --since 1 --undisputed", mailbox, dispute_rates, printed(rows))
+  expect valuation_for("--since 1 --undisputed", mailbox, dispute_rates) == printed(rows)
 }
 
 test "--undisputed takes the lowest conflict, and names the earliest" with scenarios {
@@ -362,7 +328,7 @@ test "--undisputed takes the lowest conflict, and names the earliest" with scena
     Total,,,,,,0.00,6687.79,6687.79,since email 0; until email 4; 0 not used; 0 with no rate; undisputed only
     """
 
-  expect_run("--rates rates.csv --undisputed", mailbox, dispute_rates, printed(rows))
+  expect valuation_for("--undisputed", mailbox, dispute_rates) == printed(rows)
 }
 
 test "--undisputed leaves out conflicts that are closed" with scenarios {
@@ -379,7 +345,7 @@ test "--undisputed leaves out conflicts that are closed" with scenarios {
     Total,,,,,,6121.25,6217.50,96.25,since email 1; until email 4; 0 not used; 0 with no rate; undisputed only
     """
 
-  expect_run("--rates rates.csv --since 1 --undisputed", mailbox, dispute_rates, printed(rows))
+  expect valuation_for("--since 1 --undisputed", mailbox, dispute_rates) == printed(rows)
 }
 
 test "--undisputed goes by the conflicts that are open at --until, even of 0" with scenarios {
@@ -396,12 +362,7 @@ test "--undisputed goes by the conflicts that are open at --until, even of 0" wi
     Total,,,,,,6121.25,1425.00,-4696.25,since email 1; until email 2; 0 not used; 0 with no rate; undisputed only
     """
 
-  expect_run(
-    "--rates rates.csv --since 1 --until 2 --undisputed",
-    mailbox,
-    dispute_rates,
-    printed(rows),
-  )
+  expect valuation_for("--since 1 --until 2 --undisputed", mailbox, dispute_rates) == printed(rows)
 }
 
 test "--undisputed leaves out a conflict in another unit" with scenarios {
@@ -417,7 +378,7 @@ test "--undisputed leaves out a conflict in another unit" with scenarios {
     Total,,,,,,989.00,990.00,1.00,since email 1; until email 4; 0 not used; 0 with no rate; undisputed only
     """
 
-  expect_run("--rates rates.csv --since 1 --undisputed", mailbox, dispute_rates, printed(rows))
+  expect valuation_for("--since 1 --undisputed", mailbox, dispute_rates) == printed(rows)
 }
 
 test "--undisputed leaves a marked email, and an item with no rate or no figure, as they were"
@@ -435,17 +396,13 @@ test "--undisputed leaves a marked email, and an item with no rate or no figure,
     Total,,,,,,0.00,1781.25,1781.25,since email 0; until email 3; 1 not used; 1 with no rate; undisputed only
     """
 
-  expect_run(
-    "--rates rates.csv --undisputed",
-    mailbox,
-    dispute_rates,
-    printed(rows, "1 not used, 1 with no rate"),
-  )
+  expect valuation_for("--undisputed", mailbox, dispute_rates)
+    == printed(rows, "1 not used, 1 with no rate")
 }
 
 test "--undisputed gives 2 without --rates" with scenarios {
   why = "--undisputed needs --rates (see --help)"
-  expect_run("--undisputed", one_item, dispute_rates, refused(why))
+  expect run("--undisputed site.mbox", mailbox: one_item) == refused(why)
 }
 
 test "what --undisputed held back last time is in the change once it's settled" with scenarios {
@@ -459,7 +416,7 @@ test "what --undisputed held back last time is in the change once it's settled" 
     Total,,,,,,3100.00,4340.00,1240.00,since email 2; until email 3; 0 not used; 0 with no rate; undisputed only
     """
 
-  expect_run("--rates rates.csv --since 2 --undisputed", mailbox, dispute_rates, printed(rows))
+  expect valuation_for("--since 2 --undisputed", mailbox, dispute_rates) == printed(rows)
 }
 
 test "a lower quantity is noted even if it comes to the same amount" with scenarios {
@@ -470,7 +427,7 @@ test "a lower quantity is noted even if it comes to the same amount" with scenar
     Total,,,,,,0.00,0.00,0.00,since email 0; until email 2; 0 not used; 0 with no rate; undisputed only
     """
 
-  expect_run("--rates rates.csv --undisputed", mailbox, "{rates_header}A-1,,nr,0\n", printed(rows))
+  expect valuation_for("--undisputed", mailbox, "{rates_header}A-1,,nr,0\n") == printed(rows)
 }
 
 const measured_rates = """
@@ -524,7 +481,7 @@ test "a figure that's repeated under a heading with an address holds nothing bac
     Total,,,,,,0.00,7924.00,7924.00,since email 0; until email 5; 0 not used; 0 with no rate; undisputed only
     """
 
-  expect_run("--rates rates.csv --undisputed", mailbox, measured_rates, printed(rows))
+  expect valuation_for("--undisputed", mailbox, measured_rates) == printed(rows)
 }
 
 // `rows` end with the last row's amounts.
@@ -532,7 +489,7 @@ fn expect_damage(mailbox: Str, rows: Str, until: Int, damaged_count: Int) {
   counts = "{damaged_count} not used"
   note = "since email 0; until email {until}; {counts}; 0 with no rate; undisputed only"
   expected = printed("{rows},{note}", "{counts}, 0 with no rate")
-  expect_run("--rates rates.csv --undisputed", mailbox, measured_rates, expected)
+  expect valuation_for("--undisputed", mailbox, measured_rates) == expected
 }
 
 const in_base64 = "Content-Transfer-Encoding: base64\n"

@@ -16,3 +16,21 @@ pub fn run(arguments: Str, input: Str = "", mailbox: Str = "", rates: Str = "") 
 }
 
 pub fn bill_for(mailbox: Str) -> CommandResult { run("", input: mailbox) }
+
+pub fn valuation_for(options: Str, mailbox: Str, rates: Str) -> CommandResult {
+  run("--rates rates.csv {options} site.mbox", mailbox: mailbox, rates: rates)
+}
+
+const columns =
+  "Code,Description,Unit,Rate,Previous quantity,Quantity,Previous amount,Amount,Change,Note"
+
+// What a valuation with these rows gives. `warning` has the counts, if either isn't zero.
+pub fn printed(rows: Str, warning: Str? = none) -> CommandResult {
+  stdout = "{columns}\n{rows}\n"
+  some(counts) = warning else return CommandResult { stdout }
+  CommandResult { exit_code: 1, stdout, stderr: "boq: some amounts may be missing: {counts}\n" }
+}
+
+pub fn refused(message: Str) -> CommandResult {
+  CommandResult { exit_code: 2, stderr: "boq: {message}\n" }
+}
