@@ -1,19 +1,7 @@
 // These tests run the real main on a simulated machine, for valuations.
 import server/scenarios { CommandResult, start_command }
-import ./helpers/tool { on_machine, printed, refused, run, valuation_for }
+import ./helpers/tool { on_machine, printed, rates_header, refused, run, site_rates, valuation_for }
 import ./helpers/values { mail, separator }
-
-const rates_header = "Code,Description,Unit,Rate\n"
-
-const site_rates = """
-  Code,Description,Unit,Rate
-  CONC-010,Slab,m3,142.5
-  CONC-020,"Pads, grid A",m3,150
-  CONC-030,Rebar,kg,1.15
-  JOIN-100,Door,nr,310.00
-  ROOF-1,Felt,m2,22
-
-  """
 
 test "a month's valuation" with scenarios {
   mailbox = mail("ann", 4, """
@@ -34,7 +22,7 @@ test "a month's valuation" with scenarios {
     Total,,,,,,7730.25,7836.81,106.56,since email 1; until email 3; 0 not used; 0 with no rate
     """
 
-  expect valuation_for("--since 1", mailbox, site_rates) == printed(rows)
+  expect valuation_for("--since 1", mailbox) == printed(rows)
 }
 
 test "half a penny is rounded up, and money has no limit" with scenarios {
@@ -153,8 +141,7 @@ test "--until leaves out later figures, mistakes and answers to a conflict" with
     Total,,,,,,0.00,1781.25,1781.25,since email 0; until email 3; 1 not used; 0 with no rate
     """
 
-  expect valuation_for("--until 3", mailbox, site_rates)
-    == printed(rows, "1 not used, 0 with no rate")
+  expect valuation_for("--until 3", mailbox) == printed(rows, "1 not used, 0 with no rate")
 }
 
 test "copies at the end of the mailbox aren't counted in the default --until" with scenarios {
@@ -186,7 +173,7 @@ test "copies at the end of the mailbox aren't counted in the default --until" wi
     Total,,,,,,8456.81,8456.81,0.00,since email 2; until email 2; 0 not used; 0 with no rate
     """
 
-  expect valuation_for("--since 2", mailbox, site_rates) == printed(rows)
+  expect valuation_for("--since 2", mailbox) == printed(rows)
 }
 
 const one_item = mail("ann", 4, "A-1 2 nr rev 1 base 0")
@@ -200,7 +187,7 @@ test "a second rate for one code and unit gives 2, and names its line" with scen
 test "rates or a mailbox that can't be read give 2" with scenarios {
   expect run("--rates x site.mbox", mailbox: one_item) == refused("\"x\": no such file or folder")
   why = "the file isn't an mbox, because it doesn't begin with a From line that ends in LF or CR LF"
-  expect valuation_for("", site_rates, site_rates) == refused(why)
+  expect valuation_for("", site_rates) == refused(why)
 }
 
 test "a cut-off that's too high gives 2" with scenarios {
@@ -211,7 +198,7 @@ test "a cut-off that's too high gives 2" with scenarios {
     ("--since 3 --until 3", "--until is above the mailbox's count of emails, which is 2"),
   )
 
-  expect valuation_for(cut_offs, one_item.repeat(2), site_rates) == refused(why)
+  expect valuation_for(cut_offs, one_item.repeat(2)) == refused(why)
 }
 
 test "--since gives 2 without --rates, or if it isn't a whole number from 0" with scenarios {
@@ -228,7 +215,7 @@ test "--since gives 2 without --rates, or if it isn't a whole number from 0" wit
 
 test "an empty mailbox has only the job's total" with scenarios {
   rows = "Total,,,,,,0.00,0.00,0.00,since email 0; until email 0; 0 not used; 0 with no rate"
-  expect valuation_for("", "", site_rates) == printed(rows)
+  expect valuation_for("", "") == printed(rows)
 }
 
 test "a description is quoted only if it has a comma, a quote or a line break" with scenarios {
@@ -283,16 +270,6 @@ test "if what's added moves the end of an old email, one of the two valuations g
   expect until_first(too_long + next).exit_code == 1
 }
 
-const dispute_rates = """
-  Code,Description,Unit,Rate
-  CONC-010,Slab,m3,142.50
-  CONC-020,Pads,m3,150
-  CONC-030,Rebar,kg,1.15
-  CONC-030,Rebar,t,1100
-  JOIN-100,Door,nr,310
-
-  """
-
 test "--undisputed prices a lower conflict, and still shows the figure" with scenarios {
   mailbox = mail("ann", 4, "CONC-010 12.5 m3 rev 1 base 0\nJOIN-100 14 nr rev 1 base 0")
     + mail("bob", 5, "CONC-010 13.125 m3 rev 2 base 1")
@@ -306,7 +283,7 @@ test "--undisputed prices a lower conflict, and still shows the figure" with sce
     Total,,,,,,6121.25,6798.25,677.00,since email 1; until email 3; 0 not used; 0 with no rate; undisputed only
     """
 
-  expect valuation_for("--since 1 --undisputed", mailbox, dispute_rates) == printed(rows)
+  expect valuation_for("--since 1 --undisputed", mailbox) == printed(rows)
 }
 
 test "--undisputed takes the lowest conflict, and names the earliest" with scenarios {
@@ -321,14 +298,14 @@ test "--undisputed takes the lowest conflict, and names the earliest" with scena
 
   rows = """
     CONC-010,Slab,m3,142.50,0.000,12.500,0.00,1710.29,1710.29,re-measure (email 2); priced at 12.002
-    CONC-020,Pads,m3,150.00,0.000,4.250,0.00,637.50,637.50,re-measure (email 2)
+    CONC-020,"Pads, grid A",m3,150.00,0.000,4.250,0.00,637.50,637.50,re-measure (email 2)
     Total CONC,,,,,,0.00,2347.79,2347.79,
     JOIN-100,Door,nr,310.00,0,14,0.00,4340.00,4340.00,re-measure (email 3)
     Total JOIN,,,,,,0.00,4340.00,4340.00,
     Total,,,,,,0.00,6687.79,6687.79,since email 0; until email 4; 0 not used; 0 with no rate; undisputed only
     """
 
-  expect valuation_for("--undisputed", mailbox, dispute_rates) == printed(rows)
+  expect valuation_for("--undisputed", mailbox) == printed(rows)
 }
 
 test "--undisputed leaves out conflicts that are closed" with scenarios {
@@ -345,7 +322,7 @@ test "--undisputed leaves out conflicts that are closed" with scenarios {
     Total,,,,,,6121.25,6217.50,96.25,since email 1; until email 4; 0 not used; 0 with no rate; undisputed only
     """
 
-  expect valuation_for("--since 1 --undisputed", mailbox, dispute_rates) == printed(rows)
+  expect valuation_for("--since 1 --undisputed", mailbox) == printed(rows)
 }
 
 test "--undisputed goes by the conflicts that are open at --until, even of 0" with scenarios {
@@ -362,7 +339,7 @@ test "--undisputed goes by the conflicts that are open at --until, even of 0" wi
     Total,,,,,,6121.25,1425.00,-4696.25,since email 1; until email 2; 0 not used; 0 with no rate; undisputed only
     """
 
-  expect valuation_for("--since 1 --until 2 --undisputed", mailbox, dispute_rates) == printed(rows)
+  expect valuation_for("--since 1 --until 2 --undisputed", mailbox) == printed(rows)
 }
 
 test "--undisputed leaves out a conflict in another unit" with scenarios {
@@ -378,7 +355,7 @@ test "--undisputed leaves out a conflict in another unit" with scenarios {
     Total,,,,,,989.00,990.00,1.00,since email 1; until email 4; 0 not used; 0 with no rate; undisputed only
     """
 
-  expect valuation_for("--since 1 --undisputed", mailbox, dispute_rates) == printed(rows)
+  expect valuation_for("--since 1 --undisputed", mailbox) == printed(rows)
 }
 
 test "--undisputed leaves a marked email, and an item with no rate or no figure, as they were"
@@ -396,8 +373,7 @@ test "--undisputed leaves a marked email, and an item with no rate or no figure,
     Total,,,,,,0.00,1781.25,1781.25,since email 0; until email 3; 1 not used; 1 with no rate; undisputed only
     """
 
-  expect valuation_for("--undisputed", mailbox, dispute_rates)
-    == printed(rows, "1 not used, 1 with no rate")
+  expect valuation_for("--undisputed", mailbox) == printed(rows, "1 not used, 1 with no rate")
 }
 
 test "--undisputed gives 2 without --rates" with scenarios {
@@ -416,7 +392,7 @@ test "what --undisputed held back last time is in the change once it's settled" 
     Total,,,,,,3100.00,4340.00,1240.00,since email 2; until email 3; 0 not used; 0 with no rate; undisputed only
     """
 
-  expect valuation_for("--since 2 --undisputed", mailbox, dispute_rates) == printed(rows)
+  expect valuation_for("--since 2 --undisputed", mailbox) == printed(rows)
 }
 
 test "a lower quantity is noted even if it comes to the same amount" with scenarios {
@@ -429,15 +405,6 @@ test "a lower quantity is noted even if it comes to the same amount" with scenar
 
   expect valuation_for("--undisputed", mailbox, "{rates_header}A-1,,nr,0\n") == printed(rows)
 }
-
-const measured_rates = """
-  Code,Description,Unit,Rate
-  CONC-010,Slab,m3,100
-  CONC-020,Pads,m3,150
-  CONC-030,Rebar,kg,1.15
-  JOIN-100,Door,nr,310
-
-  """
 
 test "a figure that's repeated under a heading with an address holds nothing back" with scenarios {
   mailbox = mail("ann", 4, """
@@ -472,16 +439,16 @@ test "a figure that's repeated under a heading with an address holds nothing bac
       """)
 
   rows = """
-    CONC-010,Slab,m3,100.00,0.000,13.000,0.00,1300.00,1300.00,
-    CONC-020,Pads,m3,150.00,0.000,4.500,0.00,675.00,675.00,
+    CONC-010,Slab,m3,142.50,0.000,13.000,0.00,1852.50,1852.50,
+    CONC-020,"Pads, grid A",m3,150.00,0.000,4.500,0.00,675.00,675.00,
     CONC-030,Rebar,kg,1.15,0.000,860.000,0.00,989.00,989.00,
-    Total CONC,,,,,,0.00,2964.00,2964.00,
+    Total CONC,,,,,,0.00,3516.50,3516.50,
     JOIN-100,Door,nr,310.00,0,16,0.00,4960.00,4960.00,
     Total JOIN,,,,,,0.00,4960.00,4960.00,
-    Total,,,,,,0.00,7924.00,7924.00,since email 0; until email 5; 0 not used; 0 with no rate; undisputed only
+    Total,,,,,,0.00,8476.50,8476.50,since email 0; until email 5; 0 not used; 0 with no rate; undisputed only
     """
 
-  expect valuation_for("--undisputed", mailbox, measured_rates) == printed(rows)
+  expect valuation_for("--undisputed", mailbox) == printed(rows)
 }
 
 // `rows` end with the last row's amounts.
@@ -489,7 +456,7 @@ fn expect_damage(mailbox: Str, rows: Str, until: Int, damaged_count: Int) {
   counts = "{damaged_count} not used"
   note = "since email 0; until email {until}; {counts}; 0 with no rate; undisputed only"
   expected = printed("{rows},{note}", "{counts}, 0 with no rate")
-  expect valuation_for("--undisputed", mailbox, measured_rates) == expected
+  expect valuation_for("--undisputed", mailbox) == expected
 }
 
 const in_base64 = "Content-Transfer-Encoding: base64\n"
@@ -503,7 +470,7 @@ test "emails that run together in a header aren't used, and a later copy is" wit
     + pads.repeat(2)
 
   rows = """
-    CONC-020,Pads,m3,150.00,0.000,4.000,0.00,600.00,600.00,
+    CONC-020,"Pads, grid A",m3,150.00,0.000,4.000,0.00,600.00,600.00,
     Total CONC,,,,,,0.00,600.00,600.00,
     Total,,,,,,0.00,600.00,600.00
     """
@@ -529,9 +496,9 @@ test "an email that's cut in a photo and delivered again isn't used" with scenar
   whole = mail("bob", 5, parts, "Content-Type: multipart/mixed; boundary=b\n")
   mailbox = mail("ann", 4, "CONC-010 12.5 m3 rev 1 base 0") + whole.cut_text("uMjY6").0 + whole
   rows = """
-    CONC-010,Slab,m3,100.00,0.000,12.500,0.00,1250.00,1250.00,
-    Total CONC,,,,,,0.00,1250.00,1250.00,
-    Total,,,,,,0.00,1250.00,1250.00
+    CONC-010,Slab,m3,142.50,0.000,12.500,0.00,1781.25,1781.25,
+    Total CONC,,,,,,0.00,1781.25,1781.25,
+    Total,,,,,,0.00,1781.25,1781.25
     """
 
   expect_damage(mailbox, rows, until: 2, damaged_count: 1)

@@ -2,6 +2,18 @@
 import server/scenarios { CommandResult, run_command }
 import ../main as boq
 
+pub const rates_header = "Code,Description,Unit,Rate\n"
+
+pub const site_rates = rates_header + """
+  CONC-010,Slab,m3,142.5
+  CONC-020,"Pads, grid A",m3,150
+  CONC-030,Rebar,kg,1.15
+  CONC-030,Rebar,t,1100
+  JOIN-100,Door,nr,310.00
+  ROOF-1,Felt,m2,22
+
+  """
+
 // The machine has two files, site.mbox and rates.csv.
 pub fn on_machine(mailbox: Str, rates: Str, scene: fn()) {
   files = [("site.mbox", mailbox.bytes), ("rates.csv", rates.bytes)]
@@ -17,7 +29,7 @@ pub fn run(arguments: Str, input: Str = "", mailbox: Str = "", rates: Str = "") 
 
 pub fn bill_for(mailbox: Str) -> CommandResult { run("", input: mailbox) }
 
-pub fn valuation_for(options: Str, mailbox: Str, rates: Str) -> CommandResult {
+pub fn valuation_for(options: Str, mailbox: Str, rates: Str = site_rates) -> CommandResult {
   run("--rates rates.csv {options} site.mbox", mailbox: mailbox, rates: rates)
 }
 
