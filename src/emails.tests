@@ -1,35 +1,13 @@
 import codec
-import ./helpers/values { Attempt, figure }
-
-const item_line = "A-1 2.5 m rev 1 base 0"
-const from_ann = "From: Ann Lee <ann@site.example>\n"
-const plain_part = "Content-Type: text/plain\n\n{item_line}"
-const html_part = "Content-Type: text/html\n\n<p>{item_line}</p>"
-
-// Ends the last line, as it would be in a mailbox.
-fn email_of(message: Str) -> Email {
-  read(mbox.Message { bytes: concat([message.trim_suffix("\n"), "\n"]) }, "From x")
+import ./helpers/messages {
+  attached, email_of, expect_only_the_item_line, from_ann, html_part, item_line, multipart,
+  plain_part,
 }
+import ./helpers/values { Attempt, figure }
 
 fn listed(message: Str) -> List<Flaw> {
   email = email_of(message)
   if email.refusal() is some(refusal) { email.flaws + [refusal] } else { email.flaws }
-}
-
-fn multipart(kind: Str, parts: [Str]) -> Text {
-  body = parts.map(part => "--b\n{part}\n").join("")
-  "{from_ann}Content-Type: multipart/{kind}; boundary=b\n\n{body}--b--\n"
-}
-
-// The contents are a whole email, so that they suit any kind.
-fn attached(kind: Str, name: Str) -> Text {
-  contents = "From: bob\n\nB-1 1 m rev 1 base 0"
-  "Content-Type: {kind}\nContent-Disposition: attachment; filename={name}\n\n{contents}"
-}
-
-fn expect_only_the_item_line(email: Email) {
-  expect email.lines == item_lines.find(item_line) and email.lines.size == 1
-  expect email.flaws.is_empty() and email.refusal() is none
 }
 
 test "an email gives its surveyor, its day and its item lines" {

@@ -1,11 +1,10 @@
 // These tests run the real main on a simulated machine.
 import tasks
 import server/scenarios { CommandResult, start_command }
+import ./helpers/messages { mail, separator }
+import ./helpers/samples { first_figure, first_line, second_figure, site_bill, site_mailbox }
 import ./helpers/tool { bill_for, on_machine, run }
-import ./helpers/values { ledger_of, mail, separator }
-
-const site_mailbox: Str = embed "../examples/site.mbox"
-const site_bill: Str = embed "../examples/site.txt"
+import ./helpers/values { ledger_of }
 
 test "the example, from a file or from standard input" with scenarios {
   expect run("site.mbox", mailbox: site_mailbox) == CommandResult { stdout: site_bill }
@@ -66,14 +65,7 @@ test "a mailbox that's cut short in the middle of a number doesn't revise the it
   expect outcome.exit_code == 1
 }
 
-const first_line = "CONC-010 12.5 m3 rev 1 base 0"
 const lost_line = "From 10:30 on 4 Jan 2027 CONC-010 13 m3 rev 2 base 1"
-
-const first_figure = """
-  Trade CONC
-    CONC-010  12.500  m3  rev 1, from ann@site.example (email 1, 2027-01-04)
-    Total     12.500  m3
-  """
 
 test "a line of text that's taken for the start of an email is listed" with scenarios {
   input = mail("ann", 4, first_line) + mail("bob", 5, "Morning.\n\n{lost_line}\n\nThanks")
@@ -116,13 +108,6 @@ test "such a line's figure is listed if the next line passes for a From field" w
 
     """
 }
-
-const second_figure = """
-  Trade CONC
-    CONC-010  13.000  m3  rev 2, from bob@site.example (email 3, 2027-01-06)
-                          was 12.500 m3 at rev 1, from ann@site.example (email 1, 2027-01-04)
-    Total     13.000  m3
-  """
 
 fn labels(list: Str) -> Text { "X-Gmail-Labels: {list}\n" }
 

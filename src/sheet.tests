@@ -1,7 +1,8 @@
 // These tests run the real main on a simulated machine, for valuations.
 import server/scenarios { CommandResult, start_command }
-import ./helpers/tool { on_machine, printed, rates_header, refused, run, site_rates, valuation_for }
-import ./helpers/values { mail, separator }
+import ./helpers/messages { mail, separator }
+import ./helpers/samples { one_item, rates_header, site_rates }
+import ./helpers/tool { on_machine, printed, refused, run, valuation_for }
 
 test "a month's valuation" with scenarios {
   mailbox = mail("ann", 4, """
@@ -175,8 +176,6 @@ test "copies at the end of the mailbox aren't counted in the default --until" wi
 
   expect valuation_for("--since 2", mailbox) == printed(rows)
 }
-
-const one_item = mail("ann", 4, "A-1 2 nr rev 1 base 0")
 
 test "a second rate for one code and unit gives 2, and names its line" with scenarios {
   rates = "{rates_header}CONC-010,Slab,m3,142.50\nJOIN-100,Door,nr,310\nconc-010,Slab,M3,142.50\n"

@@ -1,18 +1,7 @@
 // Runs the real main on a simulated machine.
 import server/scenarios { CommandResult, run_command }
 import ../main as boq
-
-pub const rates_header = "Code,Description,Unit,Rate\n"
-
-pub const site_rates = rates_header + """
-  CONC-010,Slab,m3,142.5
-  CONC-020,"Pads, grid A",m3,150
-  CONC-030,Rebar,kg,1.15
-  CONC-030,Rebar,t,1100
-  JOIN-100,Door,nr,310.00
-  ROOF-1,Felt,m2,22
-
-  """
+import ./samples { site_rates }
 
 // The machine has two files, site.mbox and rates.csv.
 pub fn on_machine(mailbox: Str, rates: Str, scene: fn()) {

@@ -53,11 +53,3 @@ pub fn ledger_of(mailbox: [Email]) -> Ledger {
   for at, next in mailbox { ledger.add(next, at + 1) }
   ledger
 }
-
-pub const separator = "From ann Mon Jan  4 09:00:00 2027\n"
-
-// An email that was sent on that day of January. `fields` go at the end of its header.
-pub fn mail(sender: Str, day: Int, text: Str, fields: Str = "") -> Text {
-  header = "From: {sender}@site.example\nDate: {day} Jan 2027 09:00:00 +0000\n"
-  "{separator}{header}Message-ID: <{day}@site.example>\nSubject: Measurements\n{fields}\n{text}\n\n"
-}
