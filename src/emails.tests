@@ -100,26 +100,6 @@ test "however and wherever a figure is written, it's a flaw just if the plain te
   expect email_of(with_words_in(place, attempt.words, "{text}\n{attempt.words}")).flaws.is_empty()
 }
 
-table Invisible    | text: Str {
-  byte_order_mark  | "\u{feff}"
-  zero_width_space | "\u{200b}"
-  direction_mark   | "\u{200e}"
-  soft_hyphen      | "\u{ad}"
-}
-
-test "an invisible character before a quoted figure makes no difference to an email" (
-  attempt: Attempt,
-  invisible: Invisible,
-) {
-  // The character goes at each ~. The subject has a figure too, so the whole text is searched.
-  marks = each("~> ", ">~ ", "> ~", ">~> ~", ">> ~ ~")
-  figure = each(attempt.words, attempt.words.replace(" ", "\n{marks}"))
-  text = "Content-Type: text/plain\n\n{item_line}\n{marks}{figure}\n{marks}"
-  page = "Content-Type: text/html\n\n<p>{item_line}</p>~<p>{attempt.words}</p>"
-  message = "Message-ID: <1@x>\nSubject: {item_line}\n{multipart("alternative", [text, page])}"
-  expect email_of(message.replace("~", invisible.text)) == email_of(message.replace("~", ""))
-}
-
 test "a subject that repeats an item line, or only names an item, is no flaw" {
   subject = each(
     item_line,

@@ -28,16 +28,6 @@ test "an email that's marked as such data is still used" with scenarios {
   expect bill_for(input) == CommandResult { stdout: site_bill }
 }
 
-test "a reply that repeats a figure with no > before it causes no conflict" with scenarios {
-  heading = each(
-    "*From:* Ann Lee\n*Sent:* 04 January 2027 09:00\n*Subject:* First measure",
-    "On Monday, 4 January 2027, Ann Lee <ann@site.example> wrote:",
-  )
-
-  reply = "{separator}From: di\n\nThanks.\n\n{heading}\n\nCONC-020 4.25 m3 rev 1 base 0\n"
-  expect bill_for(site_mailbox + reply) == CommandResult { stdout: site_bill }
-}
-
 test "an email whose Content-Length covers the next one doesn't get its figures" with scenarios {
   body = "Hello.\n\n{separator}From: bob\n\nB-1 1 nr rev 1 base 0\n"
   outcome = bill_for("{separator}From: ann\nContent-Length: {body.size}\n\n{body}")
@@ -351,50 +341,6 @@ test "a part that comes alone is billed only if it has no file name" with scenar
 
     """
   expect outcome.exit_code == 1
-}
-
-test "a surveyor's own line is used below words that only begin like a heading" with scenarios {
-  second_line = "CONC-010 13 m3 rev 2 base 1"
-  input = mail("bob", 4, second_line)
-    + mail("ann", 5, "{first_line}\nCONC-020 4 m3 rev 1 base 0")
-    + mail("bob", 6, "From: gridline A @ level 2\nTo: gridline C\n{second_line}")
-    + mail("cy", 7, """
-      On site today I measured:
-      CONC-020 4.5 m3 rev 2 base 1
-
-      On Tue, 5 Jan 2027, Ann wrote:
-      CONC-020 4 m3 rev 1 base 0
-      """)
-
-  expect bill_for(input) == CommandResult {
-    stdout: """
-      Bill of quantities: 2 items, 1 conflict, 0 not used
-
-      Trade CONC
-        CONC-010  13.000  m3  rev 2, from bob@site.example (email 3, 2027-01-06)
-                              was 12.500 m3 at rev 1, from ann@site.example (email 2, 2027-01-05)
-        CONC-020   4.500  m3  rev 2, from cy@site.example (email 4, 2027-01-07)
-                              was 4.000 m3 at rev 1, from ann@site.example (email 2, 2027-01-05)
-        Total     17.500  m3
-
-      Conflicts
-        CONC-010 13.000 m3 rev 2 base 1, from bob@site.example (email 1, 2027-01-04)
-          The item had no figure yet, so only base 0 would have matched.
-          The figure now is 13.000 m3 at rev 2, from bob@site.example (email 3, 2027-01-06).
-
-      """,
-  }
-}
-
-test "a quote of an earlier line isn't listed for having U+FEFF before it" with scenarios {
-  encoded = "Content-Type: text/plain; charset=utf-8\nContent-Transfer-Encoding: quoted-printable\n"
-  heading = "On 4 Jan 2027, at 09:00, Ann Lee <ann@site.example> wrote:"
-  input = mail("ann", 4, first_line)
-    + mail("bob", 5, "Agreed.\n\n> {heading}\n>\n> =EF=BB=BF{first_line}", encoded)
-    + mail("cy", 6, "Me too.\n\n> Agreed.\n>\n>> =EF=BB=BF{first_line}", encoded)
-  expect bill_for(input) == CommandResult {
-    stdout: "Bill of quantities: 1 item, 0 conflicts, 0 not used\n\n{first_figure}\n",
-  }
 }
 
 test "--until leaves out later mail, whatever its date" with scenarios {

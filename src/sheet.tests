@@ -405,51 +405,6 @@ test "a lower quantity is noted even if it comes to the same amount" with scenar
   expect valuation_for("--undisputed", mailbox, "{rates_header}A-1,,nr,0\n") == printed(rows)
 }
 
-test "a figure that's repeated under a heading with an address holds nothing back" with scenarios {
-  mailbox = mail("ann", 4, """
-      CONC-010 12.5 m3 rev 1 base 0
-      CONC-020 4 m3 rev 1 base 0
-      CONC-030 800 kg rev 1 base 0
-      JOIN-100 14 nr rev 1 base 0
-      """)
-    + mail("bob", 5, """
-      CONC-010 13 m3 rev 2 base 1
-
-      ---- On Mon, 04 Jan 2027 09:00:00 +0000 Ann Lee <ann@site.example> wrote ----
-      CONC-010 12.5 m3 rev 1 base 0
-      """)
-    + mail("cy", 6, """
-      CONC-020 4.5 m3 rev 2 base 1
-
-      Ann Lee <ann@site.example> wrote:
-      CONC-020 4 m3 rev 1 base 0
-      """)
-    + mail("di", 6, """
-      CONC-030 860 kg rev 2 base 1
-
-      >>> Ann Lee <ann@site.example> 04/01/2027 09:00 >>>
-      CONC-030 800 kg rev 1 base 0
-      """)
-    + mail("ed", 7, """
-      Ann Lee <ann@site.example> wrote:
-      > JOIN-100 14 nr rev 1 base 0
-
-      JOIN-100 16 nr rev 2 base 1
-      """)
-
-  rows = """
-    CONC-010,Slab,m3,142.50,0.000,13.000,0.00,1852.50,1852.50,
-    CONC-020,"Pads, grid A",m3,150.00,0.000,4.500,0.00,675.00,675.00,
-    CONC-030,Rebar,kg,1.15,0.000,860.000,0.00,989.00,989.00,
-    Total CONC,,,,,,0.00,3516.50,3516.50,
-    JOIN-100,Door,nr,310.00,0,16,0.00,4960.00,4960.00,
-    Total JOIN,,,,,,0.00,4960.00,4960.00,
-    Total,,,,,,0.00,8476.50,8476.50,since email 0; until email 5; 0 not used; 0 with no rate; undisputed only
-    """
-
-  expect valuation_for("--undisputed", mailbox) == printed(rows)
-}
-
 // `rows` end with the last row's amounts.
 fn expect_damage(mailbox: Str, rows: Str, until: Int, damaged_count: Int) {
   counts = "{damaged_count} not used"

@@ -1,5 +1,7 @@
 // Inputs that several subjects' tests use, and what the bill shows for them.
+import ../item_lines { Reading }
 import ./messages { mail }
+import ./values { figure }
 
 pub const site_mailbox: Str = embed "../../examples/site.mbox"
 pub const site_bill: Str = embed "../../examples/site.txt"
@@ -32,3 +34,8 @@ pub const second_figure = """
                           was 12.500 m3 at rev 1, from ann@site.example (email 1, 2027-01-04)
     Total     13.000  m3
   """
+
+pub const sample = "CONC-010 12.5 m3 rev 2 base 1"
+
+pub const sample_reading =
+  Reading.valid(figure("CONC-010", 12_500, revision: 2, base: 1).measurement)
