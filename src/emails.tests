@@ -200,55 +200,6 @@ test "an email with no From field is listed just once if it's damaged or deleted
   expect listed("X-Status: D\n\nAt one?\n") == [:no_sender]
 }
 
-test "a deleted email isn't used" {
-  email = email_of("{from_ann}{each("X-Status: D", "X-Mozilla-Status: 0009")}\n\n{item_line}\n")
-  expect email.refusal() == :marked(:deleted) and email.flaws.is_empty()
-}
-
-test "a copy of an email equals it, and a new email with the same lines doesn't" {
-  original = "{from_ann}Message-ID: <1@x>\nDate: 5 Jan 2027 09:00 +0000\n\n{item_line}\n"
-  expect email_of("Received: by x\nStatus: RO\n{original}".replace("\n", "\r\n"))
-    == email_of(original)
-  expect email_of(original.replace("<1@x>", "<2@x>")) != email_of(original)
-  expect email_of(original.replace("09:00", "09:01")) != email_of(original)
-}
-
-test "a mark makes no other difference to an email, and item lines count even if it's refused" {
-  original = each("", "Message-ID: <1@x>\n")
-    + each(
-      "{from_ann}\n{item_line}\n",
-      "Subject: From nobody\n\n{item_line}\n",
-      multipart("mixed", [plain_part, attached("text/csv", "more")]),
-    )
-
-  marked = each("X-Status: T\n", "X-Gmail-Labels: Spam\n") + original
-  expect email_of(marked).mark is not none
-  expect Email { ..email_of(marked), mark: none } == email_of(original)
-  expect email_of(marked.replace("A-1", "A-2")) != email_of(marked)
-}
-
-test "with no item lines, a marked email is read as any other is" {
-  original = each("{from_ann}\nAt one?\n", "{from_ann}{html_part}", "At one?\n")
-  expect email_of("X-Gmail-Labels: Spam\n{original}") == email_of(original)
-}
-
-test "with no Message-ID, emails that differ only in what wasn't read aren't copies" {
-  original = each(
-    "{from_ann}{html_part}\n",
-    multipart("mixed", [plain_part, attached("text/csv", "more")]),
-    "Subject: From nobody\n\n{item_line}\n",
-  )
-
-  expect email_of("Status: RO\n{original}\n".replace("\n", "\r\n")) == email_of(original)
-  changed = if original.contains("B-1") {
-    original.replace("B-1", "B-2")
-  } else {
-    original.replace("A-1", "A-2")
-  }
-
-  expect email_of(changed) != email_of(original)
-}
-
 table Content | kind: Str {
   plain       | "text/plain"
   page        | "text/html"

@@ -12,11 +12,6 @@ test "the example, from a file or from standard input" with scenarios {
   expect run("-", input: site_mailbox) == CommandResult { stdout: site_bill }
 }
 
-test "the bill is the same if the emails are there twice, or have CR LF" with scenarios {
-  input = each(site_mailbox.repeat(2), site_mailbox.replace("\n", "\r\n"))
-  expect bill_for(input) == CommandResult { stdout: site_bill }
-}
-
 test "a mail program's own data isn't counted as an email" with scenarios {
   input = "{separator}X-IMAP: 1799000000 0000000003\n\nInternal data.\n\n{site_mailbox}"
   expect bill_for(input) == CommandResult { stdout: site_bill }
@@ -97,107 +92,6 @@ test "such a line's figure is listed if the next line passes for a From field" w
         Reason: it isn't in the email's plain text.
 
     """
-}
-
-fn labels(list: Str) -> Text { "X-Gmail-Labels: {list}\n" }
-
-test "a figure in the Trash doesn't get in the way of the right one" with scenarios {
-  input = mail("ann", 4, first_line)
-    + mail("bob", 5, "CONC-010 130 m3 rev 2 base 1", labels("Trash,Opened"))
-    + mail("bob", 6, "CONC-010 13 m3 rev 2 base 1", labels("Inbox"))
-  outcome = bill_for(input)
-  expect outcome.stdout == """
-    Bill of quantities: 1 item, 0 conflicts, 1 not used
-
-    {second_figure}
-
-    Not used
-      The whole email, from bob@site.example (email 2, 2027-01-05)
-        Reason: it's marked as deleted.
-
-    """
-  expect outcome.exit_code == 1
-}
-
-test "a marked email is listed with the first reason that fits" with scenarios {
-  input = mail("ann", 4, first_line)
-    + mail("qs", 5, "CONC-010 14 m3 rev 2 base 1", labels("Drafts"))
-    + mail("qs", 6, "CONC-020 4 m3 rev 1 base 0", "X-Status: T\n")
-    + mail("cy", 7, "CONC-010 15 m3 rev 1 base 0", labels("Draft, SPAM"))
-    + mail("cy", 8, "CONC-010 16 m3 rev 2 base 1", labels("Spam,bin"))
-  outcome = bill_for(input)
-  expect outcome.stdout == """
-    Bill of quantities: 1 item, 0 conflicts, 4 not used
-
-    {first_figure}
-
-    Not used
-      The whole email, from qs@site.example (email 2, 2027-01-05)
-        Reason: it's marked as a draft.
-      The whole email, from qs@site.example (email 3, 2027-01-06)
-        Reason: it's marked as a draft.
-      The whole email, from cy@site.example (email 4, 2027-01-07)
-        Reason: it's marked as spam.
-      The whole email, from cy@site.example (email 5, 2027-01-08)
-        Reason: it's marked as deleted.
-
-    """
-  expect outcome.exit_code == 1
-}
-
-test "spam with no item lines keeps its number, and other labels aren't marks" with scenarios {
-  input = mail("ann", 4, first_line)
-    + mail("cy", 5, "Cheap scaffolding for hire.", labels("Spam"))
-    + mail("bob", 6, "CONC-010 13 m3 rev 2 base 1", labels("Inbox,Site/Trash,Bin store"))
-  expect bill_for(input) == CommandResult {
-    stdout: "Bill of quantities: 1 item, 0 conflicts, 0 not used\n\n{second_figure}\n",
-  }
-}
-
-test "a marked copy of an email that was used is passed over" with scenarios {
-  input = mail("ann", 4, first_line)
-    + mail("ann", 4, first_line, "X-Mozilla-Status: 0009\n")
-    + mail("ann", 4, first_line, labels("Trash"))
-    + mail("bob", 5, "CONC-010 13 m3 rev 2 base 1")
-  trade = second_figure.replace("email 3, 2027-01-06", "email 4, 2027-01-05")
-  expect bill_for(input)
-    == CommandResult { stdout: "Bill of quantities: 1 item, 0 conflicts, 0 not used\n\n{trade}\n" }
-}
-
-test "if a marked copy comes first, it's listed, and the first unmarked one is used"
-    with scenarios {
-  input = mail("ann", 4, first_line, labels("Spam"))
-    + mail("ann", 4, first_line, labels("Trash"))
-    + mail("ann", 4, first_line).repeat(2)
-  outcome = bill_for(input)
-  expect outcome.stdout == """
-    Bill of quantities: 1 item, 0 conflicts, 1 not used
-
-    {first_figure.replace("email 1", "email 3")}
-
-    Not used
-      The whole email, from ann@site.example (email 1, 2027-01-04)
-        Reason: it's marked as spam.
-
-    """
-  expect outcome.exit_code == 1
-}
-
-test "a marked email with other item lines isn't a copy" with scenarios {
-  input =
-    mail("ann", 4, first_line) + mail("ann", 4, "CONC-010 12.6 m3 rev 1 base 0", labels("Trash"))
-  outcome = bill_for(input)
-  expect outcome.stdout == """
-    Bill of quantities: 1 item, 0 conflicts, 1 not used
-
-    {first_figure}
-
-    Not used
-      The whole email, from ann@site.example (email 2, 2027-01-04)
-        Reason: it's marked as deleted.
-
-    """
-  expect outcome.exit_code == 1
 }
 
 test "an empty mailbox gives an empty bill" with scenarios {

@@ -36,3 +36,5 @@ pub fn expect_only_the_item_line(email: Email) {
   expect email.lines == item_lines.find(item_line) and email.lines.size == 1
   expect email.flaws.is_empty() and email.refusal() is none
 }
+
+pub fn gmail_labels(list: Str) -> Text { "X-Gmail-Labels: {list}\n" }
