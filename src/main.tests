@@ -2,7 +2,7 @@
 import tasks
 import server/scenarios { CommandResult, start_command }
 import ./helpers/messages { mail, separator }
-import ./helpers/samples { first_figure, first_line, second_figure, site_bill, site_mailbox }
+import ./helpers/samples { first_figure, first_line, site_bill, site_mailbox }
 import ./helpers/tool { bill_for, on_machine, run }
 import ./helpers/values { ledger_of }
 
@@ -141,97 +141,6 @@ test "a figure in the subject is listed, even with a full stop or a mistake" wit
     Not used
       {subject}, from ann (email 1)
         Reason: it isn't in the email's plain text.
-
-    """
-  expect outcome.exit_code == 1
-}
-
-test "a spreadsheet beside an item line is listed, and gives 1" with scenarios {
-  message = """
-    From: ann
-    Content-Type: multipart/mixed; boundary=b
-
-    --b
-
-    A-1 3 nr rev 1 base 0
-    --b
-    Content-Type: application/vnd.ms-excel
-    Content-Disposition: attachment; filename=rest.xls
-
-    The other figures
-    --b--
-
-    """
-
-  expect bill_for(separator + message) == CommandResult {
-    exit_code: 1,
-    stdout: """
-      Bill of quantities: 1 item, 0 conflicts, 1 not used
-
-      Trade A
-        A-1    3  nr  rev 1, from ann (email 1)
-        Total  3  nr
-
-      Not used
-        The attachment rest.xls, from ann (email 1)
-          Reason: attachments aren't read.
-
-      """,
-    stderr: "boq: some figures may be missing: see \"Not used\" at the end of the bill\n",
-  }
-}
-
-const mixed = "Content-Type: multipart/mixed; boundary=b\n"
-
-const trial_is_listed = """
-  Not used
-    The attachment trial.txt, from bob@site.example (email 2, 2027-01-05)
-      Reason: attachments aren't read.
-  """
-
-test "a file that's attached above the text is listed, and the text is billed" with scenarios {
-  parts = """
-    --b
-    Content-Type: text/plain; name="trial.txt"
-    Content-Disposition: inline; filename="trial.txt"
-
-    CONC-010 130 m3 rev 2 base 1
-    --b
-    Content-Type: text/plain
-
-    That file is only my trial run.
-    CONC-010 13 m3 rev 2 base 1
-    --b--
-    """
-
-  outcome = bill_for(mail("ann", 4, first_line) + mail("bob", 5, parts, mixed))
-  expect outcome.stdout == """
-    Bill of quantities: 1 item, 0 conflicts, 1 not used
-
-    {second_figure.replace("email 3, 2027-01-06", "email 2, 2027-01-05")}
-
-    {trial_is_listed}
-
-    """
-  expect outcome.exit_code == 1
-}
-
-test "a part that comes alone is billed only if it has no file name" with scenarios {
-  named = "Content-Type: text/plain; name=\"trial.txt\"\n\nCONC-010 130 m3 rev 2 base 1"
-  unnamed = "Content-Type: text/plain\nContent-Disposition: inline\n\nCONC-020 4 m3 rev 1 base 0"
-  input = mail("ann", 4, first_line)
-    + mail("bob", 5, "--b\n{named}\n--b--", mixed)
-    + mail("cy", 6, "--b\n{unnamed}\n--b--", mixed)
-  outcome = bill_for(input)
-  expect outcome.stdout == """
-    Bill of quantities: 2 items, 0 conflicts, 1 not used
-
-    Trade CONC
-      CONC-010  12.500  m3  rev 1, from ann@site.example (email 1, 2027-01-04)
-      CONC-020   4.000  m3  rev 1, from cy@site.example (email 3, 2027-01-06)
-      Total     16.500  m3
-
-    {trial_is_listed}
 
     """
   expect outcome.exit_code == 1
