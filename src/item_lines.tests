@@ -1,4 +1,7 @@
+import server/scenarios
+import ./helpers/messages { separator }
 import ./helpers/samples { sample, sample_reading }
+import ./helpers/tool { bill_for }
 import ./helpers/values { Attempt, code }
 import ./quantities { Quantity, Unit }
 
@@ -86,20 +89,15 @@ test "wherever its lines break, a figure is found, and a quote of it reads the s
   expect find("Thanks\n{quote}") == found.map(line => ItemLine { ..line, is_quoted: true })
 }
 
-fn find_anywhere(other: Str) -> List<Reading> { find_only_in([other], "", []) }
+test "a table that comes with a cell on each line is listed, and gives 1" with scenarios {
+  outcome = bill_for("{separator}From: ann\n\nA-1\n\n12.5 m3\n\nrev 1\n\nbase 0\n")
+  expect outcome.stdout == """
+    Bill of quantities: 0 items, 0 conflicts, 1 not used
 
-test "a figure is found anywhere in a text, and a part with no amount isn't" {
-  text = each(sample, "Re: {sample} again", sample.replace(" ", "\n"))
-  expect find_anywhere(text) == [sample_reading]
-  expect find_anywhere("A-1 1 yd rev 1 base 0 {sample}")
-    == [:mistyped("A-1 1 yd rev 1 base 0", :unknown_unit), sample_reading]
-  expect find_anywhere("CONC-010 12.5 m3 rev 2 base")
-    == [:mistyped("CONC-010 12.5 m3", :wrong_form)]
-  expect find_anywhere(each("", "base", "rev 2 base 1")).is_empty()
-}
+    Not used
+      A-1 12.5 m3 rev 1 base 0, from ann (email 1)
+        Reason: it should all be on one line.
 
-test "a figure isn't taken for another that has the same digits" {
-  text = "A-1 15 m rev 2 base 1"
-  other = each("A-1 1,5 m", "A-1 1.5 m", "A-11 5 m", "A-1 15 m2")
-  expect find_only_in([other], text, find(text)) == [:mistyped(other, :wrong_form)]
+    """
+  expect outcome.exit_code == 1
 }

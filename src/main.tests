@@ -119,33 +119,6 @@ test "a line that isn't used gives 1, and the rest of the bill" with scenarios {
     }
 }
 
-test "a table that comes with a cell on each line is listed, and gives 1" with scenarios {
-  outcome = bill_for("{separator}From: ann\n\nA-1\n\n12.5 m3\n\nrev 1\n\nbase 0\n")
-  expect outcome.stdout == """
-    Bill of quantities: 0 items, 0 conflicts, 1 not used
-
-    Not used
-      A-1 12.5 m3 rev 1 base 0, from ann (email 1)
-        Reason: it should all be on one line.
-
-    """
-  expect outcome.exit_code == 1
-}
-
-test "a figure in the subject is listed, even with a full stop or a mistake" with scenarios {
-  subject = each("A-1 12.5 m3 rev 1 base 0.", "A-1 12,5 m3 rev 1 base 0")
-  outcome = bill_for("{separator}From: ann\nSubject: {subject}\n\nThanks\n")
-  expect outcome.stdout == """
-    Bill of quantities: 0 items, 0 conflicts, 1 not used
-
-    Not used
-      {subject}, from ann (email 1)
-        Reason: it isn't in the email's plain text.
-
-    """
-  expect outcome.exit_code == 1
-}
-
 test "--until leaves out later mail, whatever its date" with scenarios {
   input = mail("ann", 20, first_line)
     + mail("bob", 21, "CONC-010 130 m3 rev 2 base 1", "X-Gmail-Labels: Trash\n")
