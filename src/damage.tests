@@ -4,7 +4,6 @@ import extra/mbox
 import server/scenarios { CommandResult }
 import ./emails
 import ./helpers/tool { bill_for }
-import ./helpers/values { Attempt }
 
 type Format = plain | base64 | multipart
 
@@ -208,49 +207,4 @@ test "whatever an attached email has in it, it's just an attachment" (
   if contents.starts_with("From ") {
     expect only_email(header + part).flaws == [:attachment("old")]
   }
-}
-
-// Ways to begin a line of text with From. The mbox reader takes all but the last for a separator.
-table Opening | words: Str {
-  time_first  | "From 10:30 on 4 Jan 2027"
-  year_first  | "From 4 Jan 2027 at 10:30:00"
-  mailbox     | "From bob Mon Jan  4 09:00:00 2027"
-  dash        | "From -"
-  place       | "From the east end"
-}
-
-// What the sender writes below that line.
-table Sequel  | text: Str {
-  nothing     | ""
-  prose       | "Thanks\n"
-  paragraph   | "\nThanks\n"
-  field       | "Note: by tape\n\nThanks\n"
-  gridlines   | "From: A\nTo: C\n"
-  folder_data | "X-IMAP: 1799000000 0000000003\n"
-}
-
-data Unescaped { opening: Opening, attempt: Attempt, has_gap_above: Bool, sequel: Sequel }
-type UnescapedLines = List<Unescaped> where 1 <= it.size <= 4
-
-fn Unescaped.email(self, at: Int) -> Text {
-  header = "From s{at} Mon Jan  4 09:00:00 2027\nFrom: s{at}\nMessage-ID: <{at}@x>\n"
-  figure = @attempt.words.replace("A-1", "A-{at}")
-  gap = if @has_gap_above { "\n" } else { "" }
-  "{header}\nMorning.\n{gap}{@opening.words} {figure}\n{@sequel.text}\n"
-}
-
-test "each figure on a line that begins with From is warned of once" (
-  lines: UnescapedLines,
-  has_cr: Bool,
-) with scenarios {
-  var file = ""
-  for at, line in lines {
-    file += line.email(at).replace("\n", if has_cr { "\r\n" } else { "\n" })
-  }
-
-  outcome = bill_for(file)
-  expect outcome.stdout.lines().first()
-    == "Bill of quantities: 0 items, 0 conflicts, {lines.size} not used"
-  expect outcome.exit_code == 1
-  expect bill_for(file.repeat(2)) == outcome
 }

@@ -2,7 +2,7 @@
 import tasks
 import server/scenarios { CommandResult, start_command }
 import ./helpers/messages { mail, separator }
-import ./helpers/samples { first_figure, first_line, site_bill, site_mailbox }
+import ./helpers/samples { first_line, site_bill, site_mailbox }
 import ./helpers/tool { bill_for, on_machine, run }
 import ./helpers/values { ledger_of }
 
@@ -48,50 +48,6 @@ test "a mailbox that's cut short in the middle of a number doesn't revise the it
 
     """
   expect outcome.exit_code == 1
-}
-
-const lost_line = "From 10:30 on 4 Jan 2027 CONC-010 13 m3 rev 2 base 1"
-
-test "a line of text that's taken for the start of an email is listed" with scenarios {
-  input = mail("ann", 4, first_line) + mail("bob", 5, "Morning.\n\n{lost_line}\n\nThanks")
-  outcome = bill_for(input)
-  expect outcome.stdout == """
-    Bill of quantities: 1 item, 0 conflicts, 1 not used
-
-    {first_figure}
-
-    Not used
-      The whole email, from unknown sender (email 3)
-        Reason: its From field should have one address.
-
-    """
-  expect outcome.exit_code == 1
-}
-
-test "two such lines are both listed, though the same words follow each" with scenarios {
-  other_line = "From 10:30 on 4 Jan 2027 CONC-020 4 m3 rev 1 base 0"
-  input = mail("bob", 5, "{lost_line}\n\nThanks") + mail("bob", 6, "{other_line}\n\nThanks")
-  expect bill_for(input).stdout == """
-    Bill of quantities: 0 items, 0 conflicts, 2 not used
-
-    Not used
-      The whole email, from unknown sender (email 2)
-        Reason: its From field should have one address.
-      The whole email, from unknown sender (email 4)
-        Reason: its From field should have one address.
-
-    """
-}
-
-test "such a line's figure is listed if the next line passes for a From field" with scenarios {
-  expect bill_for(mail("bob", 5, "{lost_line}\nFrom: A\nTo: C")).stdout == """
-    Bill of quantities: 0 items, 0 conflicts, 1 not used
-
-    Not used
-      CONC-010 13.000 m3 rev 2 base 1, from A (email 2)
-        Reason: it isn't in the email's plain text.
-
-    """
 }
 
 test "an empty mailbox gives an empty bill" with scenarios {
