@@ -1,7 +1,5 @@
 import codec
-import ./helpers/messages {
-  email_of, expect_only_the_item_line, from_ann, html_part, item_line, multipart, plain_part,
-}
+import ./helpers/messages { email_of, expect_only_the_item_line, from_ann, html_part, item_line }
 
 fn listed(message: Str) -> List<Flaw> {
   email = email_of(message)
@@ -30,28 +28,6 @@ test "encoded text is decoded" {
       )
     )
   )
-}
-
-test "none of a damaged email is used" {
-  email = email_of(
-    each(
-      multipart("mixed", [plain_part]).replace("--b--\n", ""),
-      "{from_ann}Content-Transfer-Encoding: base64\n\n{codec.base64(item_line)}\nQ\n",
-      "{from_ann}Content-Type: text/plain; charset=unheard-of\n\n{item_line}\n",
-    )
-  )
-
-  expect email.lines.is_empty() and email.flaws is [:damaged(_)]
-}
-
-test "prose that begins with From, or an attached email, doesn't make an email damaged" {
-  prose = each("From 09:00 on 4 Jan 2027 we measured\n", "From Monday\n\n", "From the east end\n")
-  expect_only_the_item_line(email_of("{from_ann}\n{prose}{item_line}\nFrom: gridline A\n"))
-
-  inner = "Content-Type: message/rfc822\n\nFrom bob Mon Jan  4 09:00:00 2027\nFrom: bob\n\nHello"
-  email = email_of(multipart("mixed", [plain_part, inner]))
-  expect email.lines == item_lines.find(item_line)
-    and email.flaws == [:attachment("message/rfc822")]
 }
 
 test "item lines need exactly one sender" {

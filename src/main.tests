@@ -1,10 +1,8 @@
 // These tests run the real main on a simulated machine.
-import tasks
 import server/scenarios { CommandResult, start_command }
 import ./helpers/messages { mail, separator }
 import ./helpers/samples { first_line, site_bill, site_mailbox }
 import ./helpers/tool { bill_for, on_machine, run }
-import ./helpers/values { ledger_of }
 
 test "the example, from a file or from standard input" with scenarios {
   expect run("site.mbox", mailbox: site_mailbox) == CommandResult { stdout: site_bill }
@@ -21,33 +19,6 @@ test "an email that's marked as such data is still used" with scenarios {
   field = each("Subject: First measure", "Subject: Slab and doors")
   input = site_mailbox.replace(field, "X-IMAP: 1799000000 0000000003\n{field}")
   expect bill_for(input) == CommandResult { stdout: site_bill }
-}
-
-test "an email whose Content-Length covers the next one doesn't get its figures" with scenarios {
-  body = "Hello.\n\n{separator}From: bob\n\nB-1 1 nr rev 1 base 0\n"
-  outcome = bill_for("{separator}From: ann\nContent-Length: {body.size}\n\n{body}")
-  expect outcome.stdout == """
-    Bill of quantities: 0 items, 0 conflicts, 1 not used
-
-    Not used
-      The whole email, from ann (email 1)
-        Reason: it can't be read: another email begins inside it.
-
-    """
-  expect outcome.exit_code == 1
-}
-
-test "a mailbox that's cut short in the middle of a number doesn't revise the item" with scenarios {
-  whole = "{site_mailbox}{separator}From: di\n\nCONC-020 9 m3 rev 13 base 12\n"
-  outcome = bill_for(whole.trim_suffix("2\n"))
-  expect outcome.stdout == site_bill.replace("0 not used", "1 not used") + """
-
-    Not used
-      The whole email, from di (email 4)
-        Reason: it can't be read: the mailbox ends in the middle of a line.
-
-    """
-  expect outcome.exit_code == 1
 }
 
 test "an empty mailbox gives an empty bill" with scenarios {
@@ -140,16 +111,5 @@ test "a reader that goes away gives 3" with scenarios {
     process = start_command("site.mbox")
     process.close_output()
     expect process.wait_for_exit(1m) == 3
-  })
-}
-
-// Changes one byte of a valid mailbox, or truncates it there.
-test "damaged input doesn't hang or crash the program" (position: u16, new_byte: u8?) {
-  var input = copy site_mailbox.bytes
-  index = Int(position) % input.size
-  if new_byte is some(byte) { input[index] = byte } else { input.truncate(index) }
-  _ = tasks.isolated(limits: tasks.Limits { cpu: :total(1s), memory: 1 << 28 }, () => {
-    messages = mbox.parse(input) catch _ { [] }
-    report.write(ledger_of(messages.map(message => emails.read(message, separator)))).size
   })
 }

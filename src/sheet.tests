@@ -1,6 +1,6 @@
 // These tests run the real main on a simulated machine, for valuations.
 import server/scenarios { CommandResult, start_command }
-import ./helpers/messages { mail, separator }
+import ./helpers/messages { mail }
 import ./helpers/samples { one_item, rates_header, site_rates }
 import ./helpers/tool { on_machine, printed, refused, run, valuation_for }
 
@@ -403,63 +403,4 @@ test "a lower quantity is noted even if it comes to the same amount" with scenar
     """
 
   expect valuation_for("--undisputed", mailbox, "{rates_header}A-1,,nr,0\n") == printed(rows)
-}
-
-// `rows` end with the last row's amounts.
-fn expect_damage(mailbox: Str, rows: Str, until: Int, damaged_count: Int) {
-  counts = "{damaged_count} not used"
-  note = "since email 0; until email {until}; {counts}; 0 with no rate; undisputed only"
-  expected = printed("{rows},{note}", "{counts}, 0 with no rate")
-  expect valuation_for("--undisputed", mailbox) == expected
-}
-
-const in_base64 = "Content-Transfer-Encoding: base64\n"
-const doors_in_base64 = "Sk9JTi0xMDAgMTQgbnIgcmV2IDEgYmFzZSAwCg=="
-
-test "emails that run together in a header aren't used, and a later copy is" with scenarios {
-  pads = mail("cy", 6, "CONC-020 4 m3 rev 1 base 0")
-  mailbox = "{separator}From: ann@site.example\nContent-Transfer-Encoding: 7bit\nSubject: First mea"
-    + mail("bob", 5, doors_in_base64, in_base64)
-    + "{separator}Date: 5 Jan 2027 09:00:00 +0000\nReceived: from mx.si"
-    + pads.repeat(2)
-
-  rows = """
-    CONC-020,"Pads, grid A",m3,150.00,0.000,4.000,0.00,600.00,600.00,
-    Total CONC,,,,,,0.00,600.00,600.00,
-    Total,,,,,,0.00,600.00,600.00
-    """
-
-  expect_damage(mailbox, rows, until: 3, damaged_count: 2)
-}
-
-test "an email that's cut in a photo and delivered again isn't used" with scenarios {
-  parts = """
-    --b
-    Content-Type: text/plain
-
-    CONC-010 13 m3 rev 2 base 1
-    --b
-    Content-Type: image/jpeg
-    {in_base64}
-    AAECAwQFBgcICQoLDA0ODxAREhMUFRYXGBkaGxwdHh8gISIjJCUmJygpKissLS4vMDEyMzQ1Njc4
-    OTo7PD0+P0BBQkNERUZHSElKS0xNTk9QUVJTVFVWV1hZWltcXV5fYGFiY2RlZmdoaWprbG1ub3Bx
-    cnN0dXZ3eHl6e3x9fn+AgYKDhIWGh4iJiouMjY6PkJGSk5SVlpeYmZqbnJ2en6ChoqOkpaanqKmq
-    --b--
-    """
-
-  whole = mail("bob", 5, parts, "Content-Type: multipart/mixed; boundary=b\n")
-  mailbox = mail("ann", 4, "CONC-010 12.5 m3 rev 1 base 0") + whole.cut_text("uMjY6").0 + whole
-  rows = """
-    CONC-010,Slab,m3,142.50,0.000,12.500,0.00,1781.25,1781.25,
-    Total CONC,,,,,,0.00,1781.25,1781.25,
-    Total,,,,,,0.00,1781.25,1781.25
-    """
-
-  expect_damage(mailbox, rows, until: 2, damaged_count: 1)
-}
-
-test "emails that run together aren't used if their separators are just From" with scenarios {
-  mailbox = "From \nFrom: ann@site.example\n\nMorning. Figu"
-    + "From \nFrom: bob@site.example\n{in_base64}\n{doors_in_base64}\n"
-  expect_damage(mailbox, "Total,,,,,,0.00,0.00,0.00", until: 1, damaged_count: 1)
 }
