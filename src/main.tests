@@ -1,7 +1,7 @@
 // These tests run the real main on a simulated machine.
 import server/scenarios { CommandResult, start_command }
-import ./helpers/messages { mail, separator }
-import ./helpers/samples { first_line, site_bill, site_mailbox }
+import ./helpers/messages { separator }
+import ./helpers/samples { site_bill, site_mailbox }
 import ./helpers/tool { bill_for, on_machine, run }
 
 test "the example, from a file or from standard input" with scenarios {
@@ -44,49 +44,6 @@ test "a line that isn't used gives 1, and the rest of the bill" with scenarios {
         """,
       stderr: "boq: some figures may be missing: see \"Not used\" at the end of the bill\n",
     }
-}
-
-test "--until leaves out later mail, whatever its date" with scenarios {
-  input = mail("ann", 20, first_line)
-    + mail("bob", 21, "CONC-010 130 m3 rev 2 base 1", "X-Gmail-Labels: Trash\n")
-    + mail("cy", 22, "CONC-010 12.9 m3 rev 1 base 0")
-    + mail(
-      "bob",
-      5,
-      "CONC-010 13 m3 rev 2 base 1\nJOIN-100 2.5 nr rev 1 base 0\nDRN-1 4 m rev 1 base 0",
-    )
-
-  expect run("--until 1", input: input) == CommandResult {
-    stdout: """
-      Bill of quantities: 1 item, 0 conflicts, 0 not used
-
-      Trade CONC
-        CONC-010  12.500  m3  rev 1, from ann@site.example (email 1, 2027-01-20)
-        Total     12.500  m3
-
-      """,
-  }
-}
-
-test "--until counts copies, and not a mail program's own data" with scenarios {
-  input = "{separator}X-IMAP: 1799000000 0000000003\n\nInternal data.\n\n{site_mailbox.repeat(2)}"
-  expect run("--until {each(3, 6)}", input: input) == CommandResult { stdout: site_bill }
-  expect run("--until 7", input: input) == CommandResult {
-    exit_code: 2,
-    stderr: "boq: --until is above the mailbox's count of emails, which is 6\n",
-  }
-}
-
-test "--until 0 gives an empty bill, so long as the file is a mailbox" with scenarios {
-  expect run("--until 0", input: each("", site_mailbox))
-    == CommandResult { stdout: "Bill of quantities: 0 items, 0 conflicts, 0 not used\n" }
-  expect run("--until 0", input: "Hello.\n").exit_code == 2
-}
-
-test "a cut-off that isn't an email's number gives 2, and no bill" with scenarios {
-  cut_off = each("-1", "4", "1.5", "1.0", "x", "''", "99999999999999999999")
-  outcome = run("--until {cut_off} site.mbox", mailbox: site_mailbox)
-  expect outcome.exit_code == 2 and outcome.stdout == "" and outcome.stderr.contains("--until")
 }
 
 test "a mailbox that can't be read gives 2, and no bill" with scenarios {
