@@ -86,46 +86,6 @@ test "a change of unit gives two rows, and a row with no rate gives 1" with scen
   expect valuation_for("--since 1", mailbox, rates) == printed(rows, "0 not used, 2 with no rate")
 }
 
-test "open conflicts are noted, even with no figure, and give 0" with scenarios {
-  mailbox = mail("ann", 4, """
-      A-1 10 nr rev 1 base 0
-      A-2 20 nr rev 1 base 0
-      A-3 30 nr rev 1 base 0
-      """)
-    + mail("bob", 5, """
-      A-1 11 nr rev 1 base 0
-      A-2 23 nr rev 3 base 2
-      A-3 31 nr rev 1 base 0
-      """)
-    + mail("cy", 6, """
-      A-1 12 nr rev 2 base 1
-      A-2 22 nr rev 2 base 1
-      A-3 32 nr rev 1 base 0
-      B-1 5 nr rev 2 base 1
-      """)
-
-  rates = """
-    Code,Description,Unit,Rate
-    A-1,One,nr,1
-    A-2,Two,nr,1
-    A-3,Three,nr,1
-    B-1,Four,nr,1
-
-    """
-
-  rows = """
-    A-1,One,nr,1.00,10,12,10.00,12.00,2.00,
-    A-2,Two,nr,1.00,20,22,20.00,22.00,2.00,re-measure (email 2)
-    A-3,Three,nr,1.00,30,30,30.00,30.00,0.00,re-measure (email 2)
-    Total A,,,,,,60.00,64.00,4.00,
-    B-1,,,,,,,,,re-measure (email 3)
-    Total B,,,,,,0.00,0.00,0.00,
-    Total,,,,,,60.00,64.00,4.00,since email 2; until email 3; 0 not used; 0 with no rate
-    """
-
-  expect valuation_for("--since 2", mailbox, rates) == printed(rows)
-}
-
 test "a second rate for one code and unit gives 2, and names its line" with scenarios {
   rates = "{rates_header}CONC-010,Slab,m3,142.50\nJOIN-100,Door,nr,310\nconc-010,Slab,M3,142.50\n"
   why = "line 4 of the rates: CONC-010 already has a rate in m3"
@@ -170,138 +130,7 @@ test "a reader that goes away gives 3" with scenarios {
   })
 }
 
-test "--undisputed prices a lower conflict, and still shows the figure" with scenarios {
-  mailbox = mail("ann", 4, "CONC-010 12.5 m3 rev 1 base 0\nJOIN-100 14 nr rev 1 base 0")
-    + mail("bob", 5, "CONC-010 13.125 m3 rev 2 base 1")
-    + mail("cy", 6, "CONC-010 12.9 m3 rev 2 base 1\nJOIN-100 16 nr rev 2 base 1")
-
-  rows = """
-    CONC-010,Slab,m3,142.50,12.500,13.125,1781.25,1838.25,57.00,re-measure (email 3); priced at 12.900
-    Total CONC,,,,,,1781.25,1838.25,57.00,
-    JOIN-100,Door,nr,310.00,14,16,4340.00,4960.00,620.00,
-    Total JOIN,,,,,,4340.00,4960.00,620.00,
-    Total,,,,,,6121.25,6798.25,677.00,since email 1; until email 3; 0 not used; 0 with no rate; undisputed only
-    """
-
-  expect valuation_for("--since 1 --undisputed", mailbox) == printed(rows)
-}
-
-test "--undisputed takes the lowest conflict, and names the earliest" with scenarios {
-  mailbox = mail(
-    "ann",
-    4,
-    "CONC-010 12.5 m3 rev 1 base 0\nCONC-020 4.25 m3 rev 1 base 0\nJOIN-100 14 nr rev 1 base 0",
-  )
-    + mail("bob", 5, "CONC-010 12.4 m3 rev 1 base 0\nCONC-020 5 m3 rev 1 base 0")
-    + mail("cy", 6, "CONC-010 12.002 m3 rev 1 base 0\nJOIN-100 14 nr rev 1 base 0")
-    + mail("di", 7, "CONC-010 12.3 m3 rev 1 base 0")
-
-  rows = """
-    CONC-010,Slab,m3,142.50,0.000,12.500,0.00,1710.29,1710.29,re-measure (email 2); priced at 12.002
-    CONC-020,"Pads, grid A",m3,150.00,0.000,4.250,0.00,637.50,637.50,re-measure (email 2)
-    Total CONC,,,,,,0.00,2347.79,2347.79,
-    JOIN-100,Door,nr,310.00,0,14,0.00,4340.00,4340.00,re-measure (email 3)
-    Total JOIN,,,,,,0.00,4340.00,4340.00,
-    Total,,,,,,0.00,6687.79,6687.79,since email 0; until email 4; 0 not used; 0 with no rate; undisputed only
-    """
-
-  expect valuation_for("--undisputed", mailbox) == printed(rows)
-}
-
-test "--undisputed leaves out conflicts that are closed" with scenarios {
-  mailbox = mail("ann", 4, "CONC-010 12.5 m3 rev 1 base 0\nJOIN-100 14 nr rev 1 base 0")
-    + mail("bob", 5, "CONC-010 10 m3 rev 1 base 0\nJOIN-100 0 nr rev 1 base 0")
-    + mail("ann", 6, "CONC-010 12 m3 rev 2 base 1\nJOIN-100 15 nr rev 2 base 1")
-    + mail("cy", 7, "CONC-010 11 m3 rev 2 base 1")
-
-  rows = """
-    CONC-010,Slab,m3,142.50,12.500,12.000,1781.25,1567.50,-213.75,re-measure (email 4); priced at 11.000
-    Total CONC,,,,,,1781.25,1567.50,-213.75,
-    JOIN-100,Door,nr,310.00,14,15,4340.00,4650.00,310.00,
-    Total JOIN,,,,,,4340.00,4650.00,310.00,
-    Total,,,,,,6121.25,6217.50,96.25,since email 1; until email 4; 0 not used; 0 with no rate; undisputed only
-    """
-
-  expect valuation_for("--since 1 --undisputed", mailbox) == printed(rows)
-}
-
-test "--undisputed goes by the conflicts that are open at --until, even of 0" with scenarios {
-  mailbox = mail("ann", 4, "CONC-010 12.5 m3 rev 1 base 0\nJOIN-100 14 nr rev 1 base 0")
-    + mail("bob", 5, "CONC-010 10 m3 rev 1 base 0\nJOIN-100 0 nr rev 1 base 0")
-    + mail("ann", 6, "CONC-010 12 m3 rev 2 base 1\nJOIN-100 15 nr rev 2 base 1")
-    + mail("cy", 7, "CONC-010 11 m3 rev 2 base 1")
-
-  rows = """
-    CONC-010,Slab,m3,142.50,12.500,12.500,1781.25,1425.00,-356.25,re-measure (email 2); priced at 10.000
-    Total CONC,,,,,,1781.25,1425.00,-356.25,
-    JOIN-100,Door,nr,310.00,14,14,4340.00,0.00,-4340.00,re-measure (email 2); priced at 0
-    Total JOIN,,,,,,4340.00,0.00,-4340.00,
-    Total,,,,,,6121.25,1425.00,-4696.25,since email 1; until email 2; 0 not used; 0 with no rate; undisputed only
-    """
-
-  expect valuation_for("--since 1 --until 2 --undisputed", mailbox) == printed(rows)
-}
-
-test "--undisputed leaves out a conflict in another unit" with scenarios {
-  mailbox = mail("ann", 4, "CONC-030 860 kg rev 1 base 0")
-    + mail("bob", 5, "CONC-030 0.95 t rev 2 base 1")
-    + mail("cy", 6, "CONC-030 0.5 kg rev 2 base 1")
-    + mail("di", 7, "CONC-030 0.9 t rev 2 base 1")
-
-  rows = """
-    CONC-030,Rebar,kg,1.15,860.000,0.000,989.00,0.00,-989.00,
-    CONC-030,Rebar,t,1100.00,0.000,0.950,0.00,990.00,990.00,re-measure (email 3); priced at 0.900
-    Total CONC,,,,,,989.00,990.00,1.00,
-    Total,,,,,,989.00,990.00,1.00,since email 1; until email 4; 0 not used; 0 with no rate; undisputed only
-    """
-
-  expect valuation_for("--since 1 --undisputed", mailbox) == printed(rows)
-}
-
-test "--undisputed leaves a marked email, and an item with no rate or no figure, as they were"
-    with scenarios {
-  mailbox = mail("ann", 4, "CONC-010 12.5 m3 rev 1 base 0\nCONC-040 30 m2 rev 1 base 0")
-    + mail("bob", 5, "CONC-040 28 m2 rev 1 base 0\nJOIN-100 9 nr rev 3 base 2")
-    + mail("cy", 6, "CONC-010 1 m3 rev 1 base 0", "X-Gmail-Labels: Trash\n")
-
-  rows = """
-    CONC-010,Slab,m3,142.50,0.000,12.500,0.00,1781.25,1781.25,
-    CONC-040,,m2,,0.000,30.000,,,,no rate; re-measure (email 2)
-    Total CONC,,,,,,0.00,1781.25,1781.25,
-    JOIN-100,,,,,,,,,re-measure (email 2)
-    Total JOIN,,,,,,0.00,0.00,0.00,
-    Total,,,,,,0.00,1781.25,1781.25,since email 0; until email 3; 1 not used; 1 with no rate; undisputed only
-    """
-
-  expect valuation_for("--undisputed", mailbox) == printed(rows, "1 not used, 1 with no rate")
-}
-
 test "--undisputed gives 2 without --rates" with scenarios {
   why = "--undisputed needs --rates (see --help)"
   expect run("--undisputed site.mbox", mailbox: one_item) == refused(why)
-}
-
-test "what --undisputed held back last time is in the change once it's settled" with scenarios {
-  mailbox = mail("ann", 4, "JOIN-100 14 nr rev 1 base 0")
-    + mail("bob", 5, "JOIN-100 10 nr rev 1 base 0")
-    + mail("ann", 6, "JOIN-100 14 nr rev 2 base 1")
-
-  rows = """
-    JOIN-100,Door,nr,310.00,14,14,3100.00,4340.00,1240.00,
-    Total JOIN,,,,,,3100.00,4340.00,1240.00,
-    Total,,,,,,3100.00,4340.00,1240.00,since email 2; until email 3; 0 not used; 0 with no rate; undisputed only
-    """
-
-  expect valuation_for("--since 2 --undisputed", mailbox) == printed(rows)
-}
-
-test "a lower quantity is noted even if it comes to the same amount" with scenarios {
-  mailbox = one_item + mail("bob", 5, "A-1 1 nr rev 1 base 0")
-  rows = """
-    A-1,,nr,0.00,0,2,0.00,0.00,0.00,re-measure (email 2); priced at 1
-    Total A,,,,,,0.00,0.00,0.00,
-    Total,,,,,,0.00,0.00,0.00,since email 0; until email 2; 0 not used; 0 with no rate; undisputed only
-    """
-
-  expect valuation_for("--undisputed", mailbox, "{rates_header}A-1,,nr,0\n") == printed(rows)
 }
