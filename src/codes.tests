@@ -3,7 +3,7 @@ test "a code names its trade, in either case" {
   expect read("E10-2.1a") is some(code) and code.trade == "E10" and "{code}" == "E10-2.1A"
 }
 
-test "other words aren't codes" {
+test "a word that isn't a trade, a hyphen and a number isn't a code" {
   word = each("", "CONC", "CONC-", "-1", "1-1", "re-measured", "A-1-2", "A-1.", "A-1..2", "É-1")
   expect read(word) is none
 }

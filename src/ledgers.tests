@@ -37,7 +37,7 @@ test "a revision that came before its base stays a conflict when the mailbox is 
   expect twice.current("A-1").revision == 1 and twice.bill.conflicts.size == 1
 }
 
-test "that revision is taken if it's sent again in a new email" {
+test "a revision that came before its base is taken if it's sent again in a new email" {
   ledger = ledger_of(early_revision() + [email("A-1 2 nr rev 2 base 1", id: 3)])
   expect ledger.current("A-1").revision == 2
   expect ledger.bill.items[code("A-1")].current.source.email_number == 3

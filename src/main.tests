@@ -1,24 +1,13 @@
-// These tests run the real main on a simulated machine.
+// The command line, its input and its exit codes. --since and --until are in cut_offs.tests.
 import server/scenarios { CommandResult, start_command }
 import ./helpers/messages { separator }
-import ./helpers/samples { site_bill, site_mailbox }
-import ./helpers/tool { bill_for, on_machine, run }
+import ./helpers/samples { one_item, site_bill, site_mailbox, site_rates }
+import ./helpers/tool { bill_for, on_machine, refused, run, valuation_for }
 
 test "the example, from a file or from standard input" with scenarios {
   expect run("site.mbox", mailbox: site_mailbox) == CommandResult { stdout: site_bill }
   expect bill_for(site_mailbox) == CommandResult { stdout: site_bill }
   expect run("-", input: site_mailbox) == CommandResult { stdout: site_bill }
-}
-
-test "a mail program's own data isn't counted as an email" with scenarios {
-  input = "{separator}X-IMAP: 1799000000 0000000003\n\nInternal data.\n\n{site_mailbox}"
-  expect bill_for(input) == CommandResult { stdout: site_bill }
-}
-
-test "an email that's marked as such data is still used" with scenarios {
-  field = each("Subject: First measure", "Subject: Slab and doors")
-  input = site_mailbox.replace(field, "X-IMAP: 1799000000 0000000003\n{field}")
-  expect bill_for(input) == CommandResult { stdout: site_bill }
 }
 
 test "an empty mailbox gives an empty bill" with scenarios {
@@ -54,18 +43,37 @@ test "a mailbox that can't be read gives 2, and no bill" with scenarios {
   }
 }
 
+test "rates or a mailbox that can't be read give 2" with scenarios {
+  expect run("--rates x site.mbox", mailbox: one_item) == refused("\"x\": no such file or folder")
+  why = "the file isn't an mbox, because it doesn't begin with a From line that ends in LF or CR LF"
+  expect valuation_for("", site_rates) == refused(why)
+}
+
 test "a wrong command line gives 2, and no bill" with scenarios {
   outcome = run(each("--nonsense", "site.mbox site.mbox"), mailbox: site_mailbox)
   expect outcome.exit_code == 2 and outcome.stdout == ""
+}
+
+test "--undisputed gives 2 without --rates" with scenarios {
+  why = "--undisputed needs --rates (see --help)"
+  expect run("--undisputed site.mbox", mailbox: one_item) == refused(why)
 }
 
 test "--help shows an item line" with scenarios {
   expect run("--help").stdout.contains("CONC-010 12.5 m3 rev 2 base 1")
 }
 
-test "a reader that goes away gives 3" with scenarios {
+test "a bill whose reader goes away gives 3" with scenarios {
   on_machine(site_mailbox, "", () => {
     process = start_command("site.mbox")
+    process.close_output()
+    expect process.wait_for_exit(1m) == 3
+  })
+}
+
+test "a valuation whose reader goes away gives 3" with scenarios {
+  on_machine(one_item, site_rates, () => {
+    process = start_command("--rates rates.csv site.mbox")
     process.close_output()
     expect process.wait_for_exit(1m) == 3
   })

@@ -448,7 +448,7 @@ test "a valuation matches the model, whatever mail comes after --until" (
   expect valuation_for(options, mbox_file(mailbox), rates.file()) == at_the_time
 }
 
-test "with no cut-offs, it matches the model whatever copies are at the end" (
+test "with no cut-offs, a valuation matches the model whatever copies are at the end" (
   drawn: Mailbox,
   rates: Rates,
   mark: Mark,

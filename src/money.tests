@@ -5,7 +5,7 @@ test "a rate is digits, with up to two decimal places" {
   expect read("0") == of(0) and read("007.10") == of(710)
 }
 
-test "anything else isn't a rate" {
+test "a rate with a sign, a space, a stray point or a third decimal place is refused" {
   expect read(each("", ".", ".5", "5.", "1.500", "1.2.", "1..2", "1,250", "1e3", "1.é")) is none
   expect read(each("-1", "+1", "1.-1", " 1", "1 ", "1. 5", "£1", "١")) is none
 }

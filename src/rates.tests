@@ -1,7 +1,8 @@
 import tasks
+import server/scenarios
+import ./helpers/samples { one_item, rates_header }
+import ./helpers/tool { refused, valuation_for }
 import ./helpers/values { code }
-
-const first_row = "Code,Description,Unit,Rate\n"
 
 fn listed(file: [u8]) -> List<Text> {
   read(file).map((key, rate) => "{key.0}|{rate.description}|{key.1.name}|{rate.price}")
@@ -20,11 +21,11 @@ test "rates may have any quoting, a byte order mark, CR LF and empty rows" {
 }
 
 test "there may be no rates, and empty rows above the first" {
-  expect listed(each(first_row, "\n,,,\n{first_row}")).is_empty()
+  expect listed(each(rates_header, "\n,,,\n{rates_header}")).is_empty()
 }
 
 test "a rate is for one spelling of a code, in one unit" {
-  rates = read("{first_row}A-1,,kg,2\nA-1,,t,2000\nA-01,,kg,3\n")
+  rates = read("{rates_header}A-1,,kg,2\nA-1,,t,2000\nA-01,,kg,3\n")
   expect rates.size == 3 and "{rates[(code("A-1"), Unit.t)].price}" == "2000.00"
 }
 
@@ -59,18 +60,24 @@ test "a bad row is named by its line, which counts empty lines and breaks in quo
     ("A-2,\"Slab,m3,1", "a quote isn't closed"),
   )
 
-  expect complaint("{first_row}\nA-1,\"Two\nlines\",m3,1\n{row}\nA-3,Last,m,1\n")
+  expect complaint("{rates_header}\nA-1,\"Two\nlines\",m3,1\n{row}\nA-3,Last,m,1\n")
     == "line 5 of the rates: {why}"
 }
 
 test "a byte that isn't UTF-8 is named by its line" {
-  expect complaint(concat(["{first_row}A-1,Café,m,1\nA-2,Caf", [0xe9], ",m,1\n"]))
+  expect complaint(concat(["{rates_header}A-1,Café,m,1\nA-2,Caf", [0xe9], ",m,1\n"]))
     == "line 3 of the rates: it isn't UTF-8"
 }
 
 test "damaged rates don't hang or crash the reader" (position: u8, new_byte: u8?) {
-  var file = copy "{first_row}A-1,\"Pipe, 4\"\"\",m²,12.5\r\n,,,\nB-2,Door,nr,3\n".bytes
+  var file = copy "{rates_header}A-1,\"Pipe, 4\"\"\",m²,12.5\r\n,,,\nB-2,Door,nr,3\n".bytes
   index = Int(position) % file.size
   if new_byte is some(byte) { file[index] = byte } else { file.truncate(index) }
   _ = tasks.isolated(limits: tasks.Limits { cpu: :total(1s) }, () => complaint(file).size)
+}
+
+test "a second rate for one code and unit gives 2, and names its line" with scenarios {
+  rates = "{rates_header}CONC-010,Slab,m3,142.50\nJOIN-100,Door,nr,310\nconc-010,Slab,M3,142.50\n"
+  why = "line 4 of the rates: CONC-010 already has a rate in m3"
+  expect valuation_for("", one_item, rates) == refused(why)
 }

@@ -1,8 +1,8 @@
-// These tests run the real main on a simulated machine, for valuations.
-import server/scenarios { CommandResult, start_command }
+// A valuation as it's printed. Its notes on conflicts are in open_conflicts.tests.
+import server/scenarios
 import ./helpers/messages { mail }
-import ./helpers/samples { one_item, rates_header, site_rates }
-import ./helpers/tool { on_machine, printed, refused, run, valuation_for }
+import ./helpers/samples { one_item, rates_header }
+import ./helpers/tool { printed, valuation_for }
 
 test "a month's valuation" with scenarios {
   mailbox = mail("ann", 4, """
@@ -86,18 +86,6 @@ test "a change of unit gives two rows, and a row with no rate gives 1" with scen
   expect valuation_for("--since 1", mailbox, rates) == printed(rows, "0 not used, 2 with no rate")
 }
 
-test "a second rate for one code and unit gives 2, and names its line" with scenarios {
-  rates = "{rates_header}CONC-010,Slab,m3,142.50\nJOIN-100,Door,nr,310\nconc-010,Slab,M3,142.50\n"
-  why = "line 4 of the rates: CONC-010 already has a rate in m3"
-  expect valuation_for("", one_item, rates) == refused(why)
-}
-
-test "rates or a mailbox that can't be read give 2" with scenarios {
-  expect run("--rates x site.mbox", mailbox: one_item) == refused("\"x\": no such file or folder")
-  why = "the file isn't an mbox, because it doesn't begin with a From line that ends in LF or CR LF"
-  expect valuation_for("", site_rates) == refused(why)
-}
-
 test "an empty mailbox has only the job's total" with scenarios {
   rows = "Total,,,,,,0.00,0.00,0.00,since email 0; until email 0; 0 not used; 0 with no rate"
   expect valuation_for("", "") == printed(rows)
@@ -120,17 +108,4 @@ test "a description is quoted only if it has a comma, a quote or a line break" w
     """
 
   expect valuation_for("", one_item, "{rates_header}A-1,{field},nr,0\n") == printed(rows)
-}
-
-test "a reader that goes away gives 3" with scenarios {
-  on_machine(one_item, site_rates, () => {
-    process = start_command("--rates rates.csv site.mbox")
-    process.close_output()
-    expect process.wait_for_exit(1m) == 3
-  })
-}
-
-test "--undisputed gives 2 without --rates" with scenarios {
-  why = "--undisputed needs --rates (see --help)"
-  expect run("--undisputed site.mbox", mailbox: one_item) == refused(why)
 }
