@@ -1,7 +1,8 @@
 // An email that's in the mailbox twice counts once. model.tests tries that on drawn mailboxes.
 import server/scenarios { CommandResult }
 import ./helpers/messages {
-  attached, email_of, from_ann, gmail_labels, html_part, item_line, mail, multipart, plain_part,
+  attached, email_of, from_ann, gmail_labels, html_part, in_parts, item_line, mail, multipart,
+  plain_part,
 }
 import ./helpers/samples { first_figure, first_line, second_figure, site_bill, site_mailbox }
 import ./helpers/tool { bill_for }
@@ -77,6 +78,32 @@ test "a marked email with other item lines isn't a copy" with scenarios {
     Not used
       The whole email, from ann@site.example (email 2, 2027-01-04)
         Reason: it's marked as deleted.
+
+    """
+  expect outcome.exit_code == 1
+}
+
+fn sheet_with_no_id(row: Str) -> Text {
+  parts = "--b\n\nSheet attached.\n--b\nContent-Type: text/csv; name=dims.csv\n\n{row}\n--b--"
+  mail("bob", 5, parts, in_parts).replace("Message-ID: <5@site.example>\n", "")
+}
+
+test "with no Message-ID, an attachment is listed again only if it has changed" with scenarios {
+  input =
+    mail("ann", 4, first_line) + sheet_with_no_id("slab,13").repeat(2) + sheet_with_no_id("slab,14")
+  outcome = bill_for(input)
+  expect outcome.stdout == """
+    Bill of quantities: 1 item, 0 conflicts, 2 not used
+
+    Trade CONC
+      CONC-010  12.500  m3  rev 1, from ann@site.example (email 1, 2027-01-04)
+      Total     12.500  m3
+
+    Not used
+      The attachment dims.csv, from bob@site.example (email 2, 2027-01-05)
+        Reason: attachments aren't read.
+      The attachment dims.csv, from bob@site.example (email 4, 2027-01-05)
+        Reason: attachments aren't read.
 
     """
   expect outcome.exit_code == 1

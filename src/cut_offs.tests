@@ -1,6 +1,6 @@
 // --since and --until, for the bill and for a valuation.
 import server/scenarios { CommandResult }
-import ./helpers/messages { mail, separator }
+import ./helpers/messages { folder_data, mail }
 import ./helpers/samples { first_line, one_item, rates_header, site_bill, site_mailbox, site_rates }
 import ./helpers/tool { printed, refused, run, valuation_for }
 
@@ -27,7 +27,7 @@ test "--until leaves out later mail, whatever its date" with scenarios {
 }
 
 test "--until counts copies, and not a mail program's own data" with scenarios {
-  input = "{separator}X-IMAP: 1799000000 0000000003\n\nInternal data.\n\n{site_mailbox.repeat(2)}"
+  input = folder_data + site_mailbox.repeat(2)
   expect run("--until {each(3, 6)}", input: input) == CommandResult { stdout: site_bill }
   expect run("--until 7", input: input) == CommandResult {
     exit_code: 2,

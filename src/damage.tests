@@ -6,8 +6,10 @@ import extra/mbox
 import server/scenarios
 import ./emails
 import ./helpers/drawn_mail { DrawnEmail, Mailbox, expect_true_figures, mbox_file }
-import ./helpers/messages { email_of, from_ann, item_line, multipart, plain_part, separator }
-import ./helpers/samples { site_bill, site_mailbox }
+import ./helpers/messages {
+  email_of, folder_data, from_ann, item_line, mail, multipart, plain_part, separator,
+}
+import ./helpers/samples { first_line, site_bill, site_mailbox }
 import ./helpers/tool { bill_for }
 import ./helpers/values { ledger_of }
 import ./report
@@ -31,6 +33,28 @@ test "a mailbox that's cut short in the middle of a number doesn't revise the it
 
     Not used
       The whole email, from di (email 4)
+        Reason: it can't be read: the mailbox ends in the middle of a line.
+
+    """
+  expect outcome.exit_code == 1
+}
+
+test "a cut last email is the only damage, below folder data and a subject like a separator"
+    with scenarios {
+  input = folder_data
+    + "{separator}Subject: From 10:30 on 4 Jan 2027\nFrom: ann@site.example\n"
+    + "Date: 4 Jan 2027 09:00:00 +0000\n\n{first_line}\n\n"
+    + mail("bob", 5, "CONC-010 13 m3 rev 13 base 1").trim_end()
+  outcome = bill_for(input)
+  expect outcome.stdout == """
+    Bill of quantities: 1 item, 0 conflicts, 1 not used
+
+    Trade CONC
+      CONC-010  12.500  m3  rev 1, from ann@site.example (email 1, 2027-01-04)
+      Total     12.500  m3
+
+    Not used
+      The whole email, from bob@site.example (email 2, 2027-01-05)
         Reason: it can't be read: the mailbox ends in the middle of a line.
 
     """

@@ -1,7 +1,7 @@
 import codec
 import server/scenarios { CommandResult }
 import ./helpers/messages {
-  email_of, expect_only_the_item_line, from_ann, html_part, item_line, separator,
+  email_of, expect_only_the_item_line, folder_data, from_ann, html_part, item_line,
 }
 import ./helpers/samples { site_bill, site_mailbox }
 import ./helpers/tool { bill_for }
@@ -57,7 +57,7 @@ test "an email with no From field is listed just once if it's damaged or deleted
 }
 
 test "a mail program's own data isn't counted as an email" with scenarios {
-  input = "{separator}X-IMAP: 1799000000 0000000003\n\nInternal data.\n\n{site_mailbox}"
+  input = folder_data + site_mailbox
   expect bill_for(input) == CommandResult { stdout: site_bill }
 }
 

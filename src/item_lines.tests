@@ -1,5 +1,5 @@
 import server/scenarios
-import ./helpers/messages { separator }
+import ./helpers/messages { mail, separator }
 import ./helpers/samples { sample, sample_reading }
 import ./helpers/tool { bill_for }
 import ./helpers/values { Attempt, code }
@@ -97,6 +97,41 @@ test "a table that comes with a cell on each line is listed, and gives 1" with s
     Not used
       A-1 12.5 m3 rev 1 base 0, from ann (email 1)
         Reason: it should all be on one line.
+
+    """
+  expect outcome.exit_code == 1
+}
+
+test "a right line is billed among wrong ones, and each wrong one has its reason" with scenarios {
+  text = """
+    Morning all,
+    conc-010 12.5 M³ rev 1 base 0
+    CONC020 4 m3 rev 1 base 0
+    CONC-030 4 yd rev 1 base 0
+    CONC-040 1,250 kg rev 1 base 0
+    JOIN-100 2.5 nr rev 1 base 0
+    CONC-010 13 m3 rev 1 base 1
+    """
+
+  outcome = bill_for(mail("ann", 4, text, "Content-Type: text/plain; charset=utf-8\n"))
+  expect outcome.stdout == """
+    Bill of quantities: 1 item, 0 conflicts, 5 not used
+
+    Trade CONC
+      CONC-010  12.500  m3  rev 1, from ann@site.example (email 1, 2027-01-04)
+      Total     12.500  m3
+
+    Not used
+      CONC020 4 m3 rev 1 base 0, from ann@site.example (email 1, 2027-01-04)
+        Reason: the code should be a trade, a hyphen and a number, as in CONC-010.
+      CONC-030 4 yd rev 1 base 0, from ann@site.example (email 1, 2027-01-04)
+        Reason: the unit isn't known.
+      CONC-040 1,250 kg rev 1 base 0, from ann@site.example (email 1, 2027-01-04)
+        Reason: the quantity should be digits with at most one point, as in 1250.5.
+      JOIN-100 2.5 nr rev 1 base 0, from ann@site.example (email 1, 2027-01-04)
+        Reason: the quantity is finer than the unit's smallest part.
+      CONC-010 13.000 m3 rev 1 base 1, from ann@site.example (email 1, 2027-01-04)
+        Reason: rev should be higher than base.
 
     """
   expect outcome.exit_code == 1

@@ -6,8 +6,10 @@ import server/scenarios
 import ./emails
 import ./helpers/drawn_mail { Mailbox, expect_true_figures, mbox_file, numbered_line }
 import ./helpers/messages {
-  email_of, expect_only_the_item_line, from_ann, item_line, mail, multipart, plain_part, separator,
+  email_of, expect_only_the_item_line, from_ann, in_parts, item_line, mail, multipart, plain_part,
+  separator,
 }
+import ./helpers/samples { first_line }
 import ./helpers/tool { bill_for, printed, valuation_for }
 import ./item_lines
 
@@ -67,7 +69,7 @@ test "an email that's cut in a photo and delivered again isn't used" with scenar
     --b--
     """
 
-  whole = mail("bob", 5, parts, "Content-Type: multipart/mixed; boundary=b\n")
+  whole = mail("bob", 5, parts, in_parts)
   mailbox = mail("ann", 4, "CONC-010 12.5 m3 rev 1 base 0") + whole.cut_text("uMjY6").0 + whole
   rows = """
     CONC-010,Slab,m3,142.50,0.000,12.500,0.00,1781.25,1781.25,
@@ -82,6 +84,28 @@ test "emails that run together aren't used if their separators are just From" wi
   mailbox = "From \nFrom: ann@site.example\n\nMorning. Figu"
     + "From \nFrom: bob@site.example\n{in_base64}\n{doors_in_base64}\n"
   expect_damage(mailbox, "Total,,,,,,0.00,0.00,0.00", until: 1, damaged_count: 1)
+}
+
+test "emails that have run together are a copy only if both are the same again" with scenarios {
+  kept = mail("bob", 5, "Morning. Figu").trim_end()
+  doors = mail("cy", 6, "JOIN-100 14 nr rev 1 base 0")
+  pads = mail("di", 7, "CONC-020 4 m3 rev 1 base 0")
+  outcome = bill_for(mail("ann", 4, first_line) + kept + doors + kept + pads + kept + doors)
+  expect outcome.stdout == """
+    Bill of quantities: 1 item, 0 conflicts, 2 not used
+
+    Trade CONC
+      CONC-010  12.500  m3  rev 1, from ann@site.example (email 1, 2027-01-04)
+      Total     12.500  m3
+
+    Not used
+      The whole email, from bob@site.example (email 2, 2027-01-05)
+        Reason: it can't be read: another email begins inside it.
+      The whole email, from bob@site.example (email 3, 2027-01-05)
+        Reason: it can't be read: another email begins inside it.
+
+    """
+  expect outcome.exit_code == 1
 }
 
 test "prose that begins with From, or an attached email, doesn't make an email damaged" {

@@ -1,8 +1,8 @@
 // Which parts of an email are read, and which are listed as attachments or as HTML.
 import server/scenarios { CommandResult }
 import ./helpers/messages {
-  attached, email_of, expect_only_the_item_line, from_ann, html_part, item_line, mail, multipart,
-  plain_part, separator,
+  attached, email_of, expect_only_the_item_line, from_ann, html_part, in_parts, item_line, mail,
+  multipart, plain_part, separator,
 }
 import ./helpers/samples { first_line, second_figure }
 import ./helpers/tool { bill_for }
@@ -226,8 +226,6 @@ test "a spreadsheet beside an item line is listed, and gives 1" with scenarios {
   }
 }
 
-const mixed = "Content-Type: multipart/mixed; boundary=b\n"
-
 const trial_is_listed = """
   Not used
     The attachment trial.txt, from bob@site.example (email 2, 2027-01-05)
@@ -249,7 +247,7 @@ test "a file that's attached above the text is listed, and the text is billed" w
     --b--
     """
 
-  outcome = bill_for(mail("ann", 4, first_line) + mail("bob", 5, parts, mixed))
+  outcome = bill_for(mail("ann", 4, first_line) + mail("bob", 5, parts, in_parts))
   expect outcome.stdout == """
     Bill of quantities: 1 item, 0 conflicts, 1 not used
 
@@ -265,8 +263,8 @@ test "a part that comes alone is billed only if it has no file name" with scenar
   named = "Content-Type: text/plain; name=\"trial.txt\"\n\nCONC-010 130 m3 rev 2 base 1"
   unnamed = "Content-Type: text/plain\nContent-Disposition: inline\n\nCONC-020 4 m3 rev 1 base 0"
   input = mail("ann", 4, first_line)
-    + mail("bob", 5, "--b\n{named}\n--b--", mixed)
-    + mail("cy", 6, "--b\n{unnamed}\n--b--", mixed)
+    + mail("bob", 5, "--b\n{named}\n--b--", in_parts)
+    + mail("cy", 6, "--b\n{unnamed}\n--b--", in_parts)
   outcome = bill_for(input)
   expect outcome.stdout == """
     Bill of quantities: 2 items, 0 conflicts, 1 not used
@@ -277,6 +275,33 @@ test "a part that comes alone is billed only if it has no file name" with scenar
       Total     16.500  m3
 
     {trial_is_listed}
+
+    """
+  expect outcome.exit_code == 1
+}
+
+test "HTML, a subject's figure and a photo with no item lines are listed, and give 1"
+    with scenarios {
+  photo = "Content-Type: image/png; name=slab.png\nContent-Transfer-Encoding: base64\n\nAAECAwQF"
+  input = mail("ann", 4, "--b\n\n{first_line}\n--b\n{photo}\n--b--", in_parts)
+    + mail("bob", 5, "<p>CONC-010 13 m3 rev 2 base 1</p>", "Content-Type: text/html\n")
+    + mail("cy", 6, "Thanks").replace("Measurements", "CONC-020 4 m3 rev 1 base 0")
+    + mail("di", 7, "--b\n\nSee the photo.\n--b\n{photo}\n--b--", in_parts)
+  outcome = bill_for(input)
+  expect outcome.stdout == """
+    Bill of quantities: 1 item, 0 conflicts, 3 not used
+
+    Trade CONC
+      CONC-010  12.500  m3  rev 1, from ann@site.example (email 1, 2027-01-04)
+      Total     12.500  m3
+
+    Not used
+      Text in HTML, from bob@site.example (email 2, 2027-01-05)
+        Reason: only plain text is read.
+      CONC-020 4.000 m3 rev 1 base 0, from cy@site.example (email 3, 2027-01-06)
+        Reason: it isn't in the email's plain text.
+      The attachment slab.png, from di@site.example (email 4, 2027-01-07)
+        Reason: attachments aren't read.
 
     """
   expect outcome.exit_code == 1

@@ -170,6 +170,45 @@ test "a reply that repeats a figure with no > before it causes no conflict" with
   expect bill_for(site_mailbox + reply) == CommandResult { stdout: site_bill }
 }
 
+test "under each kind of heading, only a line that no earlier email has is listed" with scenarios {
+  second_line = "CONC-010 13 m3 rev 2 base 1"
+  input = mail("ann", 4, first_line)
+    + mail("bob", 5, "{second_line}\n\n-----Original Message-----\n{first_line}")
+    + mail("cy", 6, """
+      On Tue, 5 Jan 2027, Bob
+      wrote:
+      > {second_line}
+
+      CONC-010 13.5 m3 rev 3 base 2
+      """)
+    + mail("di", 7, """
+      See below.
+
+      *From:* Ed Shaw
+      *Sent:* 06 January 2027 09:00
+
+      {first_line}
+      JOIN-100 14 nr rev 1 base 0
+      """)
+
+  outcome = bill_for(input)
+  expect outcome.stdout == """
+    Bill of quantities: 1 item, 0 conflicts, 1 not used
+
+    Trade CONC
+      CONC-010  13.500  m3  rev 3, from cy@site.example (email 3, 2027-01-06)
+                            was 13.000 m3 at rev 2, from bob@site.example (email 2, 2027-01-05)
+                            was 12.500 m3 at rev 1, from ann@site.example (email 1, 2027-01-04)
+      Total     13.500  m3
+
+    Not used
+      JOIN-100 14 nr rev 1 base 0, from di@site.example (email 4, 2027-01-07)
+        Reason: it's quoted or forwarded, and no earlier email has it.
+
+    """
+  expect outcome.exit_code == 1
+}
+
 test "a surveyor's own line is used below words that only begin like a heading" with scenarios {
   second_line = "CONC-010 13 m3 rev 2 base 1"
   input = mail("bob", 4, second_line)

@@ -2,7 +2,7 @@
 // reader misses are in joints.tests.
 import extra/mbox
 import server/scenarios
-import ./helpers/messages { mail }
+import ./helpers/messages { folder_data, mail }
 import ./helpers/samples { first_figure, first_line }
 import ./helpers/tool { bill_for }
 import ./helpers/values { Attempt }

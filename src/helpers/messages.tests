@@ -5,6 +5,9 @@ import ../item_lines
 
 pub const separator = "From ann Mon Jan  4 09:00:00 2027\n"
 
+// The message in which a mail program keeps its own data.
+pub const folder_data = "{separator}X-IMAP: 1799000000 0000000003\n\nInternal data.\n\n"
+
 // An email that was sent on that day of January. `fields` go at the end of its header.
 pub fn mail(sender: Str, day: Int, text: Str, fields: Str = "") -> Text {
   header = "From: {sender}@site.example\nDate: {day} Jan 2027 09:00:00 +0000\n"
@@ -38,3 +41,6 @@ pub fn expect_only_the_item_line(email: Email) {
 }
 
 pub fn gmail_labels(list: Str) -> Text { "X-Gmail-Labels: {list}\n" }
+
+// The field for a `mail` whose text is several parts.
+pub const in_parts = "Content-Type: multipart/mixed; boundary=b\n"
