@@ -9,7 +9,6 @@ import ./item_lines { ItemLine, Reading }
 import ./joints
 import ./marks { Mark }
 import ./parts { Contents }
-import ./separators
 
 // Why some or all of an email wasn't read.
 pub type Flaw =
@@ -129,11 +128,7 @@ fn read_body(message: mime.Part, line_above: Str) -> (List<ItemLine>, List<Flaw>
   attachments = contents.attachments(body)
   text = plain_text(body)
   besides = text_besides(body + attachments, message)
-  if joints.is_in_body(message, attachments)
-      or separators.has_another_email(text)
-      or separators.has_another_email(besides) {
-    fail Flaw.damaged(run_together)
-  }
+  if joints.is_in_body(message, attachments, [text, besides]) { fail Flaw.damaged(run_together) }
 
   lines = item_lines.find(text)
   var flaws = List<Flaw>()
@@ -194,7 +189,7 @@ pub fn read(take stored: mbox.Message, separator: Str) -> Email {
   lacks_sender = surveyor is none and not is_damaged and (may_be_fragment or not lines.is_empty())
 
   // If emails have run together, the first one's ID says nothing about the second.
-  has_joint = is_damaged and (has_joint_in_header or separators.has_another_email(message.body))
+  has_joint = is_damaged and (has_joint_in_header or joints.may_be_in_damaged_body(message))
   var message_id = message.headers.get("message-id") else []
   if has_joint or (message_id.is_empty() and (lacks_sender or not flaws.is_empty())) {
     message_id += fingerprint(concat([own_line, message.body]))

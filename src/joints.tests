@@ -1,7 +1,6 @@
 // Emails that have run together are listed and change no figure, and sound ones aren't taken for
 // them.
 import codec
-import extra/mbox
 import server/scenarios
 import ./emails
 import ./helpers/drawn_mail { Mailbox, expect_true_figures, mbox_file, numbered_line }
