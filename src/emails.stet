@@ -1,5 +1,4 @@
 // Reduces a message in the mailbox to what the bill needs from it.
-import html
 import sha256
 import time
 import zone
@@ -56,20 +55,6 @@ fn read_surveyor(headers: mime.Headers) -> Text? {
   if sender.address.is_empty() { none } else { sender.address }
 }
 
-fn is_plain_text(part: mime.Part) -> Bool { part.headers.content_type() == "text/plain" }
-
-// The decoding is strict, because a digit that's lost would make another valid quantity.
-fn plain_text(body: [mime.Part]) -> Text {
-  var text = ""
-  for part in body {
-    if not is_plain_text(part) { continue }
-    text += part.text_strict() catch e { fail Flaw.damaged("{e}") }
-    text += "\n"
-  }
-
-  text
-}
-
 fn is_picture_or_signature(kind: Str) -> Bool {
   kind.starts_with("image/")
     or kind is "application/pgp-signature" | "application/pkcs7-signature"
@@ -82,57 +67,19 @@ fn may_hold_figures(attachment: mime.Part, has_item_lines: Bool) -> Bool {
   not has_item_lines or not is_picture_or_signature(attachment.headers.content_type())
 }
 
-// Any tag but those that only style a run of text is taken to part two words.
-fn without_tags(page: Str) -> Text {
-  var text = ""
-  for token in html.tokenizer(page) {
-    match token {
-      :text(run) => text += run
-      :start(html.Tag { name, .. }) | :end(name) => if name is not "a" | "b" | "i" | "u" | "em"
-          | "strong" | "span" | "font" | "sup" {
-        text += " "
-      }
-      :comment(_) => {}
-    }
-  }
-
-  text
-}
-
-// Returns the text in `part` that's neither in `covered` nor inside one of them: other versions of
-// the email's text, and whatever comes before a multipart's first part or after its last.
-fn text_besides(covered: [mime.Part], part: mime.Part) -> Text {
-  if not part.is_multipart {
-    if covered.any(other => part.start <= other.start < part.end) { return "" }
-    text = part.text_lossy()
-    return if part.headers.content_type() == "text/html" { without_tags(text) } else { text }
-  }
-
-  if covered.any(other => other.start == part.start) { return "" }
-
-  var text = "", done = 0
-  for inner in part.parts {
-    text += part.body[done..inner.start - part.body_start].utf8_lossy()
-    text += "\n{text_besides(covered, inner)}\n"
-    done = inner.end - part.body_start
-  }
-
-  text + part.body[done..].utf8_lossy()
-}
-
 // Returns the message's item lines, and the parts that were passed over but might have more.
 // `line_above` came just before the message.
 fn read_body(message: mime.Part, line_above: Str) -> (List<ItemLine>, List<Flaw>) {
-  contents = Contents.new(message)
-  body = contents.body()
-  attachments = contents.attachments(body)
-  text = plain_text(body)
-  besides = text_besides(body + attachments, message)
-  if joints.is_in_body(message, attachments, [text, besides]) { fail Flaw.damaged(run_together) }
+  split = parts.Split.new(message)
+  Contents { text, other_text, has_html_only, attachments } = split.contents() catch e {
+    fail Flaw.damaged("{e}")
+  }
+
+  if joints.is_in_body(message, attachments, [text, other_text]) { fail Flaw.damaged(run_together) }
 
   lines = item_lines.find(text)
   var flaws = List<Flaw>()
-  if not body.all(is_plain_text) { flaws.push(:html_only) }
+  if has_html_only { flaws.push(:html_only) }
 
   has_item_lines = lines.any(line => not line.is_quoted)
   for attachment in attachments {
@@ -142,7 +89,7 @@ fn read_body(message: mime.Part, line_above: Str) -> (List<ItemLine>, List<Flaw>
   }
 
   subject = message.headers.get_text("subject") else ""
-  for reading in item_lines.find_only_in([line_above, subject, besides], text, lines) {
+  for reading in item_lines.find_only_in([line_above, subject, other_text], text, lines) {
     flaws.push(:outside_text(reading))
   }
 
