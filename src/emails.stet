@@ -19,10 +19,10 @@ pub type Flaw =
   | marked(Mark)
 
 // Two copies of one email are equal but for `mark`, whatever mail programs have added to their
-// headers. The `message_id` and `sent` fields are here to tell a copy from a new email with the
-// same lines. So that they can tell a copy too, `lines` are kept even if the email is refused.
+// headers. The `identity` and `sent` fields are here to tell a copy from a new email with the same
+// lines. So that they can tell a copy too, `lines` are kept even if the email is refused.
 pub data Email {
-  message_id: List<u8>,
+  identity: List<u8>,  // its Message-ID, and then a hash of its body if that isn't enough
   sent: Text,
   surveyor: Text,
   lines: List<ItemLine>,
@@ -137,13 +137,13 @@ pub fn read(take stored: mbox.Message, separator: Str) -> Email {
 
   // If emails have run together, the first one's ID says nothing about the second.
   has_joint = is_damaged and (has_joint_in_header or joints.may_be_in_damaged_body(message))
-  var message_id = message.headers.get("message-id") else []
-  if has_joint or (message_id.is_empty() and (lacks_sender or not flaws.is_empty())) {
-    message_id += fingerprint(concat([own_line, message.body]))
+  var identity = message.headers.get("message-id") else []
+  if has_joint or (identity.is_empty() and (lacks_sender or not flaws.is_empty())) {
+    identity += fingerprint(concat([own_line, message.body]))
   }
 
   Email {
-    message_id,
+    identity,
     sent: message.headers.get_text("date") else "",
     surveyor: surveyor else unknown_sender,
     lines,

@@ -39,13 +39,7 @@ pub fn figure(
 
 // An email as it is once it's been read. Two that are alike are copies, unless their `id`s differ.
 pub fn email(text: Str, surveyor: Str = "ann", id: Int = 0) -> Email {
-  Email {
-    message_id: concat(["{id}"]),
-    sent: "",
-    surveyor,
-    lines: item_lines.find(text),
-    flaws: [],
-  }
+  Email { identity: concat(["{id}"]), sent: "", surveyor, lines: item_lines.find(text), flaws: [] }
 }
 
 pub fn ledger_of(mailbox: [Email]) -> Ledger {
