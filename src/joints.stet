@@ -3,6 +3,7 @@
 // date, or that a Content-Length field covers. A joint may be anywhere in the stored bytes.
 import extra/mbox
 import extra/mime { Part }
+import ./parts { Contents }
 
 fn is_time(word: Str) -> Bool {
   word.has(':') and word.bytes.all(b => b.is_digit() or b == ':')
@@ -137,9 +138,11 @@ fn is_in_stored_body(message: Part, attachments: [Part]) -> Bool {
     or attachments.any(file => is_in_attachment(file, message))
 }
 
-// Whether there's a joint in the body as it's stored, or in any of the texts decoded from it.
-pub fn is_in_body(message: Part, attachments: [Part], texts: [Str]) -> Bool {
-  is_in_stored_body(message, attachments) or texts.any(text => not find(text).is_empty())
+// Whether there's a joint in the body as it's stored, or in the text that was decoded from it.
+pub fn is_in_body(message: Part, contents: Contents) -> Bool {
+  is_in_stored_body(message, contents.attachments)
+    or not find(contents.text).is_empty()
+    or not find(contents.other_text).is_empty()
 }
 
 // This is for an email that's known to be damaged, where `is_in_body` won't do. A joint often shows
