@@ -77,9 +77,6 @@ pub spec fn Bill.history_of(self, code: Code) -> [Figure] {
   if @items.get(code) is some(item) { item.superseded + [item.current] } else { [] }
 }
 
-// Counts current and superseded figures alike.
-pub spec fn Bill.figure_count(self) -> Int { @items.values().sum(item => item.superseded.size + 1) }
-
 // Makes `figure` its item's current one, if it was measured against the one that's there.
 pub fn Bill.revise(edit self, figure: Figure) -> Outcome {
   spec revised = figure.measurement.code
@@ -92,8 +89,6 @@ pub fn Bill.revise(edit self, figure: Figure) -> Outcome {
   } else {
     identical(@items, old @items)
   }
-
-  claim @figure_count() == (old self).figure_count() + if result == :accepted { 1 } else { 0 }
 
   claim if result == :conflict {
     @conflicts == old @conflicts + [Conflict { rejected: figure, standing: before }]

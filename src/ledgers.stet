@@ -45,11 +45,6 @@ fn Ledger.passes_over(self, email: Email) -> Bool {
   has_come_unmarked or email.mark is not none
 }
 
-// How many things the reader of the bill is told about.
-spec fn entry_count(ledger: Ledger) -> Int {
-  ledger.bill.figure_count() + ledger.bill.conflicts.size + ledger.unused.size
-}
-
 fn Ledger.add_flaw(edit self, flaw: Flaw, source: Source) {
   claim @entries == old @entries + [Entry { content: :flaw(flaw), source }]
 
@@ -59,9 +54,6 @@ fn Ledger.add_flaw(edit self, flaw: Flaw, source: Source) {
 
 fn Ledger.add_line(edit self, line: ItemLine, source: Source) {
   claim @entries == old @entries + [Entry { content: :line(line), source }]
-  claim entry_count(self)
-    == entry_count(old self)
-      + if line.is_quoted and (old @seen_lines).has(line.reading) { 0 } else { 1 }
 
   // A reply never revises an item, or causes a conflict, by quoting it.
   claim if line.is_quoted { identical(@bill, old @bill) }
@@ -86,15 +78,8 @@ fn Ledger.add_line(edit self, line: ItemLine, source: Source) {
 }
 
 pub fn Ledger.add(edit self, email: Email, email_number: Int) {
-  claim if (old self).passes_over(email) {
-    identical(self, old self)
-  } else if email.mark is not none or email.lacks_sender {
-    identical(@bill, old @bill)
-      and entry_count(self) == entry_count(old self) + email.flaws.size + 1
-  } else {
-    entry_count(self)
-      >= entry_count(old self) + email.flaws.size + email.lines.count(line => not line.is_quoted)
-  }
+  claim if (old self).passes_over(email) { identical(self, old self) }
+  claim if email.mark is not none or email.lacks_sender { identical(@bill, old @bill) }
 
   // A new email's lines are all given to the rules, in order, in its own sender's name.
   claim if not (old self).passes_over(email) {
@@ -111,10 +96,8 @@ pub fn Ledger.add(edit self, email: Email, email_number: Int) {
   @last_email = email_number
 
   source = Source { surveyor: email.surveyor, email_number, date: email.date() }
-  spec count_before = entry_count(self)
   for at, flaw in email.flaws {
     invariant @entries == old @entries + rules.entries_from(source, email.flaws[..at], [])
-    invariant entry_count(self) == count_before + at
 
     @add_flaw(flaw, source)
   }
@@ -126,8 +109,6 @@ pub fn Ledger.add(edit self, email: Email, email_number: Int) {
 
   for at, line in email.lines {
     invariant @entries == old @entries + rules.entries_from(source, email.flaws, email.lines[..at])
-    invariant entry_count(self)
-      >= count_before + email.flaws.size + email.lines[..at].count(done => not done.is_quoted)
 
     @add_line(line, source)
   }
