@@ -97,6 +97,26 @@ pub proof fn no_email_is_left_out_in_silence(ledger: Ledger, mailbox: [Email], e
   first_copy_is_listed(mailbox, email)
 }
 
+// This is ordinary code only because a spec function can't rely on a call that edits the ledger.
+fn after_second_reading(ledger: Ledger, mailbox: [Email]) -> Ledger {
+  claim if ledger.has_read(mailbox) { identical(result, ledger) }
+
+  var after = ledger
+  for at, email in mailbox {
+    invariant if ledger.has_read(mailbox) { identical(after, ledger) }
+
+    after.add(email, mailbox.size + at + 1)
+  }
+
+  after
+}
+
+// Going through a mailbox a second time changes nothing.
+pub proof fn a_second_reading_changes_nothing(ledger: Ledger, mailbox: [Email]) {
+  require ledger.has_read(mailbox)
+  claim identical(after_second_reading(ledger, mailbox), ledger)
+}
+
 // Throwing away a second copy of an email changes no figure, and adds no warning.
 pub proof fn a_marked_copy_changes_nothing(
   before: Ledger,

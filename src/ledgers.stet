@@ -113,20 +113,3 @@ pub fn Ledger.add(edit self, email: Email, email_number: Int) {
     @add_line(line, source)
   }
 }
-
-// Nothing calls this. It states that going through a mailbox a second time changes nothing.
-pub fn second_reading_changes_nothing(mailbox: [Email]) -> ProofOnly<Bool> {
-  claim result
-
-  var ledger = Ledger.new()
-  for at, email in mailbox {
-    invariant every done in mailbox[..at] { ledger.passes_over(done) }
-
-    ledger.add(email, at + 1)
-  }
-
-  spec after_first = ledger
-  for at, email in mailbox { ledger.add(email, mailbox.size + at + 1) }
-
-  proof_only(identical(ledger, after_first))
-}
