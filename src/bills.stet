@@ -123,65 +123,3 @@ pub fn Bill.revise(edit self, figure: Figure) -> Outcome {
 
   :accepted
 }
-
-// A conflict is open until a later figure is accepted with a revision above the conflict's base.
-// Revisions only grow, so if there are later figures, the item's `latest` has the highest.
-fn Conflict.is_open(self, latest: Figure) -> Bool {
-  latest == @standing or latest.measurement.revision <= @rejected.measurement.base
-}
-
-fn Bill.is_open(self, conflict: Conflict) -> Bool {
-  item = @items.get(conflict.rejected.measurement.code) else return true
-  conflict.is_open(item.current)
-}
-
-// Whether the conflict is in the figure's unit, and neither it nor an earlier figure has closed it.
-pub spec fn is_rival(conflict: Conflict, figure: Figure) -> Bool {
-  conflict.rejected.measurement.unit == figure.measurement.unit
-    and (conflict.standing == figure
-      or conflict.rejected.measurement.base >= figure.measurement.revision)
-}
-
-pub spec fn lowest_of(figure: Figure, conflicts: [Conflict]) -> Quantity {
-  claim result <= figure.measurement.quantity
-  claim every conflict in conflicts {
-    if is_rival(conflict, figure) { result <= conflict.rejected.measurement.quantity }
-  }
-
-  claim result == figure.measurement.quantity or any conflict in conflicts {
-    is_rival(conflict, figure) and result == conflict.rejected.measurement.quantity
-  }
-
-  last = conflicts.last() else return figure.measurement.quantity
-  rest = lowest_of(figure, conflicts[..conflicts.size - 1])
-  if is_rival(last, figure) { min(rest, last.rejected.measurement.quantity) } else { rest }
-}
-
-// Returns the lowest of this quantity and those of the open conflicts in its unit. `conflicts` are
-// the ones that its item had at some time when this was the current figure.
-pub fn Figure.undisputed_quantity(self, conflicts: [Conflict]) -> Quantity {
-  claim result == lowest_of(self, conflicts)
-
-  var lowest = @measurement.quantity
-  for conflict in conflicts {
-    rival = conflict.rejected.measurement
-    if rival.unit == @measurement.unit and conflict.is_open(self) {
-      lowest = min(lowest, rival.quantity)
-    }
-  }
-
-  lowest
-}
-
-// Returns, for each item that has an open conflict, the number of the email with the earliest.
-pub fn Bill.open_conflicts(self) -> Map<Code, Int> {
-  var earliest = Map<Code, Int>()
-  for conflict in @conflicts {
-    code = conflict.rejected.measurement.code
-    if @is_open(conflict) and not earliest.has(code) {
-      earliest[code] = conflict.rejected.source.email_number
-    }
-  }
-
-  earliest
-}

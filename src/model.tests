@@ -279,7 +279,7 @@ test "--until gives the report on a mailbox that ends there" (drawn: Mailbox, pi
 }
 
 // Drawn mailboxes are mostly short, and seldom revise an item. This one has eight emails, and half
-// of its lines are on the right base. With one unit, an item often has several rival quantities.
+// of its lines are on the right base. With one unit, an item often has several open conflicts.
 fn busy(seed: u64, units: [Unit]) -> List<Stored> {
   var rng = random.new(seed), mailbox = List<Stored>()
   for id in 0..8 {
@@ -354,8 +354,8 @@ fn remeasure_note(work: Work, outcome: Outcome) -> Text? {
 
 // Returns the lowest of `parts` and the quantities of the item's open conflicts in that unit.
 fn lowest(parts: Int, work: Work, unit: Unit, outcome: Outcome) -> Int {
-  rivals = open_conflicts(work, outcome).filter(conflict => conflict.sent.line.unit == unit)
-  min(parts, rivals.map(conflict => Int(conflict.sent.line.parts)).min() else parts)
+  in_unit = open_conflicts(work, outcome).filter(conflict => conflict.sent.line.unit == unit)
+  min(parts, in_unit.map(conflict => Int(conflict.sent.line.parts)).min() else parts)
 }
 
 table Kind   | option: Str     | note: Str {

@@ -90,8 +90,8 @@ fn undisputed(texts: [Str], since: Int = 0) -> List<Text> {
 }
 
 test "the lowest open conflict is paid for, wherever it comes, but not in an ordinary valuation" {
-  rivals = each([7, 8, 12], [12, 7, 8], [8, 12, 7], [7, 10, 7])
-  mailbox = [10, rivals[0], rivals[1], rivals[2]].map(count => "A-1 {count} nr rev 1 base 0")
+  counts = each([7, 8, 12], [12, 7, 8], [8, 12, 7], [7, 10, 7])
+  mailbox = [10, counts[0], counts[1], counts[2]].map(count => "A-1 {count} nr rev 1 base 0")
   texts = mailbox.map(text => text[..])
   expect undisputed(texts) == ["A-1 0 to 7 of 10 nr: 0.00 + 7.00 = 7.00"]
   expect describe_rows(valuation_of(texts, "A-1,,nr,1", 0))

@@ -6,6 +6,7 @@ import ./codes { Code }
 import ./emails { Email }
 import ./ledgers { Ledger }
 import ./money
+import ./open_conflicts
 import ./quantities { Quantity }
 import ./rates { Rates }
 import ./rules { Entry }
@@ -112,10 +113,10 @@ pub proof fn each_change_takes_up_from_the_last_amount(
   }
 
   prove every code: Code {
-    valuations.raised_by(mailbox.size, valuations.disputes_of(code, after.bill, kind))
-      == valuations.disputes_of(code, before.bill, kind)
+    valuations.raised_by(mailbox.size, valuations.conflicts_counted(code, after.bill, kind))
+      == valuations.conflicts_counted(code, before.bill, kind)
   } by {
-    disputes_look_back(before, after, mailbox, more, code, kind)
+    conflicts_look_back(before, after, mailbox, more, code, kind)
   }
 
   column_is_worth(
@@ -141,10 +142,10 @@ spec fn closes(conflict: Conflict, entry: Entry, earlier: [Entry]) -> Bool {
     and figure.measurement.revision > conflict.rejected.measurement.base
 }
 
-spec fn open_conflicts(entries: [Entry]) -> [Conflict] {
+spec fn left_open(entries: [Entry]) -> [Conflict] {
   entry = entries.last() else return []
   earlier = entries[..entries.size - 1]
-  open_conflicts(earlier).filter(conflict => not closes(conflict, entry, earlier))
+  left_open(earlier).filter(conflict => not closes(conflict, entry, earlier))
     + if rules.conflict_for(entry, earlier) is some(conflict) { [conflict] } else { [] }
 }
 
@@ -158,7 +159,7 @@ spec fn is_paid_at_most(row: Row, quantity: Quantity) -> Bool {
 }
 
 // An undisputed amount is never for more than the figure, or than any open conflict in its unit.
-pub proof fn nothing_in_dispute_is_paid_for(
+pub proof fn only_what_is_undisputed_is_paid_for(
   ledger: Ledger,
   prices: Rates,
   valuation: Valuation,
@@ -171,7 +172,7 @@ pub proof fn nothing_in_dispute_is_paid_for(
   )
   require valuation.trades.has(trade), trade.items.has(item), item.rows.has(row)
   claim is_paid_at_most(row, row.current.measured)
-  claim every conflict in open_conflicts(ledger.entries) {
+  claim every conflict in left_open(ledger.entries) {
     if is_about(conflict, item, row) {
       is_paid_at_most(row, conflict.rejected.measurement.quantity)
     }
@@ -200,16 +201,16 @@ pub proof fn nothing_else_is_held_back(
     row.previous.payable == row.previous.measured and row.current.payable == row.current.measured
   }
 
-  claim row.current.payable == row.current.measured
-    or any conflict in open_conflicts(ledger.entries) {
-      is_about(conflict, item, row)
-        and row.current.payable == conflict.rejected.measurement.quantity
-    }
+  claim row.current.payable == row.current.measured or any conflict in left_open(ledger.entries) {
+    is_about(conflict, item, row) and row.current.payable == conflict.rejected.measurement.quantity
+  }
 
   latest_figure_tells_what_is_open(ledger.entries, item.code)
   if ledger.bill.history_of(item.code).last() is some(figure) {
-    prove every conflict in valuations.disputes_of(item.code, ledger.bill, valuation.kind) {
-      if bills.is_rival(conflict, figure) { open_conflicts(ledger.entries).has(conflict) }
+    prove every conflict in valuations.conflicts_counted(item.code, ledger.bill, valuation.kind) {
+      if open_conflicts.is_open_against(conflict, figure) {
+        left_open(ledger.entries).has(conflict)
+      }
     }
   }
 }

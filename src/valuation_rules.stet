@@ -52,8 +52,8 @@ pub spec fn shows(rows: [Row], before: Figure?, now: Figure?) -> Bool {
     }
 }
 
-// The conflicts that may lower what's paid for an item.
-pub spec fn disputes_of(code: Code, bill: Bill, kind: Kind) -> [Conflict] {
+// The conflicts that may lower what's paid for an item, if they're open.
+pub spec fn conflicts_counted(code: Code, bill: Bill, kind: Kind) -> [Conflict] {
   match kind {
     :ordinary => []
     :undisputed => bill.conflicts.filter(conflict => conflict.rejected.measurement.code == code)
@@ -64,28 +64,28 @@ pub spec fn raised_by(email_number: Int, conflicts: [Conflict]) -> [Conflict] {
   conflicts.filter(conflict => conflict.rejected.source.email_number <= email_number)
 }
 
-spec fn payable_in(unit: Unit, figure: Figure?, disputes: [Conflict]) -> Int {
+spec fn payable_in(unit: Unit, figure: Figure?, conflicts: [Conflict]) -> Int {
   if figure is some(known) and known.measurement.unit == unit {
-    bills.lowest_of(known, disputes)
+    open_conflicts.lowest_of(known, conflicts)
   } else {
     0
   }
 }
 
-// Each column is paid for by the figure and the disputes that there were at its own cut-off.
+// Each column is paid for by the figure and the conflicts that there were at its own cut-off.
 pub spec fn are_right(
   rows: [Row],
   code: Code,
   bill: Bill,
-  disputes: [Conflict],
+  conflicts: [Conflict],
   prices: Rates,
   since: Int,
 ) -> Bool {
   before = latest_by(since, bill.history_of(code))
   now = bill.history_of(code).last()
   shows(rows, before, now) and every row in rows {
-    row.previous.payable == payable_in(row.unit, before, raised_by(since, disputes))
-      and row.current.payable == payable_in(row.unit, now, disputes)
+    row.previous.payable == payable_in(row.unit, before, raised_by(since, conflicts))
+      and row.current.payable == payable_in(row.unit, now, conflicts)
       and is_priced(row, code, prices)
   }
 }
@@ -104,7 +104,14 @@ spec fn is_grouping(trades: [Trade], items: [Item]) -> Bool {
 spec fn are_valued(items: [Item], bill: Bill, prices: Rates, kind: Kind, since: Int) -> Bool {
   every item in items {
     items.count(other => other.code == item.code) == 1
-      and are_right(item.rows, item.code, bill, disputes_of(item.code, bill, kind), prices, since)
+      and are_right(
+        item.rows,
+        item.code,
+        bill,
+        conflicts_counted(item.code, bill, kind),
+        prices,
+        since,
+      )
   }
 }
 

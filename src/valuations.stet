@@ -5,6 +5,7 @@ import ./bills { Bill, Conflict, Figure, latest_by }
 import ./codes { Code }
 import ./ledgers { Ledger }
 import ./money { Money }
+import ./open_conflicts
 import ./quantities { Quantity, Unit }
 import ./rates { Rate, Rates }
 
@@ -62,17 +63,18 @@ fn priced_row(code: Code, unit: Unit, previous: Work, current: Work, prices: Rat
   Row { unit, previous, current, pricing: Pricing { rate, amounts } }
 }
 
-fn work_in(unit: Unit, figure: Figure?, disputes: [Conflict]) -> Work {
+fn work_in(unit: Unit, figure: Figure?, conflicts: [Conflict]) -> Work {
   if figure is some(known) and known.measurement.unit == unit {
-    Work { measured: known.measurement.quantity, payable: known.undisputed_quantity(disputes) }
+    payable = open_conflicts.undisputed_quantity(known, conflicts)
+    Work { measured: known.measurement.quantity, payable }
   } else {
     Work { measured: 0, payable: 0 }
   }
 }
 
-// `disputes` are those of the item's conflicts that may lower what's paid for.
-fn rows_of(code: Code, bill: Bill, disputes: [Conflict], prices: Rates, since: Int) -> List<Row> {
-  claim are_right(result, code, bill, disputes, prices, since)
+// `conflicts` are those of the item's that may lower what's paid for, if they're open.
+fn rows_of(code: Code, bill: Bill, conflicts: [Conflict], prices: Rates, since: Int) -> List<Row> {
+  claim are_right(result, code, bill, conflicts, prices, since)
 
   item = bill.items.get(code) else return []
   before = item.figure_after(since)
@@ -81,13 +83,13 @@ fn rows_of(code: Code, bill: Bill, disputes: [Conflict], prices: Rates, since: I
   units: List<Unit> = if first_unit == last_unit { [last_unit] } else { [first_unit, last_unit] }
 
   // What was held back at the previous cut-off hasn't been paid, even if it's settled by now.
-  earlier_disputes = disputes.filter(conflict => conflict.rejected.source.email_number <= since)
+  earlier_conflicts = conflicts.filter(conflict => conflict.rejected.source.email_number <= since)
   units.map(
     unit => priced_row(
       code,
       unit,
-      work_in(unit, before, earlier_disputes),
-      work_in(unit, item.current, disputes),
+      work_in(unit, before, earlier_conflicts),
+      work_in(unit, item.current, conflicts),
       prices,
     )
   )
@@ -127,17 +129,17 @@ fn value_items(bill: Bill, prices: Rates, kind: Kind, since: Int) -> List<Item> 
   claim are_valued(result, bill, prices, kind, since)
   claim every code, _ in bill.items { result.any(item => item.code == code) }
 
-  disputes = match kind {
+  conflicts = match kind {
     :ordinary => Map<Code, List<Conflict>>()
     :undisputed => bill.conflicts.group_by(conflict => conflict.rejected.measurement.code)
   }
 
-  open_conflicts = bill.open_conflicts()
-  listed = Set.of(bill.items.keys() + open_conflicts.keys())
+  earliest_open = open_conflicts.earliest_emails(bill)
+  listed = Set.of(bill.items.keys() + earliest_open.keys())
   listed.keys().map(code => Item {
     code,
-    rows: rows_of(code, bill, disputes.get(code) else [], prices, since),
-    open_conflict: open_conflicts.get(code),
+    rows: rows_of(code, bill, conflicts.get(code) else [], prices, since),
+    open_conflict: earliest_open.get(code),
   })
 }
 

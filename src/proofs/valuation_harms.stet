@@ -72,7 +72,7 @@ proof fn either_filter_first(conflicts: [Conflict], number: Int, code: Code) {
 }
 
 // Looking back through the conflicts by email number finds those that there were then.
-proof fn disputes_look_back(
+proof fn conflicts_look_back(
   before: Ledger,
   after: Ledger,
   mailbox: [Email],
@@ -81,8 +81,8 @@ proof fn disputes_look_back(
   kind: Kind,
 ) {
   require before.has_read(mailbox), after.has_read(mailbox + more)
-  claim valuations.raised_by(mailbox.size, valuations.disputes_of(code, after.bill, kind))
-    == valuations.disputes_of(code, before.bill, kind)
+  claim valuations.raised_by(mailbox.size, valuations.conflicts_counted(code, after.bill, kind))
+    == valuations.conflicts_counted(code, before.bill, kind)
 
   numbers_are_in_range(mailbox)
   later_numbers_are_higher(mailbox, more)
@@ -90,26 +90,31 @@ proof fn disputes_look_back(
   either_filter_first(after.bill.conflicts, mailbox.size, code)
 }
 
-spec fn figure_worth(code: Code, figure: Figure?, disputes: [Conflict], prices: Rates) -> Int {
+spec fn figure_worth(code: Code, figure: Figure?, conflicts: [Conflict], prices: Rates) -> Int {
   known = figure else return 0
   rate = prices.get((code, known.measurement.unit)) else return 0
-  money.pennies_for(bills.lowest_of(known, disputes), known.measurement.unit, rate.price)
+  money.pennies_for(open_conflicts.lowest_of(known, conflicts), known.measurement.unit, rate.price)
 }
 
 spec fn worth(code: Code, bill: Bill, prices: Rates, kind: Kind) -> Int {
-  figure_worth(code, bill.history_of(code).last(), valuations.disputes_of(code, bill, kind), prices)
+  figure_worth(
+    code,
+    bill.history_of(code).last(),
+    valuations.conflicts_counted(code, bill, kind),
+    prices,
+  )
 }
 
 proof fn rows_come_to_their_figures(item: Item, bill: Bill, prices: Rates, kind: Kind, since: Int) {
-  spec disputes = valuations.disputes_of(item.code, bill, kind)
+  spec conflicts = valuations.conflicts_counted(item.code, bill, kind)
 
-  require valuations.are_right(item.rows, item.code, bill, disputes, prices, since)
+  require valuations.are_right(item.rows, item.code, bill, conflicts, prices, since)
 
   claim item.amount(:current) == worth(item.code, bill, prices, kind)
   claim item.amount(:previous) == figure_worth(
     item.code,
     latest_by(since, bill.history_of(item.code)),
-    valuations.raised_by(since, disputes),
+    valuations.raised_by(since, conflicts),
     prices,
   )
 }
@@ -187,7 +192,7 @@ proof fn column_comes_to_the_bill(
 }
 
 // A column of a valuation of `bill` comes to what `shown` is worth, if it has that one's figures
-// and disputes.
+// and conflicts.
 proof fn column_is_worth(
   trades: [Trade],
   column: Column,
@@ -207,9 +212,9 @@ proof fn column_is_worth(
   }
 
   require every code: Code {
-    valuations.disputes_of(code, shown, kind) == match column {
-      :previous => valuations.raised_by(since, valuations.disputes_of(code, bill, kind))
-      :current => valuations.disputes_of(code, bill, kind)
+    valuations.conflicts_counted(code, shown, kind) == match column {
+      :previous => valuations.raised_by(since, valuations.conflicts_counted(code, bill, kind))
+      :current => valuations.conflicts_counted(code, bill, kind)
     }
   }
 
@@ -228,11 +233,11 @@ proof fn column_is_worth(
 
 proof fn latest_figure_tells_what_is_open(entries: [Entry], code: Code) {
   spec latest = rules.history(entries, code).last()
-  claim every conflict in open_conflicts(entries) { rules.conflicts(entries).has(conflict) }
+  claim every conflict in left_open(entries) { rules.conflicts(entries).has(conflict) }
   claim every conflict in rules.conflicts(entries) {
     if conflict.rejected.measurement.code == code {
       revision_of(conflict.standing) <= revision_of(latest)
-        and open_conflicts(entries).has(conflict)
+        and left_open(entries).has(conflict)
           == (conflict.standing == latest
             or revision_of(latest) <= conflict.rejected.measurement.base)
     }
