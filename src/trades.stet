@@ -1,13 +1,12 @@
 // Groups a bill's items by trade, and adds them up.
 import ./bills { Bill, Item }
+import ./grouping
 import ./quantities { Unit }
 
 // A count of the unit's smallest part. It's wider than a Quantity, so that no sum is too large.
 pub data Total { unit: Unit, parts: i128 }
 
 pub data Trade { name: Text, items: List<Item>, totals: List<Total> }
-
-fn trade_of(item: Item) -> Text { item.current.measurement.code.trade }
 
 spec fn sum_in(unit: Unit, items: [Item]) -> Int {
   items.sum(item => if item.current.measurement.unit == unit {
@@ -51,7 +50,6 @@ fn totals_of(items: [Item]) -> List<Total> {
     .map(unit => Total { unit, parts: total_in(unit, items) })
 }
 
-// Returns the trades in order of name, each with its items in order of code.
 pub fn group(bill: Bill) -> List<Trade> {
   spec all_items = bill.items.values()
   claim every trade in result { adds_up(trade.totals, trade.items) }
@@ -71,14 +69,13 @@ pub fn group(bill: Bill) -> List<Trade> {
   }
 
   var trades = List<Trade>()
-  by_trade = bill.items.values().group_by(trade_of)
-  for name, members in by_trade {
-    invariant every trade in trades { not _rest.has(trade.name) }
+  groups = grouping.by_trade(bill.items.values(), item => item.current.measurement.code)
+  spec names = groups.map(next => next.trade)
+  for at, next in take groups {
+    invariant trades.map(trade => trade.name) == names[..at]
 
-    items = members.sorted_by(item => item.current.measurement.code.sort_key())
-    trades.push(Trade { name, totals: totals_of(items), items })
+    trades.push(Trade { name: next.trade, totals: totals_of(next.items), items: next.items })
   }
 
-  trades.sort_by(trade => trade.name[..])
   trades
 }

@@ -3,6 +3,7 @@ part valuation_rules, proofs/valuations
 
 import ./bills { Bill, Conflict, Figure, latest_by }
 import ./codes { Code }
+import ./grouping
 import ./ledgers { Ledger }
 import ./money { Money }
 import ./open_conflicts
@@ -108,20 +109,18 @@ fn total_of(items: [Item]) -> Amounts {
   total
 }
 
-// Returns the trades and their items in the bill's order.
 fn group(items: [Item]) -> List<Trade> {
   claim is_grouping(result, items)
 
   var trades = List<Trade>()
-  by_trade = items.group_by(item => item.code.trade)
-  for name, members in by_trade {
-    invariant every trade in trades { not _rest.has(trade.name) }
+  groups = grouping.by_trade(items, item => item.code)
+  spec names = groups.map(next => next.trade)
+  for at, next in take groups {
+    invariant trades.map(trade => trade.name) == names[..at]
 
-    sorted = members.sorted_by(item => item.code.sort_key())
-    trades.push(Trade { name, total: total_of(sorted), items: sorted })
+    trades.push(Trade { name: next.trade, total: total_of(next.items), items: next.items })
   }
 
-  trades.sort_by(trade => trade.name[..])
   trades
 }
 
