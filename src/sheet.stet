@@ -11,19 +11,19 @@ fn quoted_if_needed(field: Str) -> Text {
   "\"{field.replace("\"", "\"\"")}\""
 }
 
-fn line(fields: [Text]) -> Text { "{fields.map(quoted_if_needed).join(",")}\n" }
+fn csv_row(fields: [Text]) -> Text { "{fields.map(quoted_if_needed).join(",")}\n" }
 
 fn amount_fields(amounts: Amounts?) -> List<Text> {
   some(known) = amounts else return ["", "", ""]
   ["{known.previous}", "{known.current}", "{known.change()}"]
 }
 
-// A line with nothing in the columns from Description to Quantity.
-fn summary_line(title: Str, amounts: Amounts?, note: Str) -> Text {
-  line([Text(title), "", "", "", "", ""] + amount_fields(amounts) + [Text(note)])
+// A row with nothing in the columns from Description to Quantity.
+fn summary_row(title: Str, amounts: Amounts?, note: Str) -> Text {
+  csv_row([Text(title), "", "", "", "", ""] + amount_fields(amounts) + [Text(note)])
 }
 
-fn row_line(item: Item, row: Row, remeasure: Text?) -> Text {
+fn quantity_row(item: Item, row: Row, remeasure: Text?) -> Text {
   var notes = List<Text>()
   if row.pricing is none { notes.push("no rate") }
   if remeasure is some(note) { notes.push(note) }
@@ -40,32 +40,32 @@ fn row_line(item: Item, row: Row, remeasure: Text?) -> Text {
     quantities.format(row.current.measured, row.unit),
   ]
 
-  line(fields + amount_fields(row.pricing?.amounts) + [notes.join("; ")])
+  csv_row(fields + amount_fields(row.pricing?.amounts) + [notes.join("; ")])
 }
 
-fn item_lines(item: Item) -> Text {
+fn item_rows(item: Item) -> Text {
   remeasure = item.open_conflict.map(email_number => "re-measure (email {email_number})")
   if item.rows.is_empty() and remeasure is some(note) {
-    return summary_line("{item.code}", none, note)
+    return summary_row("{item.code}", none, note)
   }
 
-  var lines = ""
+  var text = ""
   for at, row in item.rows {
-    lines += row_line(item, row, if at == item.rows.size - 1 { remeasure } else { none })
+    text += quantity_row(item, row, if at == item.rows.size - 1 { remeasure } else { none })
   }
 
-  lines
+  text
 }
 
 pub fn write(valuation: Valuation) -> Text {
   var text = Text(header)
   for trade in valuation.trades {
-    for item in trade.items { text += item_lines(item) }
-    text += summary_line("Total {trade.name}", trade.total, "")
+    for item in trade.items { text += item_rows(item) }
+    text += summary_row("Total {trade.name}", trade.total, "")
   }
 
   cut_offs = "since email {valuation.since}; until email {valuation.until}"
   counts = "{valuation.unused_count} not used; {valuation.unpriced_count} with no rate"
   kind = if valuation.kind == :undisputed { "; undisputed only" } else { "" }
-  text + summary_line("Total", valuation.total, "{cut_offs}; {counts}{kind}")
+  text + summary_row("Total", valuation.total, "{cut_offs}; {counts}{kind}")
 }
