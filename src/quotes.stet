@@ -8,8 +8,8 @@ const max_header_lines = 6
 // How many lines "On Monday, Ann wrote:" may be wrapped over.
 const max_intro_lines = 3
 
-// Whether the line is a header field called `name`. Bold type comes as *From:* in plain text.
-fn is_field(line: Str, name: Str) -> Bool {
+// Whether the line begins with `name` and a colon. Bold type comes as *From:* in plain text.
+fn has_label(line: Str, name: Str) -> Bool {
   (label, some(_)) = line.cut(':') else return false
   label.trim_chars(ascii_set("* ")).equals_no_case_ascii(name)
 }
@@ -45,13 +45,15 @@ fn is_title(line: Str) -> Bool {
 // From alone isn't enough, since surveyors also write "From: gridline A" and "To: gridline C". The
 // field that settles it may give a figure, as a subject often does.
 fn starts_header(lines: [Str]) -> Bool {
-  if not is_field(lines[0], "from") { return false }
+  if not has_label(lines[0], "from") { return false }
   if has_address(lines[0]) { return true }
 
   for at in 1..min(lines.size, max_header_lines + 1) {
     line = lines[at]
-    if is_field(line, "from") { return false }
-    if is_field(line, "sent") or is_field(line, "subject") or (at == 1 and is_field(line, "date")) {
+    if has_label(line, "from") { return false }
+    if has_label(line, "sent")
+        or has_label(line, "subject")
+        or (at == 1 and has_label(line, "date")) {
       return not has_item_line(lines[..at])
     }
   }
@@ -59,19 +61,11 @@ fn starts_header(lines: [Str]) -> Bool {
   false
 }
 
-// Looks for "On Monday, Ann wrote:". If > follows it, that marks the quote, and the sender may
-// write more below. Its last line may name an item, so long as it gives no figure.
-fn starts_unmarked_quote(lines: [Str]) -> Bool {
+// Looks for "On Monday, Ann wrote:". Its last line may name an item, so long as it gives no figure.
+fn starts_intro(lines: [Str]) -> Bool {
   if not lines[0].starts_with("On ") { return false }
-
-  for at in 0..min(lines.size - 1, max_intro_lines) {
-    if lines[at + 1].starts_with(">") { return false }
-    if lines[at].ends_with("wrote:") {
-      return not has_item_line(lines[..at]) and not gives_figure(lines[at])
-    }
-  }
-
-  false
+  last = lines.find_where(line => line.ends_with("wrote:")) else return false
+  not has_item_line(lines[..last]) and not gives_figure(lines[last])
 }
 
 fn ends_in_wrote(line: Str) -> Bool {
@@ -79,17 +73,23 @@ fn ends_in_wrote(line: Str) -> Bool {
   unicode.split_suffix_where(words, unicode.is_letter).1 == "wrote"
 }
 
-// Looks for "Ann <ann@site.example> wrote:" or ">>> Ann <ann@site.example> 09:00 >>>". As with the
-// one above, the sender may write more below if > follows.
-fn starts_with_byline(lines: [Str]) -> Bool {
-  [line, next, ..] = lines else return false
+// Looks for "Ann <ann@site.example> wrote:" or ">>> Ann <ann@site.example> 09:00 >>>".
+fn is_byline(line: Str) -> Bool {
   has_form = if line.starts_with(">") {
     line.starts_with(">>>") and line.ends_with(">>>")
   } else {
     ends_in_wrote(line)
   }
 
-  has_form and has_address(line) and not next.starts_with(">") and not gives_figure(line)
+  has_form and has_address(line) and not gives_figure(line)
+}
+
+// An intro or a byline counts unless > follows it. That marks where the quote ends, and the sender
+// may write more below. So they're only looked for in lines that have an unmarked one next.
+fn starts_attribution(lines: [Str]) -> Bool {
+  below = lines[1..].first_items(max_intro_lines)
+  size = below.find_where(line => line.starts_with(">")) else below.size
+  size > 0 and (starts_intro(lines[..size]) or is_byline(lines[0]))
 }
 
 // Whether a heading begins at the first of `lines`, which go on to the end of the text. All are
@@ -97,8 +97,5 @@ fn starts_with_byline(lines: [Str]) -> Bool {
 pub fn starts_earlier_email(lines: [Str]) -> Bool {
   require not lines.is_empty()
 
-  is_title(lines[0])
-    or starts_header(lines)
-    or starts_unmarked_quote(lines)
-    or starts_with_byline(lines)
+  is_title(lines[0]) or starts_header(lines) or starts_attribution(lines)
 }
