@@ -115,9 +115,9 @@ pub fn find_passages(text: Str) -> List<Text> {
 // Returns the passage's first word, its first two and so on, without regard to case, spacing or
 // punctuation. So one passage repeats the start of another if its last is among the other's.
 pub fn beginnings(passage: Str) -> List<Text> {
-  lowered = passage.lower_ascii().replace("²", "2").replace("³", "3")
+  plain = quantities.plain_spelling(passage)
   var found = List<Text>(), so_far = ""
-  for word in split_words(lowered) {
+  for word in split_words(plain) {
     // Two numbers mustn't run together, or 1,5 would pass for 15.
     if starts_with_digit(so_far.last_bytes(1)) and starts_with_digit(word.text) { so_far += " " }
     so_far += word.text

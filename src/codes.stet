@@ -19,6 +19,8 @@ fn is_number(text: Str) -> Bool {
     and text.split('.').all(part => not part.is_empty() and part.bytes.all(is_alphanumeric))
 }
 
+pub const bad_code_message = "the code should be a trade, a hyphen and a number, as in CONC-010"
+
 pub fn read(word: Str) -> Code? {
   (trade, some(number)) = word.cut('-') else return none
   if not is_trade(trade) or not is_number(number) { return none }

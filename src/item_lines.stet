@@ -10,8 +10,8 @@ import ./quotes
 
 pub table Mistake    | message: Str {
   wrong_form         | "expected CODE QUANTITY UNIT rev NUMBER base NUMBER"
-  bad_code           | "the code should be a trade, a hyphen and a number, as in CONC-010"
-  unknown_unit       | "the unit isn't known"
+  bad_code           | codes.bad_code_message
+  unknown_unit       | quantities.unknown_unit_message
   bad_quantity       | "the quantity should be digits with at most one point, as in 1250.5"
   too_precise        | "the quantity is finer than the unit's smallest part"
   quantity_too_large | "the quantity is too large"

@@ -19,9 +19,12 @@ pub type Quantity = Int where it >= 0
 
 pub type QuantityError = not_a_number | too_precise | too_large
 
-pub fn read_unit(word: Str) -> Unit? {
-  Unit.from_name(word.lower_ascii().replace("²", "2").replace("³", "3"))
-}
+pub const unknown_unit_message = "the unit isn't known"
+
+// Returns the text as units are named: in small letters, and with ² and ³ as plain digits.
+pub fn plain_spelling(text: Str) -> Text { text.lower_ascii().replace("²", "2").replace("³", "3") }
+
+pub fn read_unit(word: Str) -> Unit? { Unit.from_name(plain_spelling(word)) }
 
 pub fn is_digits(text: Str) -> Bool { not text.is_empty() and text.bytes.all(b => b.is_digit()) }
 

@@ -31,8 +31,8 @@ pub BadRates is Shown {
       :not_csv(kind) => "{kind.message()}"
       :wrong_first_row => "the first row should be {header.join(",")}"
       :wrong_field_count => "a row should have {header.size} fields"
-      :bad_code => "the code should be a trade, a hyphen and a number, as in CONC-010"
-      :unknown_unit => "the unit isn't known"
+      :bad_code => codes.bad_code_message
+      :unknown_unit => quantities.unknown_unit_message
       :bad_rate => "the rate should be digits with up to two decimal places, as in 142.50"
       :repeated(code, unit) => "{code} already has a rate in {unit.name}"
     }
