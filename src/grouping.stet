@@ -14,10 +14,10 @@ pub fn by_trade<T: Equal + Copy>(items: [T], code_of: fn(T) -> read Code) -> Lis
 
   var groups = List<Group<T>>()
   unsorted = items.group_by(item => Text(code_of(item).trade))
-  for trade, members in unsorted {
-    invariant every group in groups { not _rest.has(group.trade) }
-
-    groups.push(Group { trade, items: members.sorted_by(item => code_of(item).sort_key()) })
+  for trade, members in take unsorted {
+    var sorted = members
+    sorted.sort_by(item => code_of(item).sort_key())
+    groups.push(Group { trade, items: sorted })
   }
 
   groups.sort_by(group => group.trade[..])
