@@ -1,13 +1,39 @@
 # boq
 
-Builds a bill of quantities from a mailbox of surveyors' measurement emails. A revision replaces an
-item's figure only if it was measured against that figure. Otherwise it's listed as a conflict, with
-both surveyors, so that someone can re-measure. Given rates, it prices the bill for a valuation.
+On a building job, surveyors measure items of work and email their figures to the quantity surveyor.
+This program reads those emails and prints the current *bill of quantities*, which lists each item
+under its trade with its latest figure and its history. It points out where two surveyors' figures
+conflict, so that someone can re-measure. Given rates, it also prices the bill for a valuation.
+
+## What surveyors write
+
+A surveyor writes one *item line* for each item, in the plain text of an email. Other text can go
+above and below, and capitals make no difference.
+
+    CONC-010 13.125 m3 rev 2 base 1
+
+That says that item CONC-010 is now 13.125 cubic metres. It's revision 2 of the item's figure, and
+it was measured against revision 1.
+
+- The code is a trade, a hyphen and a number, such as `CONC-010` or `E10-2.1A`.
+- The quantity has no sign and no commas. `m`, `m2`, `m3`, `l`, `kg` and `t` take up to three
+  decimal places, `hr` takes two, and `nr` and `item` take none. A finer one is refused, and isn't
+  rounded.
+- `rev` is this revision's number, and `base` is the one that it was measured against. An item's
+  first figure has `base 0`. A line isn't applied unless its `rev` is higher than its `base`.
+
+A revision replaces an item's figure only if its base is that figure's revision. With any other base
+it's a *conflict*, so the figure stays and both surveyors are named.
+
+## Making the bill
+
+Keep the emails in one mbox file, oldest first. To build the program and run it on the sample
+mailbox, type this in the project's top folder:
 
     stet build
     tmp/main examples/site.mbox
 
-That prints:
+The second command prints:
 
     Bill of quantities: 4 items, 1 conflict, 0 not used
 
@@ -28,28 +54,51 @@ That prints:
       CONC-010 12.900 m3 rev 2 base 1, from cy@site.example (email 3, 2027-01-06)
         The figure then was 13.125 m3 at rev 2, from bob@site.example (email 2, 2027-01-05).
 
-The mailbox is an mbox file, which is only read. With no file, or `-`, it's standard input. Anything
-that can't be used is listed at the end under "Not used", with the reason.
+Bob and Cy both revised Ann's figure for CONC-010. Bob's email came first, so his figure is in the
+bill and Cy's is a conflict.
 
-An email that's *marked* as deleted, spam or a draft isn't used. That's by the mailbox's own flag
-for deleted or draft, or by Gmail's label Trash, Bin, Spam, Draft or Drafts. A junk flag doesn't
-count. A marked email is listed if it has item lines, unless it's a copy of an earlier email.
+The program only reads the mailbox, and never changes it. If you name no file, or `-`, it reads
+standard input. Anything that can't be used is listed at the end under "Not used", with the reason.
 
-`--until N` reads the mailbox as if it ended after email N. Emails are numbered by their place in
-the mailbox, as the bill shows, whatever their dates.
+Emails are numbered by their place in the mailbox, as the bill shows, whatever their dates. To see
+the bill as it stood earlier, add `--until N`, which reads the mailbox as if it ended after email N.
 
 | Exit code | Meaning |
 |-|-|
-| 0 | The bill or the valuation is printed, with any conflicts |
-| 1 | It's printed, but something wasn't used or has no rate, so figures may be missing |
-| 2 | Nothing is printed: the command line or the rates are wrong, or a file can't be read |
-| 3 | It couldn't be written in full |
+| 0 | The bill or the valuation is printed, with any conflicts. |
+| 1 | It's printed, but something wasn't used or has no rate, so figures may be missing. |
+| 2 | Nothing is printed, as the command line or the rates are wrong, or a file can't be read. |
+| 3 | It couldn't be written in full. |
 
-## A valuation
+## What isn't applied
+
+Attachments aren't read, and any part with a file name is one, even if it comes first or alone.
+
+An email that's *marked* as deleted, spam or a draft isn't used. The mark can be the mailbox's own
+flag for deleted or draft, or Gmail's label Trash, Bin, Spam, Draft or Drafts. A junk flag doesn't
+count. A marked email is listed if it has item lines, unless it's a copy of an earlier email.
+
+A reply or a forward may repeat an earlier email. Its lines aren't applied if they come after `>`,
+or below one of these headings:
+
+- "Original Message", "Forwarded message" or "Begin forwarded message", alone on a line.
+- A `From:` line that has an email address, or `Date:` next, or `Sent:` or `Subject:` soon after.
+- "On ... wrote:", on up to three lines.
+- A line with an email address that isn't quoted and ends in "wrote", apart from a colon, dashes and
+  spaces, such as `Ann Lee <ann@site.example> wrote:`.
+- A line with an email address that begins and ends with `>>>`.
+
+If `>` follows one of the last three, only the lines with `>` are quoted, and the sender may write
+more below. A heading never runs across an item line.
+
+## Making a valuation
+
+A *valuation* prices the bill, and shows how much that has changed since the previous one. This
+command makes one from the sample's rates, where the previous valuation ended after email 1:
 
     tmp/main --rates examples/rates.csv --since 1 examples/site.mbox
 
-That prints CSV for a spreadsheet, in place of the bill:
+It prints CSV for a spreadsheet, in place of the bill:
 
     Code,Description,Unit,Rate,Previous quantity,Quantity,Previous amount,Amount,Change,Note
     CONC-010,Slab,m3,142.50,12.500,13.125,1781.25,1870.31,89.06,re-measure (email 3)
@@ -60,9 +109,10 @@ That prints CSV for a spreadsheet, in place of the bill:
     Total JOIN,,,,,,4340.00,4960.00,620.00,
     Total,,,,,,7747.75,8456.81,709.06,since email 1; until email 3; 0 not used; 0 with no rate
 
-`--since` is the previous valuation's cut-off, or else 0. `--until` is this one's, or else the last
-email that isn't passed over as a copy. The last row gives both, so next month's is `--since 3`.
-Neither can be above the mailbox's count of emails, and `--since` can't be above `--until`.
+A *cut-off* is the number of the last email that a valuation covers. `--since` is the previous
+valuation's cut-off, or else 0. `--until` is this one's, or else the last email that isn't passed
+over as a copy. The last row gives both, so next month's is `--since 3`. Neither can be above the
+mailbox's count of emails, and `--since` can't be above `--until`.
 
 **Earlier valuations aren't stored.** They're worked out again from today's rates and mailbox. So
 changing a rate, or removing, reordering or marking old mail, changes earlier valuations, and
@@ -79,7 +129,7 @@ changing a rate, or removing, reordering or marking old mail, changes earlier va
 - The last row counts the rows with no rate, and the bill's "Not used" entries. To see those, run
   it again with the same `--until`, and no `--rates` or `--since`.
 
-The rates are UTF-8 CSV, as a spreadsheet saves it:
+The rates are UTF-8 CSV, as a spreadsheet saves it. This is examples/rates.csv:
 
     Code,Description,Unit,Rate
     CONC-010,Slab,m3,142.5
@@ -92,6 +142,8 @@ prices only that code in that unit. Empty rows and unneeded rates are ignored. A
 second for one code and unit, gives exit code 2, and its line is named.
 
 ## Paying only what's undisputed
+
+Add `--undisputed` to hold back what the surveyors disagree about:
 
     tmp/main --rates examples/rates.csv --since 1 --undisputed examples/site.mbox
 
@@ -117,33 +169,6 @@ open conflicts. Only conflicts in the same unit as its figure count.
 same kind. So when you start or stop using `--undisputed`, it may not be what was paid. For that
 month, take the Amount that you last issued from the new Amount, in place of using Change.
 
-## What surveyors write
-
-One line for each item, in the plain text of an email, in any case. Other text can go around them.
-Attachments aren't read, and any part with a file name is one, even if it comes first or alone.
-
-    CONC-010 13.125 m3 rev 2 base 1
-
-- The code is a trade, a hyphen and a number, such as `CONC-010` or `E10-2.1A`.
-- The quantity has no sign and no commas. `m`, `m2`, `m3`, `l`, `kg` and `t` take up to three
-  decimal places, `hr` takes two, and `nr` and `item` take none. A finer one is refused, and isn't
-  rounded.
-- `rev` is this revision's number, and `base` is the one that it was measured against. An item's
-  first figure has `base 0`.
-
-A reply or a forward may repeat an earlier email. Its lines aren't applied if they come after `>`,
-or below one of these headings:
-
-- "Original Message", "Forwarded message" or "Begin forwarded message", alone on a line.
-- A `From:` line that has an email address, or `Date:` next, or `Sent:` or `Subject:` soon after.
-- "On ... wrote:", on up to three lines.
-- A line with an email address that isn't quoted and ends in "wrote", apart from a colon, dashes and
-  spaces, such as `Ann Lee <ann@site.example> wrote:`.
-- A line with an email address that begins and ends with `>>>`.
-
-If `>` follows one of the last three, only the lines with `>` are quoted, and the sender may write
-more below. A heading never runs across an item line.
-
 ## Limits
 
 - A base is only a number. If Ann and Bob both send rev 2, Ann's is taken and Bob's is a conflict.
@@ -155,8 +180,8 @@ more below. A heading never runs across an item line.
 - Wrapped lines aren't joined. If a sentence such as "don't use ..." wraps so that a whole
   measurement is alone on a line, it's applied.
 - A mailbox that's cut exactly at a line's end isn't noticed. If it's cut in the middle of a line
-  and more mail is added, the two emails are listed as one, and neither is used. That can be missed
-  if the second has no From field, or if just its separator lacks a proper date.
+  and more mail is added, the two emails are listed as one, and neither is used. Such a cut can be
+  missed if the second has no From field, or if just its separator lacks a proper date.
 - Loose wording, such as "A-1 is now 14", isn't noticed.
 - A pasted table or a labelled list may go unnoticed.
 - Sent mail is billed, so leave your own out of the mailbox.
@@ -230,26 +255,29 @@ src/valuation_harms.stet what must never happen.
 - The exit code is 0 only if both counts are zero and it was written, and 2 only if nothing was
   printed.
 
-**Only tested:**
+**The rest is only tested:**
 
-- Opening the mailbox, splitting it into emails, decoding them, and finding each one's sender, date
-  and mark.
-- Noticing that it's cut short, that two emails have run together, or that a line of text was taken
-  for the start of an email.
-- Finding the item lines, accepting each one that's well written, and telling them from prose and
-  from quotes.
-- Reading codes and units, and how many places each unit has.
-- Telling an email's own text from its attachments, and noticing what wasn't read. NOTES.md says
+- The mailbox is opened, split into emails and decoded, and each one's sender, date and mark are
+  found.
+- The program notices that the mailbox is cut short, that two emails have run together, or that a
+  line of text was taken for the start of an email.
+- Item lines are found and told from prose and from quotes, and each one that's well written is
+  accepted.
+- Codes, units and the rates are read correctly, and each unit has the right number of places.
+- An email's own text is told from its attachments, and what wasn't read is noticed. NOTES.md says
   what's passed over on purpose.
-- That two copies of an email are read as the same, whatever their marks, and two different emails
+- Two copies of an email are read as the same, whatever their marks, and two different emails
   aren't.
-- That new mail at the end leaves the earlier emails as they were.
-- Reading the rates.
-- Which items are noted "re-measure", and with which email, and that an item with a conflict and no
-  figure gets a row.
-- Printing the bill and the CSV: that every figure, conflict, "Not used" entry and row is printed,
-  with each number in its place. Also their order, wording and notes, and how money is written.
+- New mail at the end leaves the earlier emails as they were.
+- The right items are noted "re-measure", each with the right email, and an item with a conflict and
+  no figure gets a row.
+- Every figure, conflict, "Not used" entry and row is printed, with each number in its place. Their
+  order, wording and notes are right, and so is the way that money is written.
 
-The whole report and both kinds of valuation are compared with a plain model on generated mailboxes,
-generated emails nest their parts in many ways, generated mailboxes are cut, run together or given
-false separators, and a script runs 120,000 item lines and 20,000 rates through the built program.
+The tests compare the whole report and both kinds of valuation with a plain model, on generated
+mailboxes. Other tests nest an email's parts in many ways, and cut mailboxes, run emails together or
+give them false separators. A script runs 120,000 item lines and 20,000 rates through the built
+program.
+
+To check all of this, run `stet prove --thorough` and then `stet test --thorough --scripts`. Each
+.tests file in src/ is named for its subject, and what they share is in src/helpers/.
