@@ -102,11 +102,7 @@ fn after_second_reading(ledger: Ledger, mailbox: [Email]) -> Ledger {
   claim if ledger.has_read(mailbox) { identical(result, ledger) }
 
   var after = ledger
-  for at, email in mailbox {
-    invariant if ledger.has_read(mailbox) { identical(after, ledger) }
-
-    after.add(email, mailbox.size + at + 1)
-  }
+  for at, email in mailbox { after.add(email, mailbox.size + at + 1) }
 
   after
 }

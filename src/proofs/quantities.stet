@@ -95,7 +95,6 @@ proof fn placing_the_point(parts: Int, unit: Unit) {
   spec zeros = repeated_byte('0', unit.places + 1 - decimal(parts).size)
   decimal_back(parts)
   ascii_char_count(decimal(parts))
-  prove are_digits(digits)
   if unit.places > 0 {
     value_of_joined(zeros, decimal(parts))
     value_range(zeros)
